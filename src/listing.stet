@@ -1,0 +1,139 @@
+// Reads the office's list, a CSV file with a row for each reach, dam, gauge and town. This checks
+// each row by itself. How the rows fit together is checked in basin.stet.
+import csv
+import unicode
+
+pub type Km = Decimal(3)
+
+// Cubic hectometres, or millions of cubic metres.
+pub type Storage = Decimal(6)
+
+// As seen facing downstream.
+pub type Bank = left | right
+
+// Features at the same km lie in this order, going upstream.
+pub type Kind = town | gauge | dam
+
+// Where a reach's water goes: out of the basin, into the side of a reach, or into its top end.
+pub type Outflow = outlet | bank(on: Text, km: Km, bank: Bank) | head(on: Text)
+
+// A row's id is its name, unless it gives another.
+pub data Reach { line: Int, id: Text, name: Text, length: Km, outflow: Outflow }
+
+// `km` is measured up from the downstream end of the reach that it's `on`.
+pub data Feature { line: Int, id: Text, name: Text, kind: Kind, on: Text, km: Km, storage: Storage }
+
+pub data Listing { reaches: List<Reach> = [], features: List<Feature> = [] }
+
+// A mistake in the list.
+pub data Problem { line: Int, message: Text }
+
+pub fn parse(text: Str) -> Listing {
+  read_rows(text) catch csv.ParseError(e) {
+    fail Problem { line: e.line, message: "{e.kind.message()}" }
+  }
+}
+
+fn read_rows(text: Str) -> Listing {
+  var reader = csv.named_reader(text, csv.guess_separator(text)), listing = Listing {}
+  reader.rename_columns(name => name.trim().lower_ascii())
+  for column in ["kind", "name", "length_km"] {
+    if not reader.names.has(column) {
+      fail Problem { line: 1, message: "the header has no column called {column}" }
+    }
+  }
+
+  while reader.next() {
+    if reader.row.all(cell => cell.is_blank()) { continue }
+
+    row = Row { reader }
+    word = row.required("kind").lower_ascii()
+    if word == "reach" {
+      listing.reaches.push(row.reach())
+    } else {
+      kind = Kind.from_name(word)
+        else fail row.problem("kind has to be reach, dam, gauge or town, not \"{word}\"")
+      listing.features.push(row.feature(kind))
+    }
+  }
+
+  listing
+}
+
+type Row { reader: read csv.Reader }
+
+fn Row.reach(self) -> Reach {
+  name = @required("name")
+  @refuse("storage_hm3", "a reach")
+  length = @km("length_km")
+  if length == 0 { fail @problem("length_km has to be more than 0") }
+
+  Reach { line: @reader.line, id: @id(), name, length, outflow: @outflow() }
+}
+
+fn Row.outflow(self) -> Outflow {
+  on = @cell("on")
+  if on.is_empty() {
+    for column in ["km", "bank"] { @refuse(column, "a reach that isn't on another") }
+    return :outlet
+  }
+
+  word = @required("bank").lower_ascii()
+  if word == "head" {
+    @refuse("km", "a reach that enters at the head of another")
+    return :head(on)
+  }
+
+  bank =
+    Bank.from_name(word) else fail @problem("bank has to be left, right or head, not \"{word}\"")
+  :bank(on, @km("km"), bank)
+}
+
+fn Row.feature(self, kind: Kind) -> Feature {
+  name = @required("name")
+  for column in ["bank", "length_km"] { @refuse(column, "a {kind.name}") }
+  if kind != :dam { @refuse("storage_hm3", "a {kind.name}") }
+
+  Feature {
+    line: @reader.line,
+    id: @id(),
+    name,
+    kind,
+    on: @required("on"),
+    km: @km("km"),
+    storage: if kind == :dam { @amount<Storage>("storage_hm3") } else { 0 },
+  }
+}
+
+// Line breaks and runs of spaces become one space. A column that's left out is blank.
+fn Row.cell(self, column: Str) -> Text { unicode.words(@reader.get(column) else "").join(" ") }
+
+fn Row.id(self) -> Text {
+  if @cell("id").is_empty() { @cell("name") } else { @cell("id") }
+}
+
+fn Row.required(self, column: Str) -> Text {
+  cell = @cell(column)
+  if cell.is_empty() { fail @problem("{column} is missing") }
+  cell
+}
+
+// A cell that would be ignored is likely to be in the wrong column, or on the wrong row.
+fn Row.refuse(self, column: Str, subject: Str) {
+  if not @cell(column).is_empty() { fail @problem("{column} has to be blank for {subject}") }
+}
+
+fn Row.km(self, column: Str) -> Km { @amount<Km>(column) }
+
+fn Row.amount<D: Decimal>(self, column: Str) -> D {
+  cell = @required(column)
+  if D.read(cell) is some(amount) and amount.units >= 0 { return amount }
+  fail @problem("can't read {column} \"{cell}\" as 0 or more, with at most {D.places} decimals")
+}
+
+fn Row.problem(self, take message: Text) -> Problem { Problem { line: @reader.line, message } }
+
+// Writes an amount exactly, as in 1,204.5.
+pub fn written<D: Decimal>(amount: D) -> Text {
+  amount.text().without_trailing_zeros().with_commas()
+}

@@ -1,0 +1,62 @@
+const header = "kind,name,on,km,bank,length_km,storage_hm3\n"
+
+test "each kind of row is read" {
+  listing = parse(
+    header + """
+      reach,Alder,,,,80,
+      reach,Wren Beck,Alder,12.5,left,9,
+      reach,Upper Alder,Alder,,head,20,
+      dam,Highgate,Alder,40,,,450.25
+      town,Ely,Alder,0,,,
+      """
+  )
+
+  expect listing.reaches.map(reach => reach.outflow)
+    == [:outlet, :bank("Alder", 12.5, :left), :head("Alder")]
+  expect listing.features[0] == Feature {
+    line: 5,
+    id: "Highgate",
+    name: "Highgate",
+    kind: :dam,
+    on: "Alder",
+    km: 40,
+    storage: 450.25,
+  }
+
+  expect listing.features[1].kind == :town and listing.features[1].storage == 0
+}
+
+test "a spreadsheet's export is read, with its own columns and empty rows" {
+  listing =
+    parse("\u{feff}Name; Kind ;ID;Owner;Length_km\r\n;;;;\r\n\" Mill\n Creek\";Reach;M1;us;3\r\n")
+  expect listing.reaches
+    == [Reach { line: 3, id: "M1", name: "Mill Creek", length: 3, outflow: :outlet }]
+}
+
+fn complaint(text: Str) -> Text {
+  _ = parse(text) catch problem { return "{problem.line}: {problem.message}" }
+  "accepted"
+}
+
+test "a mistake is reported with its line" {
+  (row, message) = each(
+    ("weir,W,A,1,,,", `kind has to be reach, dam, gauge or town, not "weir"`),
+    ("town,,A,1,,,", "name is missing"),
+    ("town,T,,1,,,", "on is missing"),
+    ("dam,D,A,1,,,", "storage_hm3 is missing"),
+    ("gauge,G,A,1,,,5", "storage_hm3 has to be blank for a gauge"),
+    ("dam,D,A,1,,5,", "length_km has to be blank for a dam"),
+    ("dam,D,A,1,,,-5", `can't read storage_hm3 "-5" as 0 or more, with at most 6 decimals`),
+    ("town,T,A,1.0001,,,", `can't read km "1.0001" as 0 or more, with at most 3 decimals`),
+    ("reach,B,A,1,,5,", "bank is missing"),
+    ("reach,B,A,1,east,5,", `bank has to be left, right or head, not "east"`),
+    ("reach,B,A,1,head,5,", "km has to be blank for a reach that enters at the head of another"),
+    ("reach,B,,1,left,5,", "km has to be blank for a reach that isn't on another"),
+    ("reach,A,,,,0,", "length_km has to be more than 0"),
+    ("reach,\"A,,,,1,", "a quote isn't closed"),
+  )
+  expect complaint(header + row) == "2: {message}"
+}
+
+expect complaint("") == "1: the header has no column called kind"
+expect written(Km(1200)) == "1,200" and written(Storage.units(12_500)) == "0.0125"
