@@ -1,0 +1,194 @@
+// Joins the rows of a list into one river system.
+import unicode
+import ./drainage { Drainage }
+import ./listing { Bank, Feature, Kind, Km, Listing, Problem, Reach, Storage, written }
+
+pub type Role =
+  | mouth                                   // the downstream end of a reach
+  | feature(Int)                            // an index into the basin's features
+  | confluence(tributary: Int, bank: Bank)  // where that reach enters this one
+  | head(continued_by: Int?)                // the upstream end of a reach
+
+// A point on a reach. `run` is how far it is from the next place downstream.
+pub data Place { reach: Int, km: Km, role: Role, run: Km = 0 }
+
+pub type Basin {
+  pub readonly reaches: List<Reach>,
+  pub readonly features: List<Feature>,
+  // These have the same numbers as the drainage's points. A reach's places are consecutive, from
+  // its mouth to its head.
+  pub readonly places: List<Place> = [],
+  pub readonly drainage: Drainage = Drainage(),
+  mouths: Map<Int, Int> = Map(),  // from a reach to its first place
+}
+
+pub fn Basin.new(take rows: Listing) -> Basin {
+  check_features_differ(rows.features)
+  check_totals_fit(rows)
+  outlet = find_outlet(rows.reaches)
+  stops = stops_by_reach(rows)
+
+  Listing { reaches, features } = take rows
+  var basin = Basin { reaches, features }
+  basin.add_reach(outlet, stops[outlet], none)
+
+  // Each reach that's added brings more places to look at.
+  var place = 0
+  while place < basin.places.size {
+    if basin.places[place].role is :confluence(reach, _) | :head(some(reach)) {
+      basin.add_reach(reach, stops[reach], place)
+    }
+
+    place += 1
+  }
+
+  for index, reach in basin.reaches {
+    if not basin.mouths.has(index) {
+      fail Problem {
+        line: reach.line,
+        message: "water from \"{reach.id}\" goes round in a circle and never reaches the outlet",
+      }
+    }
+  }
+
+  basin
+}
+
+pub fn Basin.mouth_of(self, reach: Int) -> Int {
+  @mouths.get(reach) else panic("every reach of a basin has a mouth")
+}
+
+pub fn Basin.reach_at(self, place: Int) -> read Reach { @reaches[@places[place].reach] }
+
+pub fn Basin.feature_at(self, place: Int) -> read Feature? {
+  :feature(index) = @places[place].role else return none
+  @features[index]
+}
+
+fn Basin.add_reach(edit self, reach: Int, stops: [Place], enters_at: Int?) {
+  var last = @drainage.add(enters_at)
+  @mouths[reach] = last
+  @places.push(Place { reach, km: 0, role: :mouth })
+  for stop in stops {
+    @places.push(Place { ..stop, run: stop.km - @places[last].km })
+    last = @drainage.add(last)
+  }
+}
+
+// Returns each reach's places above its mouth, going upstream.
+fn stops_by_reach(rows: Listing) -> List<List<Place>> {
+  index = ReachIndex(rows.reaches)
+  var stops = List.filled(rows.reaches.size, List<Place>())
+  var continued_by = Map<Int, Int>()
+
+  // The sort below is stable, so at one km, places stay in the order that they're added here.
+  for kind in Kind.all {
+    for number, feature in rows.features {
+      if feature.kind != kind { continue }
+      reach = index.locate(feature.on, feature.km, feature.line)
+      stops[reach].push(Place { reach, km: feature.km, role: :feature(number) })
+    }
+  }
+
+  for number, upper in rows.reaches {
+    match upper.outflow {
+      :outlet => {}
+      :bank(on, km, bank) => {
+        reach = index.locate(on, km, upper.line)
+        stops[reach].push(Place { reach, km, role: :confluence(number, bank) })
+      }
+      :head(on) => if continued_by.put(index.locate(on, 0, upper.line), number) is some(other) {
+        fail Problem {
+          line: upper.line,
+          message: "line {rows.reaches[other].line} already enters at the head of \"{on}\", "
+            + "so give this reach a km and a bank",
+        }
+      }
+    }
+  }
+
+  for reach, row in rows.reaches {
+    stops[reach].sort_by(stop => stop.km)
+    stops[reach].push(Place { reach, km: row.length, role: :head(continued_by.get(reach)) })
+  }
+
+  stops
+}
+
+type ReachIndex { reaches: [Reach], by_id: Map<Text, Int> }
+
+fn ReachIndex.new(reaches: [Reach]) -> ReachIndex {
+  var by_id = Map<Text, Int>()
+  for number, reach in reaches {
+    if by_id.put(unicode.name_key(reach.id), number) is some(other) {
+      fail listed_twice("reach", reach.id, reaches[other].line, reach.line)
+    }
+  }
+
+  ReachIndex { reaches, by_id }
+}
+
+// Finds the reach that the row at `line` names, and checks that it's at least `km` long.
+fn ReachIndex.locate(self, id: Str, km: Km, line: Int) -> Int {
+  reach = @by_id.get(unicode.name_key(id))
+    else fail Problem { line, message: "there is no reach \"{id}\"" }
+  length = @reaches[reach].length
+  if km > length {
+    fail Problem {
+      line,
+      message: "km {written(km)} isn't on \"{id}\", which is {written(length)} km long",
+    }
+  }
+
+  reach
+}
+
+fn find_outlet(reaches: [Reach]) -> Int {
+  outlet = reaches.find_where(reach => reach.outflow is :outlet)
+    else fail Problem { line: 1, message: "there is no outlet, a reach that isn't on another" }
+  if reaches[outlet + 1..].first_where(reach => reach.outflow is :outlet) is some(second) {
+    fail Problem {
+      line: second.line,
+      message: "\"{second.id}\" isn't on another reach, but \"{reaches[outlet].id}\" is the outlet",
+    }
+  }
+
+  outlet
+}
+
+// A dam that's listed twice would have its reservoir counted twice.
+fn check_features_differ(features: [Feature]) {
+  var lines_by_id = Map<(Kind, Text), Int>(), lines_by_site = Map<(Text, Km), Int>()
+  for feature in features {
+    line = feature.line
+    if lines_by_id.put((feature.kind, unicode.name_key(feature.id)), line) is some(first) {
+      fail listed_twice(feature.kind.name, feature.id, first, line)
+    }
+
+    if feature.kind != :dam { continue }
+    if lines_by_site.put((unicode.name_key(feature.on), feature.km), line) is some(first) {
+      fail Problem { line, message: "line {first} already has a dam at this km of this reach" }
+    }
+  }
+}
+
+fn listed_twice(kind: Str, id: Str, first: Int, line: Int) -> Problem {
+  Problem {
+    line,
+    message: "line {first} already has a {kind} \"{id}\". If this is another, give it its own id",
+  }
+}
+
+// No amount is negative, so if the whole basin's totals fit then so does any part's.
+fn check_totals_fit(rows: Listing) {
+  var length: Km = 0, storage: Storage = 0
+  for reach in rows.reaches {
+    length = length.checked_add(reach.length)
+      else fail Problem { line: reach.line, message: "the lengths are too large to add up" }
+  }
+
+  for feature in rows.features {
+    storage = storage.checked_add(feature.storage)
+      else fail Problem { line: feature.line, message: "the storage is too large to add up" }
+  }
+}

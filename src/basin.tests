@@ -1,0 +1,82 @@
+import ./helpers { basin_of }
+
+// The features that water from the named one passes.
+fn route(basin: Basin, name: Str) -> Text {
+  for place in 0..basin.places.size {
+    if basin.feature_at(place) is some(feature) and feature.name == name {
+      path = basin.drainage.path_from(place)
+      return path.filter_map(each => basin.feature_at(each).map(it => copy it.name)).join(" ")
+    }
+  }
+
+  "not found"
+}
+
+test "rows may come in any order, and name a reach in any case" {
+  basin = basin_of("""
+    gauge,Top,upper,1,,,
+    town,High,A,8,,,
+    dam,Side,b,2,,,5
+    reach,Upper,A,,head,3,
+    reach,B,a,5,left,4,
+    town,Low,A,1,,,
+    reach,A,,,,10,
+    """)
+
+  expect route(basin, "Side") == "Side Low"
+  expect route(basin, "Top") == "Top High Low"
+  expect basin.places.sum(place => place.run) == 17
+}
+
+test "at one km, water passes the confluence, the dam, the gauge and then the town" {
+  basin = basin_of("""
+    reach,A,,,,10,
+    reach,B,A,5,left,4,
+    gauge,G,A,5,,,
+    dam,D,A,5,,,1
+    town,T,A,5,,,
+    dam,Side,B,0,,,1
+    """)
+
+  expect route(basin, "Side") == "Side D G T"
+}
+
+fn complaint(rows: Str) -> Text {
+  _ = basin_of(rows) catch problem { return "{problem.line}: {problem.message}" }
+  "accepted"
+}
+
+test "rows that don't make one river system are refused" {
+  (rows, message) = each(
+    ("town,T,B,1,,,", `3: there is no reach "B"`),
+    ("town,T,A,10.001,,,", `3: km 10.001 isn't on "A", which is 10 km long`),
+    ("reach,B,A,11,left,1,", `3: km 11 isn't on "A", which is 10 km long`),
+    ("reach,B,,,,1,", `3: "B" isn't on another reach, but "A" is the outlet`),
+    (
+      "reach,B,C,1,left,2,\nreach,C,B,,head,2,",
+      `3: water from "B" goes round in a circle and never reaches the outlet`,
+    ),
+    (
+      "reach,B,B,1,left,2,",
+      `3: water from "B" goes round in a circle and never reaches the outlet`,
+    ),
+    (
+      "reach,B,A,,head,2,\nreach,C,A,,head,2,",
+      `4: line 3 already enters at the head of "A", so give this reach a km and a bank`,
+    ),
+    (
+      "reach,a,A,1,left,2,",
+      `3: line 2 already has a reach "a". If this is another, give it its own id`,
+    ),
+    (
+      "dam,D,A,1,,,1\ndam,d,A,2,,,1",
+      `4: line 3 already has a dam "d". If this is another, give it its own id`,
+    ),
+    ("dam,D,A,1,,,1\ndam,E,a,1.0,,,1", "4: line 3 already has a dam at this km of this reach"),
+    ("dam,D,A,1,,,9e12\ndam,E,A,2,,,9e12", "4: the storage is too large to add up"),
+    ("reach,B,A,1,left,9e15,\nreach,C,A,1,left,9e15,", "4: the lengths are too large to add up"),
+  )
+  expect complaint("reach,A,,,,10,\n{rows}") == message
+}
+
+expect complaint("") == "1: there is no outlet, a reach that isn't on another"
