@@ -11,6 +11,10 @@ pub type Storage = Decimal(6)
 // As seen facing downstream.
 pub type Bank = left | right
 
+pub fn Bank.opposite(self) -> Bank {
+  if self == :left { :right } else { :left }
+}
+
 // Features at the same km lie in this order, going upstream.
 pub type Kind = town | gauge | dam
 

@@ -1,0 +1,117 @@
+// Straightens a basin into streams. A stream is one straight line of the schematic: going up, it
+// follows the larger arm of each confluence, whatever that's called, until it comes to a source.
+import ./basin { Basin }
+import ./drainage { passes }
+import ./listing { Bank }
+
+// Stretches and steps are listed going upstream.
+pub data Stream { stretches: List<Stretch> }
+
+// A part of a stream that has one name. It has none if it has no length, as between two
+// tributaries at the same km.
+pub data Stretch { name: Text?, steps: List<Step> }
+
+// A place that's drawn: a feature, a confluence, or the top of a stretch.
+pub data Step { place: Int, branch: Branch? = none }
+
+pub data Branch { bank: Bank, stream: Stream }
+
+// Returns the main stem, with the other streams as its branches.
+pub fn straighten(basin: Basin, keeps_empty: Bool) -> Stream {
+  survey = Survey {
+    basin,
+    sizes: upstream_sizes(basin),
+    is_needed: needed_places(basin),
+    keeps_empty,
+  }
+
+  survey.stream_from(0)
+}
+
+// Returns the metres of river that drain through each place, with the run just below it.
+pub fn upstream_sizes(basin: Basin) -> List<Int> {
+  basin.drainage.totals(basin.places.map(place => place.run.units))
+}
+
+// Returns, for each place, whether anything listed lies at it or above it.
+fn needed_places(basin: Basin) -> List<Bool> {
+  claim result.size == basin.places.size
+  claim every place in 0..result.size {
+    every source in 0..result.size {
+      if basin.places[source].role is :feature(_) and passes(basin.drainage.below, source, place) {
+        result[place]
+      }
+    }
+  }
+
+  listed = basin.places.map(place => if place.role is :feature(_) { 1 } else { 0 })
+  basin.drainage.totals(listed).map(count => count > 0)
+}
+
+// One of the two ways upstream from a confluence, by its first place.
+data Arm { place: Int, size: Int }
+
+// `side` enters `straight` from `bank`.
+data Fork { straight: Arm, side: Arm, bank: Bank }
+
+// Which of two arms is on the left hand, facing downstream, if `entering` comes in from `bank`.
+spec fn left_arm(receiving: Arm, entering: Arm, bank: Bank) -> Arm {
+  if bank == :left { entering } else { receiving }
+}
+
+fn fork(river: Arm, tributary: Arm, bank: Bank) -> Fork {
+  claim (result.straight, result.side) == (river, tributary)
+    or (result.straight, result.side) == (tributary, river)
+  claim result.straight.size >= result.side.size
+  claim left_arm(result.straight, result.side, result.bank) == left_arm(river, tributary, bank)
+
+  if tributary.size <= river.size { return Fork { straight: river, side: tributary, bank } }
+  Fork { straight: tributary, side: river, bank: bank.opposite() }
+}
+
+type Survey { basin: read Basin, sizes: List<Int>, is_needed: List<Bool>, keeps_empty: Bool }
+
+// A branch is at most half the size of the stream below it, so this recurses under 64 deep.
+fn Survey.stream_from(self, first: Int) -> Stream {
+  var steps = List<Step>(), next: Int? = first
+  while next is some(place) {
+    var step = Step { place }
+    match @basin.places[place].role {
+      :mouth | :feature(_) => next = place + 1
+      :head(continued_by) => next = continued_by.map(reach => @basin.mouth_of(reach))
+      :confluence(reach, bank) => {
+        tributary = @arm(@basin.mouth_of(reach))
+        arms = fork(@arm(place + 1), tributary, bank)
+        if @is_drawn(arms.side, is_whole_reach: arms.side == tributary) {
+          step.branch = Branch { bank: arms.bank, stream: @stream_from(arms.side.place) }
+        }
+
+        next = arms.straight.place
+      }
+    }
+
+    steps.push(step)
+  }
+
+  parts = steps.chunks_by(step => @basin.reach_at(step.place).name[..])
+  Stream { stretches: parts.map(part => @stretch(part)) }
+}
+
+fn Survey.arm(self, place: Int) -> Arm { Arm { place, size: @sizes[place] } }
+
+// The rest of a river that a larger tributary has turned aside is drawn even if it's empty, since
+// nothing else would show that tributary's bank.
+fn Survey.is_drawn(self, side: Arm, is_whole_reach: Bool) -> Bool {
+  @is_needed[side.place] or (side.size > 0 and (@keeps_empty or not is_whole_reach))
+}
+
+fn Survey.stretch(self, steps: [Step]) -> Stretch {
+  top = steps[steps.size - 1].place
+  has_length = steps.any(step => @basin.places[step.place].run > 0)
+  Stretch {
+    name: if has_length { @basin.reach_at(top).name } else { none },
+    steps: steps.filter(step => {
+      step.place == top or step.branch is not none or @basin.feature_at(step.place) is not none
+    }),
+  }
+}
