@@ -1,6 +1,85 @@
+import random
 import ./basin { Basin }
 import ./listing
 
 pub fn basin_of(rows: Str) -> Basin {
   Basin(listing.parse("kind,name,on,km,bank,length_km,storage_hm3\n{rows}"))
+}
+
+// A made-up river system, which answers questions from its rows alone. Reach n is called "Rn", and
+// a feature's name begins with its number. Lengths are small, so there are many ties.
+pub data Model { reaches: List<ModelReach>, features: List<ModelFeature> }
+pub data ModelReach { on: Int, km: Int, bank: Text, length: Int }
+pub data ModelFeature { name: Text, kind: Text, on: Int, km: Int, storage: Int }
+
+const kinds: List<Text> = ["town", "gauge", "dam"]
+
+pub fn Model.random(seed: u64) -> Model {
+  var rng = random.new(seed)
+  var reaches: List<ModelReach> = [ModelReach { on: -1, km: 0, bank: "", length: 1 + rng.below(9) }]
+  for _ in 0..rng.below(14) {
+    on = rng.below(reaches.size)
+    top = reaches[on].length
+    is_head =
+      rng.below(5) == 0 and not reaches.any(other => other.on == on and other.bank == "head")
+    bank = if is_head { "head" } else if rng.below(2) == 0 { "left" } else { "right" }
+    km = if is_head { top } else { rng.below(top + 1) }
+    reaches.push(ModelReach { on, km, bank, length: 1 + rng.below(6) })
+  }
+
+  var features = List<ModelFeature>()
+  for _ in 0..rng.below(16) {
+    on = rng.below(reaches.size)
+    km = rng.below(reaches[on].length + 1)
+    kind = kinds[rng.below(3)]
+    if features.any(other => other.kind == "dam" and other.on == on and other.km == km) { continue }
+
+    name = "{features.size}{" Mill".repeat(rng.below(8))}"
+    storage = if kind == "dam" { rng.below(1000) } else { 0 }
+    features.push(ModelFeature { name, kind, on, km, storage })
+  }
+
+  Model { reaches, features }
+}
+
+pub fn Model.basin(self) -> Basin {
+  var rows = "reach,R0,,,,{@reaches[0].length},\n"
+  for number in 1..@reaches.size {
+    reach = @reaches[number]
+    km = if reach.bank == "head" { "" } else { "{reach.km}" }
+    rows += "reach,R{number},R{reach.on},{km},{reach.bank},{reach.length},\n"
+  }
+
+  for feature in @features {
+    storage = if feature.kind == "dam" { "{feature.storage}" } else { "" }
+    rows += "{feature.kind},{feature.name},R{feature.on},{feature.km},,,{storage}\n"
+  }
+
+  basin_of(rows)
+}
+
+// How many km water flows from one feature to another, or none if it never gets there.
+pub fn Model.distance(self, upper: Int, lower: Int) -> Int? {
+  (from, to) = (@features[upper], @features[lower])
+  if from.on == to.on {
+    is_above = (from.km, rank(from.kind), upper) > (to.km, rank(to.kind), lower)
+    return if is_above { from.km - to.km } else { none }
+  }
+
+  var reach = from.on, km = from.km, traveled = 0
+  while reach != to.on {
+    if reach == 0 { return none }
+    traveled += km
+    (reach, km) = (@reaches[reach].on, @reaches[reach].km)
+  }
+
+  if km >= to.km { traveled + km - to.km } else { none }
+}
+
+fn rank(kind: Str) -> Int {
+  kinds.find_where(each => each == kind) else panic("not a kind")
+}
+
+pub fn place_of(basin: Basin, feature: Int) -> Int {
+  basin.places.find_where(place => place.role == :feature(feature)) else panic("it has no place")
 }

@@ -1,0 +1,101 @@
+// Decides where each stream and label goes. The main stem flows down the page, to an outlet at the
+// origin. Each tributary is laid out whole, and then packed against the stream that it enters.
+import ./basin { Basin }
+import ./geometry { Rect }
+import ./lettering { Line }
+import ./listing { Bank, Feature, written }
+import ./packing { Figure, Link, Strip }
+import ./streams { Branch, Stream, Stretch }
+
+// Distances along a stream, in pixels.
+const first_step = 44  // leaves room for the arrow at the mouth
+const symbol_step = 30
+const confluence_step = 24
+
+const max_label_width = 130
+
+pub type Subject = feature | river
+
+// A feature's label is centered on its `place`. A river's name runs along the stretch below it.
+pub data Label { place: Int, subject: Subject, lines: List<Line> }
+
+pub data Layout { links: List<Link>, labels: List<(Label, Rect)>, bounds: Rect }
+
+pub fn lay_out(basin: Basin, main_stem: Stream) -> Layout {
+  var planner = Planner { basin }
+  figure = planner.figure(main_stem, is_upright: true)
+
+  // A stream that enters from the right flows down the page.
+  var labels = List<(Label, Rect)>(), bounds = Rect { left: 0, top: 0, right: 0, bottom: 0 }
+  for plot in figure.turned_plots(:right) {
+    bounds = bounds.union(plot.rect)
+    if plot.label is some(number) { labels.push((planner.labels[number], plot.rect)) }
+  }
+
+  Layout { links: figure.turned_links(:right), labels, bounds }
+}
+
+type Planner { basin: read Basin, labels: List<Label> = [] }
+
+// `is_upright` says whether the stream will end up running up or down the page.
+fn Planner.figure(edit self, stream: Stream, is_upright: Bool) -> Figure {
+  var strip = Strip()
+  for stretch in stream.stretches {
+    name_end = @add_name(edit strip, stretch)
+    for index, step in stretch.steps {
+      distance = if step.branch is none { symbol_step } else { confluence_step }
+      var x = max(strip.length + distance, first_step)
+      if index == stretch.steps.size - 1 { x = max(x, name_end) }
+
+      if step.branch is some(branch) {
+        x = strip.add_tributary(@figure(branch.stream, not is_upright), branch.bank, x)
+      } else if @basin.feature_at(step.place) is some(feature) {
+        x = @add_feature(edit strip, step.place, describe(feature), x, is_upright)
+      }
+
+      strip.extend_to(x, step.place)
+    }
+  }
+
+  strip.finish()
+}
+
+// Returns how far the stretch has to reach to be alongside all of its name.
+fn Planner.add_name(edit self, edit strip: Strip, stretch: Stretch) -> Int {
+  name = stretch.name else return strip.length
+  line = Line(name, :river)
+
+  // The name keeps out of the way of the stretch's first tributary.
+  banks = stretch.steps.filter_map(step => step.branch?.bank)
+  bank = banks.first().map(first => first.opposite()) else Bank.right
+  start = strip.add_label(@labels.size, line.width, line.style.leading, strip.length + 12, bank)
+
+  place = stretch.steps[stretch.steps.size - 1].place
+  @labels.push(Label { place, subject: :river, lines: [line] })
+  start + line.width + 6
+}
+
+// Returns where the feature's symbol goes, which is at `earliest` or above.
+fn Planner.add_feature(
+  edit self,
+  edit strip: Strip,
+  place: Int,
+  take lines: List<Line>,
+  earliest: Int,
+  is_upright: Bool,
+) -> Int {
+  (width, height) = (lettering.width_of(lines), lettering.height_of(lines))
+  (along, across) = if is_upright { (height, width) } else { (width, height) }
+  start = strip.add_label(@labels.size, along, across, earliest - along / 2, :left)
+  @labels.push(Label { place, subject: :feature, lines })
+  start + along / 2
+}
+
+fn describe(feature: Feature) -> List<Line> {
+  is_dam = feature.kind == :dam
+  var detail = "km {written(feature.km)}"
+  if is_dam { detail += " · {written(feature.storage)} hm³" }
+
+  name = lettering.wrapped(feature.name, if is_dam { :strong } else { :plain }, max_label_width)
+  name + [Line(detail, :detail)]
+}
