@@ -1,0 +1,123 @@
+// Draws a layout: its streams, a symbol for each feature, and the labels.
+import markup
+import ./basin { Basin }
+import ./geometry { Point, Rect }
+import ./layout { Label, Layout }
+import ./listing { Kind }
+import ./packing { Link }
+import ./streams
+import ./svg { Color }
+
+pub type Schematic { pub readonly basin: Basin, pub readonly layout: Layout, sizes: List<Int> }
+
+pub fn Schematic.new(take basin: Basin, keeps_empty: Bool) -> Schematic {
+  Schematic {
+    layout: layout.lay_out(basin, streams.straighten(basin, keeps_empty)),
+    sizes: streams.upstream_sizes(basin),
+    basin,
+  }
+}
+
+pub fn Schematic.omitted_reach_count(self) -> Int {
+  drawn = Set.of(@layout.links.map(link => @basin.places[link.place].reach))
+  @basin.reaches.size - drawn.size
+}
+
+pub fn Schematic.draw(self) -> Html {
+  var lines = List<Html>(), marks = List<Html>(), points = Map<Int, Point>()
+  for link in @layout.links {
+    points[link.place] = link.upper
+    width = @line_width(link.place)
+    lines.push(svg.line(link.upper, link.lower, width, :water))
+    if link.is_mouth {
+      lines.push(svg.placed(arrow(width, :water), link.lower, upstream_angle(link)))
+    }
+
+    if @mark(link.place) is some(mark) {
+      marks.push(svg.placed(mark, link.upper, upstream_angle(link)))
+    }
+  }
+
+  labels = @layout.labels.map(((label, rect)) => match label.subject {
+    :feature => feature_label(label, rect, points[label.place])
+    :river => river_label(label, rect)
+  })
+
+  "{lines}{labels}{marks}"
+}
+
+// From 2 at a source to 8 at the outlet.
+fn Schematic.line_width(self, place: Int) -> Int {
+  share = F64(@sizes[place]) / F64(@sizes[0])
+  (2.0 + 6.0 * share.sqrt()).round().to_int() else panic("a basin has some length")
+}
+
+fn Schematic.mark(self, place: Int) -> Html? {
+  if @basin.feature_at(place) is some(feature) { return symbol(feature.kind) }
+  if @basin.places[place].role is :head(some(_)) {
+    return svg.line(Point { x: 0, y: -7 }, Point { x: 0, y: 7 }, 1, :deep_water)  // a new name
+  }
+
+  none
+}
+
+// Symbols are drawn with upstream to the right, and then turned by this.
+fn upstream_angle(link: Link) -> Int {
+  if link.upper.y == link.lower.y {
+    if link.upper.x > link.lower.x { 0 } else { 180 }
+  } else {
+    if link.upper.y > link.lower.y { 90 } else { 270 }
+  }
+}
+
+pub fn symbol(kind: Kind) -> Html {
+  ink = Color.ink.code
+  match kind {
+    :dam => """
+      <path d="M0 -10L19 0L0 10Z" fill="{Color.deep_water.code}"/>
+      <rect x="-3" y="-11" width="5" height="22" fill="{ink}"/>
+      """
+    :gauge => "<circle r='5.5' fill='white' stroke='{Color.gauge.code}' stroke-width='3'/>"
+    :town => "<rect x='-6' y='-6' width='12' height='12' fill='{Color.town.code}' stroke='{ink}'/>"
+  }
+}
+
+// Points at the mouth of a stream, from just above it.
+fn arrow(line_width: Int, color: Color) -> Html {
+  spread = line_width / 2 + 5
+  "<path d='M12 0L27 -{spread}L24 0L27 {spread}Z' fill='{color.code}'/>"
+}
+
+// The lines are aligned toward the symbol at `at`, and a short leader joins them to it.
+fn feature_label(label: Label, rect: Rect, at: Point) -> Html {
+  (x, anchor, leader_end) = if rect.left > at.x {
+    (rect.left, svg.Anchor.start, Point { ..at, x: rect.left - 3 })
+  } else if rect.right < at.x {
+    (rect.right, svg.Anchor.end, Point { ..at, x: rect.right + 3 })
+  } else {
+    (
+      at.x,
+      svg.Anchor.middle,
+      Point { ..at, y: if rect.top > at.y { rect.top } else { rect.bottom } },
+    )
+  }
+
+  var parts: List<Html> = [svg.line(at, leader_end, 1, :faint)], top = rect.top
+  for line in label.lines {
+    parts.push(svg.text(line, x, top, if line.style == :detail { :muted } else { :ink }, anchor))
+    top += line.style.leading
+  }
+
+  "<g class='label'>{parts}</g>\n"
+}
+
+// Beside an upright stream, the name reads up the page.
+fn river_label(label: Label, rect: Rect) -> Html {
+  line = label.lines[0]
+  words = svg.text(line, 0, 0, :deep_water)
+  if rect.width() == line.width {
+    svg.placed(words, Point { x: rect.left, y: rect.top })
+  } else {
+    svg.placed(words, Point { x: rect.left, y: rect.bottom }, 270)
+  }
+}
