@@ -8,9 +8,9 @@ import ./packing { Figure, Link, Strip }
 import ./streams { Branch, Stream, Stretch }
 
 // Distances along a stream, in pixels.
-const first_step = 44  // leaves room for the arrow at the mouth
-const symbol_step = 30
-const confluence_step = 24
+const first_step = 48  // leaves room for the arrow at the mouth
+const symbol_step = 36
+const confluence_step = 30
 
 const max_label_width = 130
 

@@ -6,10 +6,10 @@ import ./geometry { Point, Rect, are_apart }
 import ./listing { Bank }
 
 // How far a stream's line and symbols may spread on each side of its middle.
-pub const channel_radius = 13
+pub const channel_radius = 15
 
 // The space that's kept between things on the same bank.
-const gap = 8
+const gap = 14
 
 // Room that's taken by the label with this number, or else by a stream's channel.
 pub data Plot { rect: Rect, label: Int? }
