@@ -1,0 +1,90 @@
+// The facts on one dam's sheet.
+import ./basin { Basin }
+import ./drainage { passes }
+import ./listing { Km, Storage }
+
+// A place downstream, and how far the dam's water flows to get there.
+pub data Stop { place: Int, distance: Km }
+
+pub data Report {
+  dam: Int,
+  path: List<Int>,        // every place from the dam down to the outlet
+  catchment: List<Bool>,  // whether each place drains through the dam
+  reservoirs: List<Int>,  // the other dams in the catchment
+  upstream_storage: Storage,
+  total_storage: Storage,  // with the dam's own
+}
+
+// Returns the places of the basin's dams.
+pub fn dams(basin: Basin) -> List<Int> {
+  claim every place in 0..basin.places.size {
+    result.count_of(place) == if is_dam(basin, place) { 1 } else { 0 }
+  }
+
+  var found = List<Int>()
+  for place in 0..basin.places.size {
+    if basin.feature_at(place)?.kind == :dam { found.push(place) }
+  }
+
+  found
+}
+
+pub fn Report.new(basin: Basin, dam: Int) -> Report {
+  claim result.total_storage.units == range_list(0, basin.places.size).sum(place => {
+    if passes(basin.drainage.below, place, dam) { cubic_metres(basin, place) } else { 0 }
+  })
+
+  claim result.upstream_storage.units == result.total_storage.units - cubic_metres(basin, dam)
+  claim every place in 0..basin.places.size {
+    result.reservoirs.count_of(place)
+      == if is_dam(basin, place) and place != dam and passes(basin.drainage.below, place, dam) {
+        1
+      } else {
+        0
+      }
+  }
+
+  claim every place in 0..basin.places.size {
+    result.path.has(place) == passes(basin.drainage.below, dam, place)
+  }
+
+  stored = List.filled_by(basin.places.size, place => storage_at(basin, place).units)
+  total_storage = Storage.units(basin.drainage.totals(stored)[dam])
+  catchment = basin.drainage.catchment(dam)
+  Report {
+    dam,
+    path: basin.drainage.path_from(dam),
+    reservoirs: dams(basin).filter(place => catchment[place] and place != dam),
+    catchment,
+    upstream_storage: total_storage - storage_at(basin, dam),
+    total_storage,
+  }
+}
+
+// Returns the features below the dam, nearest first, and then the outlet.
+pub fn Report.chain(self, basin: Basin) -> List<Stop> {
+  claim result.map(stop => stop.place) == @path.filter(place => {
+    place == 0 or (place != @dam and basin.places.get(place)?.role is some(:feature(_)))
+  })
+
+  var stops = List<Stop>(), distance: Km = 0
+  for place in @path {
+    is_listed = place != @dam and basin.feature_at(place) is not none
+    if is_listed or place == 0 { stops.push(Stop { place, distance }) }
+    distance += basin.places[place].run
+  }
+
+  stops
+}
+
+pub fn storage_at(basin: Basin, place: Int) -> Storage { basin.feature_at(place)?.storage else 0 }
+
+spec fn is_dam(basin: Basin, place: Int) -> Bool {
+  basin.places.get(place)?.role is some(:feature(index)) and basin.features.get(index)?.kind == :dam
+}
+
+spec fn cubic_metres(basin: Basin, place: Int) -> Int {
+  some(:feature(index)) = basin.places.get(place)?.role else return 0
+  feature = basin.features.get(index) else return 0
+  feature.storage.units
+}

@@ -1,0 +1,45 @@
+import ./helpers { Model, basin_of, place_of }
+
+test "a cascade's top reservoir is counted once, and a stream that joins below isn't" {
+  basin = basin_of("""
+    reach,A,,,,50,
+    reach,Above,A,10.001,left,5,
+    reach,Below,A,9.999,right,5,
+    dam,Low,A,10,,,0.1
+    dam,Middle,A,20,,,0.2
+    dam,Top,A,30,,,40
+    dam,Side,Above,1,,,800
+    dam,Apart,Below,1,,,16000
+    """)
+
+  low = Report(basin, place_of(basin, 0))
+  expect low.upstream_storage == 840.2 and low.total_storage == 840.3
+  expect low.chain(basin) == [Stop { place: 0, distance: 10 }]
+}
+
+test "each dam's report agrees with the rows" (seed: u64) {
+  model = Model.random(seed)
+  basin = model.basin()
+  for dam, row in model.features {
+    if row.kind != "dam" { continue }
+
+    var above = List<Int>(), below = List<Stop>(), storage = 0
+    for other, feature in model.features {
+      place = place_of(basin, other)
+      if model.distance(dam, other) is some(km) { below.push(Stop { place, distance: Km(km) }) }
+      if feature.kind == "dam" and model.distance(other, dam) is not none {
+        above.push(place)
+        storage += feature.storage
+      }
+    }
+
+    report = Report(basin, place_of(basin, dam))
+    expect report.reservoirs.sorted() == above.sorted()
+    expect report.upstream_storage == Storage(storage)
+    expect report.total_storage == Storage(storage + row.storage)
+
+    chain = report.chain(basin)
+    expect chain.size == below.size + 1 and below.all(stop => chain.has(stop))
+    expect chain.map(stop => stop.distance).is_sorted()
+  }
+}
