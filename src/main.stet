@@ -4,7 +4,9 @@ import system
 import ./basin { Basin }
 import ./listing
 import ./page
+import ./report
 import ./schematic { Schematic }
+import ./sheet
 
 // Draws a river system as a schematic of its dams, gauges and towns.
 data Options {
@@ -13,9 +15,12 @@ data Options {
 }
 
 type Command =
-  | basin(list: cli.File)  // print the basin as SVG
+  | basin(list: cli.File)             // print the basin as SVG
+  | sheet(list: cli.File, dam: Text)  // print one dam's sheet as SVG
 
 Options is cli.Cli { command as "COMMAND" }
+
+data NoSuchDam { id: Text }
 
 fn load(list: cli.File, options: Options) -> Schematic {
   Schematic(Basin(listing.parse(io.read_text(list.path()))), options.all_streams)
@@ -24,6 +29,11 @@ fn load(list: cli.File, options: Options) -> Schematic {
 fn run(options: Options) {
   match options.command {
     :basin(list) => io.write_stdout(page.basin_page(load(list, options)))
+    :sheet(list, id) => {
+      drawing = load(list, options)
+      dam = report.find_dam(drawing.basin, id) else fail NoSuchDam { id }
+      io.write_stdout(sheet.dam_sheet(drawing, dam))
+    }
   }
 }
 
@@ -36,6 +46,7 @@ fn main() -> u8 {
   run(options) catch e {
     return match e {
       listing.Problem(problem) => complain(1, "line {problem.line}: {problem.message}")
+      NoSuchDam(dam) => complain(1, "there is no dam \"{dam.id}\". If it has an id, give that")
       io.Error(failure) => complain(2, "{failure}")
     }
   }

@@ -43,3 +43,29 @@ test "a mistake in the list exits with 1, and a missing file with 2" with scenar
       == CommandResult { exit_code: 2, stderr: "dams: \"x\": no such file or folder\n" }
   })
 }
+
+// The words of a picture, in the order that they're drawn.
+fn words(picture: Str) -> Text {
+  picture.split_text("</text>").filter_map(part => part.cut_last('>').1).join("|")
+}
+
+test "a sheet lists the chain downstream and totals the storage upstream" with scenarios {
+  with_tool(() => {
+    low = words(run_command("sheet rivers.csv low").stdout)
+    expect low.contains("|1 reservoir upstream|2.5|This dam&#39;s own|100|Total|102.5|")
+    expect low.contains("|Reservoirs upstream|hm³|High|Wren|2.5|")
+
+    high = words(run_command("sheet rivers.csv High").stdout)
+    expect high.contains("from the dam|Low|Alder|14|Ely &amp; &lt;Soham&gt;|Alder|29|Outlet|34|")
+    expect high.contains("|0 reservoirs upstream|0|")
+  })
+}
+
+test "only a dam has a sheet" with scenarios {
+  with_tool(() => {
+    expect run_command("sheet rivers.csv Wren") == CommandResult {
+      exit_code: 1,
+      stderr: "dams: there is no dam \"Wren\". If it has an id, give that\n",
+    }
+  })
+}

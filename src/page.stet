@@ -3,11 +3,22 @@ import markup
 import ./geometry { Point }
 import ./lettering { Line }
 import ./listing { Kind, written }
-import ./schematic { Schematic }
+import ./schematic { Schematic, Tone }
 import ./svg
 
 const margin = 32
 const body_top = 156
+
+pub data Page {
+  title: Text,
+  subtitle: Text,
+  tones: List<Tone>,
+  chosen: Int? = none,
+  panel: Panel = Panel { content: "", width: 0, height: 0 },
+}
+
+// This goes to the left of the schematic.
+pub data Panel { content: Html, width: Int, height: Int }
 
 pub fn basin_page(schematic: Schematic) -> Text {
   features = schematic.basin.features
@@ -16,35 +27,45 @@ pub fn basin_page(schematic: Schematic) -> Text {
   })
 
   storage = written(features.sum(feature => feature.storage))
-  title = Line("{schematic.basin.reach_at(0).name} basin", :title)
-  subtitle = Line("{counts.join(" · ")} · {storage} hm³ of storage", :plain)
+  Page {
+    title: "{schematic.basin.reach_at(0).name} basin",
+    subtitle: "{counts.join(" · ")} · {storage} hm³ of storage",
+    tones: List.filled(schematic.basin.places.size, Tone.ordinary),
+  }.draw(schematic)
+}
+
+pub fn Page.draw(self, schematic: Schematic) -> Text {
+  (title, subtitle) = (Line(@title, :title), Line(@subtitle, :plain))
   notes = footnotes(schematic)
-  (key, key_width) = key_row()
+  (key, key_width) = key_row(has_tones: @chosen is not none)
 
   bounds = schematic.layout.bounds
-  width = max(max(bounds.width(), key_width), lettering.width_of(notes + [title, subtitle]))
+  body_width = @panel.width + bounds.width()
+  width = max(max(body_width, key_width), lettering.width_of(notes + [title, subtitle]))
   origin = Point {
-    x: margin + (width - bounds.width()) / 2 - bounds.left,
+    x: margin + @panel.width + (width - body_width) / 2 - bounds.left,
     y: body_top - bounds.top,
   }
 
+  body_bottom = max(origin.y, body_top + @panel.height) + 36
   var parts: List<Html> = [
     svg.text(title, margin, margin, :ink),
     svg.text(subtitle, margin, margin + 32, :muted),
     svg.placed(key, Point { x: margin, y: margin + 76 }),
     rule(body_top - 26, width),
-    svg.placed(schematic.draw(), origin),
+    svg.placed(@panel.content, Point { x: margin, y: body_top }),
+    svg.placed(schematic.draw(@tones, @chosen), origin),
     svg.text(Line("outlet", :detail), origin.x, origin.y + 8, :muted, :middle),
-    rule(origin.y + 36, width),
+    rule(body_bottom, width),
   ]
 
-  var top = origin.y + 46
+  var top = body_bottom + 10
   for note in notes {
     parts.push(svg.text(note, margin, top, :muted))
     top += note.style.leading
   }
 
-  svg.document(title.text, width + 2 * margin, top + margin, parts)
+  svg.document(@title, width + 2 * margin, top + margin, parts)
 }
 
 fn rule(y: Int, width: Int) -> Html {
@@ -52,17 +73,31 @@ fn rule(y: Int, width: Int) -> Html {
 }
 
 // Returns the key, centered on the x axis, and its width.
-fn key_row() -> (Html, Int) {
+fn key_row(has_tones: Bool) -> (Html, Int) {
+  var entries: List<(Html, Text)> = [
+    (svg.placed(schematic.symbol(:dam), Point { x: 0, y: 6 }, 270), "dam and reservoir"),
+    (schematic.symbol(:gauge), "gauge"),
+    (schematic.symbol(:town), "town"),
+  ]
+
+  if has_tones {
+    entries.push((swatch(:upstream), "drains to this dam"))
+    entries.push((swatch(:downstream), "downstream of it"))
+  }
+
   var parts = List<Html>(), x = 0
-  for kind in Kind.all.reversed() {
-    meaning =
-      Line(if kind == :dam { "dam, with its reservoir upstream" } else { kind.name }, :plain)
-    parts.push(svg.placed(schematic.symbol(kind), Point { x: x + 11, y: 0 }, 270))
+  for (sample, words) in entries {
+    meaning = Line(words, :plain)
+    parts.push(svg.placed(sample, Point { x: x + 11, y: 0 }))
     parts.push(svg.text(meaning, x + 28, -7, :ink))
     x += meaning.width + 48
   }
 
   ("{parts}", x)
+}
+
+fn swatch(tone: Tone) -> Html {
+  svg.line(Point { x: -8, y: 0 }, Point { x: 8, y: 0 }, 5, tone.water)
 }
 
 fn footnotes(schematic: Schematic) -> List<Line> {

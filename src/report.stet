@@ -1,7 +1,8 @@
 // The facts on one dam's sheet.
+import unicode
 import ./basin { Basin }
 import ./drainage { passes }
-import ./listing { Km, Storage }
+import ./listing { Feature, Km, Storage }
 
 // A place downstream, and how far the dam's water flows to get there.
 pub data Stop { place: Int, distance: Km }
@@ -27,6 +28,15 @@ pub fn dams(basin: Basin) -> List<Int> {
   }
 
   found
+}
+
+pub fn find_dam(basin: Basin, id: Str) -> Int? {
+  key = unicode.name_key(id)
+  dams(basin).first_where(place => unicode.name_key(dam_at(basin, place).id) == key)
+}
+
+pub fn dam_at(basin: Basin, place: Int) -> read Feature {
+  basin.feature_at(place) else panic("a dam's place has a feature")
 }
 
 pub fn Report.new(basin: Basin, dam: Int) -> Report {

@@ -23,27 +23,46 @@ pub fn Schematic.omitted_reach_count(self) -> Int {
   @basin.reaches.size - drawn.size
 }
 
-pub fn Schematic.draw(self) -> Html {
-  var lines = List<Html>(), marks = List<Html>(), points = Map<Int, Point>()
-  for link in @layout.links {
+// How a place is shown, with the line just below it. Later tones are painted over earlier ones.
+pub table Tone | water: Color | ink: Color | extra_width: Int {
+  elsewhere    | :pale_water  | :faint     | 0
+  ordinary     | :water       | :ink       | 0
+  upstream     | :water       | :ink       | 1
+  downstream   | :alarm       | :alarm     | 2
+}
+
+// `tones` has one for each place of the basin. The place that's `chosen` gets a halo.
+pub fn Schematic.draw(self, tones: [Tone], chosen: Int?) -> Html {
+  var halo: Html = "", lines = List<Html>(), marks = List<Html>(), points = Map<Int, Point>()
+  for link in @layout.links.sorted_by(link => Int(tones[link.place])) {
+    tone = tones[link.place]
     points[link.place] = link.upper
-    width = @line_width(link.place)
-    lines.push(svg.line(link.upper, link.lower, width, :water))
+    width = @line_width(link.place) + tone.extra_width
+    lines.push(svg.line(link.upper, link.lower, width, tone.water))
     if link.is_mouth {
-      lines.push(svg.placed(arrow(width, :water), link.lower, upstream_angle(link)))
+      lines.push(svg.placed(arrow(width, tone.water), link.lower, upstream_angle(link)))
     }
 
     if @mark(link.place) is some(mark) {
-      marks.push(svg.placed(mark, link.upper, upstream_angle(link)))
+      shown: Html = if tone == :elsewhere { "<g opacity='0.4'>{mark}</g>" } else { mark }
+      marks.push(svg.placed(shown, link.upper, upstream_angle(link)))
+    }
+
+    if link.place == chosen {
+      halo = svg.placed(
+        "<circle cx='5' r='18' fill='{Color.halo.code}'/>",
+        link.upper,
+        upstream_angle(link),
+      )
     }
   }
 
   labels = @layout.labels.map(((label, rect)) => match label.subject {
-    :feature => feature_label(label, rect, points[label.place])
+    :feature => feature_label(label, rect, points[label.place], tones[label.place])
     :river => river_label(label, rect)
   })
 
-  "{lines}{labels}{marks}"
+  "{halo}<g class='streams'>\n{lines}</g>\n{labels}{marks}"
 }
 
 // From 2 at a source to 8 at the outlet.
@@ -84,12 +103,12 @@ pub fn symbol(kind: Kind) -> Html {
 
 // Points at the mouth of a stream, from just above it.
 fn arrow(line_width: Int, color: Color) -> Html {
-  spread = line_width / 2 + 5
+  spread = line_width * 2 / 3 + 5
   "<path d='M12 0L27 -{spread}L24 0L27 {spread}Z' fill='{color.code}'/>"
 }
 
 // The lines are aligned toward the symbol at `at`, and a short leader joins them to it.
-fn feature_label(label: Label, rect: Rect, at: Point) -> Html {
+fn feature_label(label: Label, rect: Rect, at: Point, tone: Tone) -> Html {
   (x, anchor, leader_end) = if rect.left > at.x {
     (rect.left, svg.Anchor.start, Point { ..at, x: rect.left - 3 })
   } else if rect.right < at.x {
@@ -102,9 +121,11 @@ fn feature_label(label: Label, rect: Rect, at: Point) -> Html {
     )
   }
 
-  var parts: List<Html> = [svg.line(at, leader_end, 1, :faint)], top = rect.top
+  leader_start = Point { x: (at.x + leader_end.x) / 2, y: (at.y + leader_end.y) / 2 }
+  var parts: List<Html> = [svg.line(leader_start, leader_end, 1, :faint)], top = rect.top
   for line in label.lines {
-    parts.push(svg.text(line, x, top, if line.style == :detail { :muted } else { :ink }, anchor))
+    color = if line.style == :detail and tone != :elsewhere { Color.muted } else { tone.ink }
+    parts.push(svg.text(line, x, top, color, anchor))
     top += line.style.leading
   }
 

@@ -13,6 +13,8 @@ pub table Color | code: Str {
   pale_water    | "#c5d6e2"
   gauge         | "#1d8a62"
   town          | "#e5a02e"
+  alarm         | "#c9372c"
+  halo          | "#ffe9a0"
 }
 
 pub type Anchor = start | middle | end

@@ -1,0 +1,133 @@
+// One dam's sheet: the basin with its chain downstream highlighted, beside tables of that chain and
+// of the storage upstream.
+import markup
+import ./basin { Basin }
+import ./geometry { Point }
+import ./lettering { Line, Style }
+import ./listing { Feature, Kind, written }
+import ./page { Page, Panel }
+import ./report { Report, dam_at, storage_at }
+import ./schematic { Schematic, Tone }
+import ./svg { Color }
+
+const min_table_width = 270
+const max_name_width = 190
+const indent = 22  // for a row's symbol
+
+pub fn dam_sheet(drawing: Schematic, dam: Int) -> Text {
+  basin = drawing.basin
+  facts = Report(basin, dam)
+  feature = dam_at(basin, dam)
+  Page {
+    title: full_name(feature),
+    subtitle: "{basin.reach_at(dam).name}, km {written(feature.km)} · {basin.reach_at(0).name} basin",
+    tones: tones(facts),
+    chosen: dam,
+    panel: panel([
+      storage_table(basin, facts),
+      chain_table(basin, facts),
+      reservoir_table(basin, facts),
+    ]),
+  }.draw(drawing)
+}
+
+fn full_name(feature: Feature) -> Text {
+  if feature.id == feature.name { feature.name } else { "{feature.name} ({feature.id})" }
+}
+
+fn tones(facts: Report) -> List<Tone> {
+  claim result.size == facts.catchment.size
+  claim every place in 0..result.size { (result[place] == :downstream) == facts.path.has(place) }
+
+  var by_place =
+    facts.catchment.map(is_inside => if is_inside { Tone.upstream } else { Tone.elsewhere })
+  for place in facts.path { by_place[place] = :downstream }
+  by_place
+}
+
+data Table { heading: Text, unit: Text, color: Color, rows: List<Row> }
+data Row { kind: Kind?, lines: List<Line>, amount: Line }
+
+fn Row.new(name: Str, amount: Str, style: Style = :plain) -> Row {
+  Row {
+    kind: none,
+    lines: lettering.wrapped(name, style, max_name_width),
+    amount: Line(amount, style),
+  }
+}
+
+fn place_row(basin: Basin, place: Int, amount: Str) -> Row {
+  feature = basin.feature_at(place) else return Row("Outlet", amount)
+  var row = Row(full_name(feature), amount)
+  row.kind = feature.kind
+  row.lines.push(Line(basin.reach_at(place).name, :detail))
+  row
+}
+
+fn storage_table(basin: Basin, facts: Report) -> Table {
+  count = facts.reservoirs.size.with_noun("reservoir", "reservoirs")
+  Table {
+    heading: "Storage",
+    unit: "hm³",
+    color: :ink,
+    rows: [
+      Row("{count} upstream", written(facts.upstream_storage)),
+      Row("This dam's own", written(storage_at(basin, facts.dam))),
+      Row("Total", written(facts.total_storage), :strong),
+    ],
+  }
+}
+
+fn chain_table(basin: Basin, facts: Report) -> Table {
+  rows = facts.chain(basin).map(stop => place_row(basin, stop.place, written(stop.distance)))
+  Table { heading: "Chain downstream", unit: "km from the dam", color: :alarm, rows }
+}
+
+fn reservoir_table(basin: Basin, facts: Report) -> Table {
+  largest_first = facts.reservoirs.sorted_by(place => -storage_at(basin, place).units)
+  var rows = largest_first.map(place => place_row(basin, place, written(storage_at(basin, place))))
+  if rows.is_empty() { rows.push(Row("None", "0")) }
+  Table { heading: "Reservoirs upstream", unit: "hm³", color: :deep_water, rows }
+}
+
+fn panel(tables: [Table]) -> Panel {
+  var width = min_table_width
+  for shown in tables {
+    for row in shown.rows {
+      width = max(width, indent + lettering.width_of(row.lines) + 12 + row.amount.width)
+    }
+  }
+
+  var parts = List<Html>(), top = 0
+  for shown in tables {
+    parts.push(svg.text(Line(shown.heading, :strong), 0, top, shown.color))
+    parts.push(svg.text(Line(shown.unit, :detail), width, top + 1, :muted, :end))
+    parts.push(
+      svg.line(Point { x: 0, y: top + 19 }, Point { x: width, y: top + 19 }, 2, shown.color)
+    )
+    top += 28
+    for row in shown.rows {
+      parts.push(row.draw(top, width))
+      top += lettering.height_of(row.lines) + 6
+    }
+
+    top += 22
+  }
+
+  Panel { content: "<g class='tables'>{parts}</g>", width: width + 48, height: top }
+}
+
+fn Row.draw(self, top: Int, width: Int) -> Html {
+  var parts = List<Html>(), y = top
+  if @kind is some(kind) {
+    small: Html = "<g transform='scale(0.7)'>{schematic.symbol(kind)}</g>"
+    parts.push(svg.placed(small, Point { x: 8, y: top + 13 }, 270))
+  }
+
+  for line in @lines {
+    parts.push(svg.text(line, indent, y, if line.style == :detail { :muted } else { :ink }))
+    y += line.style.leading
+  }
+
+  "{parts}{svg.text(@amount, width, top, :ink, :end)}"
+}
