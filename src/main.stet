@@ -2,6 +2,7 @@ import cli
 import io
 import system
 import ./basin { Basin }
+import ./folder
 import ./listing
 import ./page
 import ./report
@@ -15,8 +16,9 @@ data Options {
 }
 
 type Command =
-  | basin(list: cli.File)             // print the basin as SVG
-  | sheet(list: cli.File, dam: Text)  // print one dam's sheet as SVG
+  | save(list: cli.File, folder: cli.File)  // save the basin and every dam's sheet
+  | basin(list: cli.File)                   // print the basin as SVG
+  | sheet(list: cli.File, dam: Text)        // print one dam's sheet as SVG
 
 Options is cli.Cli { command as "COMMAND" }
 
@@ -28,6 +30,13 @@ fn load(list: cli.File, options: Options) -> Schematic {
 
 fn run(options: Options) {
   match options.command {
+    :save(list, out) => {
+      saved = folder.save_all(load(list, options), out.path())
+      Console.print("saved the basin and {saved.sheet_count.with_noun("sheet", "sheets")}")
+      for name in saved.strays {
+        io.print_error("dams: {name} isn't for any dam in this list, and may be out of date")
+      }
+    }
     :basin(list) => io.write_stdout(page.basin_page(load(list, options)))
     :sheet(list, id) => {
       drawing = load(list, options)

@@ -1,5 +1,5 @@
 // These run the real main on a simulated machine.
-import server/scenarios { CommandResult, run_command, write_file }
+import server/scenarios { CommandResult, read_file, run_command, write_file }
 
 const rivers = """
   kind,name,on,km,bank,length_km,storage_hm3
@@ -67,5 +67,43 @@ test "only a dam has a sheet" with scenarios {
       exit_code: 1,
       stderr: "dams: there is no dam \"Wren\". If it has an id, give that\n",
     }
+  })
+}
+
+test "save writes what basin and sheet print" with scenarios {
+  with_tool(() => {
+    expect run_command("save rivers.csv out")
+      == CommandResult { stdout: "saved the basin and 2 sheets\n" }
+    expect read_file("out/basin.svg") == run_command("basin rivers.csv").stdout
+    expect read_file("out/dam-low.svg") == run_command("sheet rivers.csv Low").stdout
+    expect read_file("out/dam-high.svg") == run_command("sheet rivers.csv High").stdout
+  })
+}
+
+test "save points out a sheet whose dam has left the list, and keeps it" with scenarios {
+  with_tool(() => {
+    _ = run_command("save rivers.csv out")
+    write_file("rivers.csv", rivers.replace("High", "Top"))
+    expect run_command("save rivers.csv out").stderr
+      == "dams: dam-high.svg isn't for any dam in this list, and may be out of date\n"
+    expect read_file("out/dam-high.svg") is not none
+  })
+}
+
+test "rows with one name are told apart by their ids" with scenarios {
+  with_tool(() => {
+    write_file(
+      "ids.csv",
+      """
+        kind,id,name,on,km,bank,length_km,storage_hm3
+        reach,A1,Alder,,,,10,
+        reach,A2,Alder,A1,,head,10,
+        dam,D1,Mill,A1,5,,,1
+        dam,D2,Mill,A2,5,,,2
+        """,
+    )
+
+    expect words(run_command("basin ids.csv").stdout).count("|Alder|") == 1
+    expect words(run_command("sheet ids.csv d2").stdout).contains("|Mill (D1)|Alder|10|Outlet|15|")
   })
 }

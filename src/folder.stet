@@ -1,0 +1,66 @@
+// Saves the basin and every dam's sheet in one folder.
+import io
+import unicode
+import ./page
+import ./report
+import ./schematic { Schematic }
+import ./sheet
+
+const sheet_prefix = "dam-"
+const max_stem_bytes = 120  // well within what file systems allow
+
+// `strays` are the sheets in the folder that aren't for any dam in the list.
+pub data Saved { sheet_count: Int, strays: List<Text> }
+
+pub fn save_all(drawing: Schematic, folder: Path) -> Saved {
+  basin = drawing.basin
+  dams = report.dams(basin).sorted_by(dam => report.dam_at(basin, dam).line)
+  names = file_names(dams.map(dam => copy report.dam_at(basin, dam).id))
+
+  io.make_folders(folder)
+  io.save("{folder}/basin.svg", page.basin_page(drawing))
+  for index, dam in dams {
+    io.save("{folder}/{names[index]}", sheet.dam_sheet(drawing, dam))
+  }
+
+  current = Set.of(names)
+  strays = io.list_names(folder).filter(name => {
+    name.starts_with(sheet_prefix) and name.ends_with(".svg") and not current.has(name)
+  })
+
+  Saved { sheet_count: dams.size, strays }
+}
+
+fn file_names(ids: [Text]) -> List<Text> {
+  // No dam's sheet replaces another's.
+  claim result.size == ids.size
+  claim every i in 0..result.size {
+    every j in 0..i { result[i] != result[j] }
+  }
+
+  var names = List<Text>()
+  for id in ids {
+    stem = sheet_prefix + slug(id)
+    var name = "{stem}.svg", number = 1
+    while names.has(name) {
+      number += 1
+      name = "{stem}_{number}.svg"
+    }
+
+    names.push(name)
+  }
+
+  names
+}
+
+// Case is folded, since many file systems ignore it.
+fn slug(id: Str) -> Text {
+  key = unicode.name_key(id)
+  words = unicode.split_where(key, c => not (unicode.is_letter(c) or unicode.is_digit(c)))
+  words.filter(word => not word.is_empty()).join("-").first_bytes(max_stem_bytes)
+}
+
+expect file_names(["St. Mary's", "st mary s", "../Émosson", "?"])
+  == ["dam-st-mary-s.svg", "dam-st-mary-s_2.svg", "dam-émosson.svg", "dam-.svg"]
+
+expect slug("é".repeat(200)).size == 120
