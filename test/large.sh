@@ -1,0 +1,23 @@
+#!/bin/sh
+# Draws basins of 10,000 reaches, each with a dam that stores 1 hm³, in three extreme shapes.
+set -e
+
+# Reach n enters reach $1 at km $2.
+check_shape() {
+  awk "BEGIN {
+    print \"kind,name,on,km,bank,length_km,storage_hm3\nreach,r0,,,,10,\ndam,d0,r0,0,,,1\"
+    for (n = 1; n < 10000; n++) {
+      printf \"reach,r%d,r%d,%.3f,%s,10,\n\", n, $1, $2, n % 2 ? \"left\" : \"right\"
+      printf \"dam,d%d,r%d,1,,,1\n\", n, n
+    }
+  }" > list.csv
+
+  "$PROGRAM" sheet list.csv d0 > sheet.svg
+  grep -q '>9,999 reservoirs upstream<' sheet.svg
+  grep -q '>10,000<' sheet.svg
+  test "$(grep -c "class='label'" sheet.svg)" = 10000
+}
+
+check_shape 0 'n / 1000'                 # all on one river
+check_shape 'n - 1' 5                    # each on the one before
+check_shape '(n - 1) / 2' '3 + n % 2'    # two on each
