@@ -89,7 +89,7 @@ pub fn Strip.finish(self) -> Figure {
   channel = Rect {
     left: channel_radius,
     top: -channel_radius,
-    right: @length,
+    right: @length + channel_radius,  // so that two sources never look joined
     bottom: channel_radius,
   }
 

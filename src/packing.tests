@@ -25,7 +25,7 @@ test "a short tributary nests inside a long one's branch, and a long one goes ro
   var strip = Strip()
   expect strip.add_tributary(long.finish(), :left, 40) == 44
   expect strip.add_tributary(bare_stream(100), :left, 40) == 88
-  expect strip.add_tributary(bare_stream(250), :left, 88) == 373
+  expect strip.add_tributary(bare_stream(250), :left, 88) == 388
 }
 
 test "a branch that points downstream keeps clear of the river below" {
@@ -33,5 +33,5 @@ test "a branch that points downstream keeps clear of the river below" {
   long.extend_to(long.add_tributary(bare_stream(300), :left, 200), place: 0)
 
   var strip = Strip()
-  expect strip.add_tributary(long.finish(), :left, 40) == 329
+  expect strip.add_tributary(long.finish(), :left, 40) == 344
 }
