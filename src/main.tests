@@ -107,3 +107,14 @@ test "rows with one name are told apart by their ids" with scenarios {
     expect words(run_command("sheet ids.csv d2").stdout).contains("|Mill (D1)|Alder|10|Outlet|15|")
   })
 }
+
+test "a damaged list is either refused or drawn" (position: u16, insertion: Text) {
+  at = Int(position) % rivers.size
+  damaged = "{rivers[..at]}{insertion}{rivers[at + 1..]}"
+  river_system = Basin(listing.parse(damaged)) catch listing.Problem(_) { return }
+
+  drawing = Schematic(river_system, keeps_empty: true)
+  for dam in report.dams(drawing.basin) {
+    expect sheet.dam_sheet(drawing, dam).ends_with("</svg>\n")
+  }
+}
