@@ -21,3 +21,16 @@
 5. A dam's sheet shows everything that its water passes on the way out, in order, and nothing else.
 6. The larger arm of each confluence runs straight, and the other turns off at a right angle.
 7. No label covers another label or a stream, and no two streams cross.
+
+## Other rules
+- Names and ids are compared without regard to case. Two rows of one kind with the same id are
+  refused, so that a repeated row can't count a reservoir twice.
+- A dam needs a storage, even if it's 0, and a cell that doesn't apply to its row has to be blank.
+- Numbers are exact, with up to 3 decimals for km and 6 for storage. More are refused, not rounded.
+- The basin is named after the reach at its outlet.
+- A reach is drawn whole or not at all, so an empty upper river still shows where a larger tributary
+  joins it. The main stem is drawn up to its source even if it's empty.
+- A reach that's alone in entering at the very top of another runs straight on, whatever its bank.
+- Adjoining reaches with one name are labeled as one river.
+- Dams whose file names would be the same get `_2`, `_3` and so on, in the order of their rows.
+- `save` replaces its own files and removes none. It warns of a `dam-*.svg` that's for no listed dam.
