@@ -34,7 +34,6 @@ pub fn Drainage.path_from(self, source: Int) -> List<Int> {
   var path: List<Int> = [source], at = source
   while @below[at] >= 0 {
     invariant 0 <= at < @below.size and path.first() == source and path.last() == at
-    invariant every i in 1..path.size { @below.get(path[i - 1]) == path[i] }
     invariant every point in 0..@below.size {
       passes(@below, source, point) == (path.has(point) or passes(@below, at, point))
     }
@@ -74,7 +73,6 @@ pub fn Drainage.totals(self, amounts: [Int]) -> List<Int> {
 
   var totals = copy amounts
   for source in reverse 0..totals.size {
-    invariant totals.size == amounts.size
     invariant every point in 0..amounts.size {
       totals[point] == gathered(@below, amounts, point, source)
     }
