@@ -43,8 +43,8 @@ Every sheet shows the whole basin, so 500 dams on 2,000 reaches take about 4 sec
 Proved, for any river network once the rows have been joined into one:
 - A dam's total adds up its own storage and that of each place upstream exactly once, and nothing
   else. Each dam above it is in its list of reservoirs once.
-- A dam's chain has just the features that its water passes and the outlet, and just the places on
-  that path are marked as downstream. The path is found in the order that the water flows.
+- A dam's chain has just the features that its water passes and the outlet, in the order that the
+  water flows. Just the places on that path are marked as downstream.
 - A place with anything listed at or above it is marked as one that has to be drawn.
 - Of a confluence's two arms, the one that's chosen to run straight is at least as large, and the
   one on the left stays on the left. Turning a tributary into place puts it on the bank that was

@@ -58,6 +58,10 @@ pub fn Report.new(basin: Basin, dam: Int) -> Report {
     result.path.has(place) == passes(basin.drainage.below, dam, place)
   }
 
+  claim every i in 1..result.path.size {
+    basin.drainage.below.get(result.path[i - 1]) == result.path[i]
+  }
+
   stored = List.filled_by(basin.places.size, place => storage_at(basin, place).units)
   total_storage = Storage.units(basin.drainage.totals(stored)[dam])
   catchment = basin.drainage.catchment(dam)
