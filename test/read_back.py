@@ -3,100 +3,77 @@
 import itertools
 import os
 import random
-import re
 import subprocess
-from xml.etree import ElementTree
+
+import model
+from picture import Picture, words
 
 
-def make_basin(rng):
-    """Returns the rows, each dam's storage, and each feature's address: the (km, bank) of each
-    turn on the way up to it from the outlet, and then its own km. No two kms are the same."""
-    kms = iter(rng.sample(range(1, 1000), 100))
-    rows = ["kind,name,on,km,bank,length_km,storage_hm3", "reach,r0,,,,1000,"]
-    turns, addresses, storage = {"r0": []}, {}, {}
-    for number in range(1, 40):
-        on, km, bank = rng.choice(list(turns)), next(kms), rng.choice(["left", "right"])
-        turns[f"r{number}"] = turns[on] + [(km, bank)]
-        rows.append(f"reach,r{number},{on},{km},{bank},1000,")
-    for number in range(45):
-        on, km, kind = rng.choice(list(turns)), next(kms), ["dam", "gauge", "town"][number % 3]
-        name = f"{kind}{number}"
-        addresses[name] = turns[on] + [(km, None)]
-        if kind == "dam":
-            storage[name] = 2 ** len(storage)  # so that a total says just which dams are in it
-        rows.append(f"{kind},{name},{on},{km},,,{storage.get(name, '')}")
-    return rows, storage, addresses
+def written(amount):
+    return f"{amount:,.6f}".rstrip("0").rstrip(".")
 
 
-def listed_relation(a, b):
-    """Where address a lies from address b."""
-    (a_km, a_bank), (b_km, b_bank) = next(pair for pair in zip(a, b) if pair[0] != pair[1])
-    if a_km < b_km:
-        return a_bank or "below"
-    return {None: "above", "left": "right", "right": "left"}[b_bank]
+def check_banks_and_order(basin, picture):
+    for a, b in itertools.permutations(basin.features, 2):
+        assert picture.relation(a.name, b.name) == model.relation(a, b), (a.name, b.name)
 
 
-def end(line, which):
-    return int(line.get(f"x{which}")), int(line.get(f"y{which}"))
+def check_labels(basin, picture):
+    details = {feature.name: f"km {written(feature.km)}" for feature in basin.features}
+    for dam in basin.dams:
+        details[dam.name] += f" · {written(dam.storage)} hm³"
+    assert picture.details == details
 
 
-class Picture:
-    def __init__(self, path):
-        root = ElementTree.parse(path).getroot()
-        lines = root.findall(".//*[@class='streams']/{*}line")
-        self.below = {end(line, 1): end(line, 2) for line in lines}
-        self.red = {end(line, 1) for line in lines if line.get("stroke") == "#c9372c"}
-        self.cells = [text.text for text in root.findall(".//*[@class='tables']//{*}text")]
-        self.points = {}
-        for label in root.findall(".//*[@class='label']"):
-            x, y = end(label.find("{*}line"), 1)
-            [point] = [p for p in self.below if abs(p[0] - x) + abs(p[1] - y) <= 8]
-            self.points[label.find(".//{*}text").text] = point
-
-    def route(self, name):
-        points = [self.points[name]]
-        while points[-1] != (0, 0):
-            points.append(self.below[points[-1]])
-        return points
-
-    def relation(self, a, b):
-        """Where feature a is drawn from feature b."""
-        from_a, from_b = self.route(a), self.route(b)
-        meeting = next(point for point in from_a if point in from_b)
-        if meeting in (from_a[0], from_b[0]):
-            return "below" if meeting == from_a[0] else "above"
-        (ax, ay), (bx, by) = (route[route.index(meeting) - 1] for route in (from_a, from_b))
-        flow_x, flow_y = meeting[0] - bx, meeting[1] - by
-        left_x, left_y = flow_y, -flow_x  # facing down the page, your left is its right
-        side = (ax - meeting[0]) * left_x + (ay - meeting[1]) * left_y
-        return "left" if side > 0 else "right" if side < 0 else "head on"
+def check_highlights(dam, sheet):
+    assert sheet.red == set(sheet.route(dam.name)[:-1]), dam.name
 
 
-for seed in range(6):
-    rows, storage, addresses = make_basin(random.Random(seed))
+def check_tables(basin, dam, sheet):
+    above = [other for other in basin.lying("above", dam) if other.kind == "dam"]
+    upstream = sum(other.storage for other in above)
+    cells = ["Storage", "hm³"]
+    cells += [f"{len(above)} reservoir{'s' * (len(above) != 1)} upstream", written(upstream)]
+    cells += ["This dam's own", written(dam.storage), "Total", written(upstream + dam.storage)]
+
+    # The nearer a feature is to the dam, the more of the chain lies below it.
+    cells += ["Chain downstream", "km from the dam"]
+    for stop in sorted(basin.lying("below", dam), key=lambda f: -len(basin.lying("below", f))):
+        cells += [stop.name, stop.on.name, written(dam.km_to_outlet() - stop.km_to_outlet())]
+    cells += ["Outlet", written(dam.km_to_outlet())]
+
+    cells += ["Reservoirs upstream", "hm³"]
+    for other in sorted(above, key=lambda other: -other.storage):
+        cells += [other.name, other.on.name, written(other.storage)]
+    if not above:
+        cells += ["None", "0"]
+
+    # They're compared as one text, since a long name is wrapped.
+    assert " ".join(words(sheet.tables)) == " ".join(cells), (dam.name, words(sheet.tables), cells)
+
+
+def check(basin, folder, all_streams):
     with open("list.csv", "w") as file:
-        file.write("\n".join(rows))
-    flags = ["--all-streams"] * (seed % 2)
-    subprocess.run([os.environ["PROGRAM"], "save", "list.csv", "out", *flags], check=True)
+        file.write(basin.csv())
+    flags = ["--all-streams"] * all_streams
+    command = [os.environ["PROGRAM"], "save", "list.csv", folder, *flags]
+    subprocess.run(command, check=True, stdout=subprocess.DEVNULL)
 
-    listed = {
-        (a, b): listed_relation(addresses[a], addresses[b])
-        for a, b in itertools.permutations(addresses, 2)
-    }
-    basin = Picture("out/basin.svg")
-    for (a, b), relation in listed.items():
-        assert basin.relation(a, b) == relation, (seed, a, b)
+    whole = Picture(f"{folder}/basin.svg")
+    check_labels(basin, whole)
+    check_banks_and_order(basin, whole)
+    for dam in basin.dams:
+        sheet = Picture(f"{folder}/dam-{dam.name.lower().replace(' ', '-')}.svg")
+        assert (sheet.points, sheet.below) == (whole.points, whole.below), dam.name
+        check_labels(basin, sheet)
+        check_highlights(dam, sheet)
+        check_tables(basin, dam, sheet)
 
-    for dam in storage:
-        sheet = Picture(f"out/dam-{dam}.svg")
-        assert sheet.points == basin.points, (seed, dam)
-        assert sheet.red == set(sheet.route(dam)[:-1]), (seed, dam)
 
-        upstream = sum(storage[other] for other in storage if listed.get((other, dam)) == "above")
-        totals = [upstream, storage[dam], upstream + storage[dam]]
-        assert sheet.cells[3:8:2] == [f"{total:,}" for total in totals], (seed, dam)
-
-        chain = [other for other in addresses if listed.get((other, dam)) == "below"]
-        chain.sort(key=lambda name: -sum(km for km, _ in addresses[name]))
-        table = sheet.cells[: sheet.cells.index("Reservoirs upstream")]
-        assert [cell for cell in table if re.match("dam|gauge|town", cell)] == chain, (seed, dam)
+for make, count in [(model.spread_out, 6), (model.crowded, 40)]:
+    for seed in range(count):
+        case = f"{make.__name__}-{seed}"
+        try:
+            check(make(random.Random(seed)), case, all_streams=seed % 2 == 1)
+        except Exception as error:
+            raise AssertionError(f"in {case}") from error

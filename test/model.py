@@ -1,0 +1,106 @@
+"""Made-up river systems, which answer questions from their rows alone."""
+from dataclasses import dataclass
+from decimal import Decimal
+
+KINDS = ["town", "gauge", "dam", "reach"]  # at one km, going upstream
+
+
+@dataclass(eq=False)
+class Row:
+    kind: str
+    name: str
+    on: "Row" = None
+    km: Decimal = None
+    bank: str = None
+    length: Decimal = None
+    storage: Decimal = None
+    line: int = 0
+
+    def csv(self):
+        km = None if self.bank == "head" else self.km
+        on = self.on and self.on.name
+        cells = [self.kind, self.name, on, km, self.bank, self.length, self.storage]
+        return ",".join("" if cell is None else str(cell) for cell in cells)
+
+    def order(self):
+        """Sorts the rows that are on one reach, going upstream."""
+        return self.km, KINDS.index(self.kind), self.bank == "head", self.line
+
+    def address(self):
+        """The reaches that lead up to this row from the outlet's, and then the row itself."""
+        return self.on.address() + [self] if self.on else []
+
+    def km_to_outlet(self):
+        return sum(row.km for row in self.address())
+
+
+def parting(a, b):
+    """Where the ways up to two features part, as two rows that are on one reach."""
+    return next((x, y) for x, y in zip(a.address(), b.address()) if x is not y)
+
+
+def relation(a, b):
+    """Where feature a lies from feature b."""
+    to_a, to_b = parting(a, b)
+    if to_a.order() < to_b.order():
+        return to_a.bank or "below"
+    return {None: "above", "left": "right", "right": "left"}[to_b.bank]
+
+
+class Basin:
+    def __init__(self, rng, rows):
+        rng.shuffle(rows)
+        for line, row in enumerate(rows):
+            row.line = line
+        self.rows = rows
+        self.reaches = [row for row in rows if row.kind == "reach"]
+        self.features = [row for row in rows if row.kind != "reach"]
+        self.dams = [row for row in rows if row.kind == "dam"]
+        for number, dam in enumerate(self.dams):
+            dam.storage = Decimal(2**number) / 8  # so that a total says just which dams are in it
+
+    def csv(self):
+        header = "kind,name,on,km,bank,length_km,storage_hm3"
+        return "\n".join([header] + [row.csv() for row in self.rows])
+
+    def lying(self, where, feature):
+        others = (other for other in self.features if other is not feature)
+        return [other for other in others if relation(other, feature) == where]
+
+
+def spread_out(rng):
+    """A basin of long reaches, in which no two kms are the same."""
+    kms = map(Decimal, rng.sample(range(1, 1000), 100))
+    reaches, features = [Row("reach", "r0", length=1000)], []
+    for number in range(1, 40):
+        bank = rng.choice(["left", "right"])
+        reaches.append(Row("reach", f"r{number}", rng.choice(reaches), next(kms), bank, 1000))
+    for number in range(45):
+        kind = KINDS[number % 3]
+        features.append(Row(kind, f"{kind}{number}", rng.choice(reaches), next(kms)))
+    return Basin(rng, reaches + features)
+
+
+def crowded(rng):
+    """A basin with head reaches and long names, in which everything is at the mouth, the middle or
+    the top of its reach. Many things share a km, and many arms are the same size."""
+
+    def length():
+        return rng.randint(1, 3) * Decimal("0.25")
+
+    def site():
+        on = rng.choice(reaches)
+        return on, on.length * rng.randrange(3) / 2
+
+    reaches, features = [Row("reach", "r0", length=length())], []
+    for number in range(1, rng.randint(2, 16)):
+        (on, km), bank = site(), rng.choice(["left", "right"])
+        if rng.random() < 0.25 and not any(r.on is on and r.bank == "head" for r in reaches):
+            km, bank = on.length, "head"
+        name = f"r{number}" + " Beck" * rng.randrange(4)
+        reaches.append(Row("reach", name, on, km, bank, length()))
+    for number in range(rng.randint(3, 24)):
+        (on, km), kind = site(), KINDS[number % 3]
+        if kind != "dam" or not any((f.kind, f.on, f.km) == (kind, on, km) for f in features):
+            features.append(Row(kind, f"{kind}{number}" + " Mill" * rng.randrange(9), on, km))
+    return Basin(rng, reaches + features)
