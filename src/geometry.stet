@@ -46,6 +46,13 @@ pub spec fn are_apart(a: Rect, b: Rect) -> Bool {
   a.right <= b.left or b.right <= a.left or a.bottom <= b.top or b.bottom <= a.top
 }
 
+pub spec fn is_within(inner: Rect, outer: Rect) -> Bool {
+  outer.left <= inner.left
+    and inner.right <= outer.right
+    and outer.top <= inner.top
+    and inner.bottom <= outer.bottom
+}
+
 // Whether `point` is on that hand of someone who stands at `upper` and faces `lower`.
 pub spec fn is_on_bank(point: Point, bank: Bank, upper: Point, lower: Point) -> Bool {
   cross = (lower.x - upper.x) * (point.y - upper.y) - (lower.y - upper.y) * (point.x - upper.x)

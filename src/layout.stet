@@ -1,7 +1,7 @@
 // Decides where each stream and label goes. The main stem flows down the page, to an outlet at the
 // origin. Each tributary is laid out whole, and then packed against the stream that it enters.
 import ./basin { Basin }
-import ./geometry { Rect }
+import ./geometry { Rect, are_apart, is_within }
 import ./lettering { Line }
 import ./listing { Bank, Feature, written }
 import ./packing { Figure, Link, Strip }
@@ -22,6 +22,11 @@ pub data Label { place: Int, subject: Subject, lines: List<Line> }
 pub data Layout { links: List<Link>, labels: List<(Label, Rect)>, bounds: Rect }
 
 pub fn lay_out(basin: Basin, main_stem: Stream) -> Layout {
+  claim every (_, rect) in result.labels { is_within(rect, result.bounds) }
+  claim every i in 0..result.labels.size {
+    every j in 0..i { are_apart(result.labels[i].1, result.labels[j].1) }
+  }
+
   var planner = Planner { basin }
   figure = planner.figure(main_stem, is_upright: true)
 

@@ -1,6 +1,6 @@
 // Puts a schematic on a page, under a title and a key.
 import markup
-import ./geometry { Point }
+import ./geometry { Point, Rect }
 import ./lettering { Line }
 import ./listing { Kind, written }
 import ./schematic { Schematic, Tone }
@@ -39,15 +39,11 @@ pub fn Page.draw(self, schematic: Schematic) -> Text {
   notes = footnotes(schematic)
   (key, key_width) = key_row(has_tones: @chosen is not none)
 
-  bounds = schematic.layout.bounds
-  body_width = @panel.width + bounds.width()
-  width = max(max(body_width, key_width), lettering.width_of(notes + [title, subtitle]))
-  origin = Point {
-    x: margin + @panel.width + (width - body_width) / 2 - bounds.left,
-    y: body_top - bounds.top,
-  }
+  Body { origin, width, bottom } = @body(
+    schematic.layout.bounds,
+    min_width: max(key_width, lettering.width_of(notes + [title, subtitle])),
+  )
 
-  body_bottom = max(origin.y, body_top + @panel.height) + 36
   var parts: List<Html> = [
     svg.text(title, margin, margin, :ink),
     svg.text(subtitle, margin, margin + 32, :muted),
@@ -56,16 +52,39 @@ pub fn Page.draw(self, schematic: Schematic) -> Text {
     svg.placed(@panel.content, Point { x: margin, y: body_top }),
     svg.placed(schematic.draw(@tones, @chosen), origin),
     svg.text(Line("outlet", :detail), origin.x, origin.y + 8, :muted, :middle),
-    rule(body_bottom, width),
+    rule(bottom, width),
   ]
 
-  var top = body_bottom + 10
+  var top = bottom + 10
   for note in notes {
     parts.push(svg.text(note, margin, top, :muted))
     top += note.style.leading
   }
 
   svg.document(@title, width + 2 * margin, top + margin, parts)
+}
+
+// The part of a page between its two rules. The drawing's outlet is at `origin`.
+data Body { origin: Point, width: Int, bottom: Int }
+
+fn Page.body(self, bounds: Rect, min_width: Int) -> Body {
+  // The drawing's bounds are clear of the panel, within the margins, and between the rules.
+  claim margin + @panel.width <= result.origin.x + bounds.left
+  claim result.origin.x + bounds.right <= margin + result.width
+  claim body_top <= result.origin.y + bounds.top
+  claim result.origin.y + bounds.bottom < result.bottom
+  claim body_top + @panel.height < result.bottom and min_width <= result.width
+
+  needed = @panel.width + bounds.width()
+  width = max(needed, min_width)
+  Body {
+    origin: Point {
+      x: margin + @panel.width + (width - needed) / 2 - bounds.left,
+      y: body_top - bounds.top,
+    },
+    width,
+    bottom: body_top + max(bounds.height(), @panel.height) + 36,
+  }
 }
 
 fn rule(y: Int, width: Int) -> Html {

@@ -1,5 +1,10 @@
 """Reads a saved SVG file as a person would, by what is drawn where."""
+import re
 from xml.etree import ElementTree
+
+
+def numbers(text):
+    return [float(number) for number in re.findall(r"-?[\d.]+", text)]
 
 
 def end(line, which):
@@ -10,10 +15,73 @@ def words(element):
     return [text.text for text in element.findall(".//{*}text")]
 
 
+def direction(start, finish):
+    return tuple((b > a) - (b < a) for a, b in zip(start, finish))
+
+
+def corners(shape):
+    """The points that an element's own ink lies between, before any transform."""
+
+    def read(*names):
+        return [float(shape.get(name, 0)) for name in names]
+
+    tag = shape.tag.split("}")[1]
+    if tag == "text":
+        x, baseline, width, size = read("x", "y", "textLength", "font-size")
+        left = x - width * {"start": 0, "middle": 0.5, "end": 1}[shape.get("text-anchor")]
+        return [(left, baseline - 0.8 * size), (left + width, baseline + 0.2 * size)]
+    if tag == "line":
+        x1, y1, x2, y2, width = read("x1", "y1", "x2", "y2", "stroke-width")
+        return [(x + d, y + d) for x, y in [(x1, y1), (x2, y2)] for d in [-width / 2, width / 2]]
+    if tag == "rect":
+        x, y, width, height = read("x", "y", "width", "height")
+        return [(x, y), (x + width, y + height)]
+    if tag == "circle":
+        x, y, radius = read("cx", "cy", "r")
+        return [(x - radius, y - radius), (x + radius, y + radius)]
+    if tag == "path":
+        values = numbers(shape.get("d"))
+        return list(zip(values[::2], values[1::2]))
+    assert tag in ["svg", "title", "g"], tag
+    return []
+
+
+def transformed(point, transform):
+    x, y = point
+    for name, arguments in reversed(re.findall(r"(\w+)\((.*?)\)", transform)):
+        values = numbers(arguments)
+        if name == "translate":
+            x, y = x + values[0], y + values[1]
+        elif name == "rotate":
+            x, y = {0: (x, y), 90: (-y, x), 180: (-x, -y), 270: (y, -x)}[values[0]]
+        else:
+            assert name == "scale" and len(values) == 1, transform  # so nothing is mirrored
+            x, y = x * values[0], y * values[0]
+    return x, y
+
+
+class Box:
+    def __init__(self, points):
+        xs, ys = zip(*points)
+        self.left, self.top, self.right, self.bottom = min(xs), min(ys), max(xs), max(ys)
+
+    def overlaps(self, other):
+        across = self.left < other.right and other.left < self.right
+        return across and self.top < other.bottom and other.top < self.bottom
+
+    def has(self, point):
+        return self.left <= point[0] <= self.right and self.top <= point[1] <= self.bottom
+
+
 class Picture:
+    """`below` and `points` are measured from the outlet, and a Box from the corner of the page."""
+
     def __init__(self, path):
-        root = ElementTree.parse(path).getroot()
-        lines = root.findall(".//*[@class='streams']/{*}line")
+        root = self.root = ElementTree.parse(path).getroot()
+        self.parents = {child: parent for parent in root.iter() for child in parent}
+        self.streams = root.find(".//*[@class='streams']")
+        self.drawing = self.parents[self.streams]
+        lines = self.streams.findall("{*}line")
         self.below = {end(line, 1): end(line, 2) for line in lines}
         self.red = {end(line, 1) for line in lines if line.get("stroke") == "#c9372c"}
         self.tables = root.find(".//*[@class='tables']")
@@ -25,6 +93,26 @@ class Picture:
             name = " ".join(name_lines)
             assert name not in self.points, name
             self.points[name], self.details[name] = point, detail
+
+    def on_page(self, point, element):
+        while element is not self.root:
+            point = transformed(point, element.get("transform", ""))
+            element = self.parents[element]
+        return point
+
+    def outline(self, element):
+        return [self.on_page(point, shape) for shape in element.iter() for point in corners(shape)]
+
+    def box(self, element):
+        return Box(self.outline(element))
+
+    def foreground(self):
+        """Every shape and line of text, apart from the paper and a dam's halo."""
+        behind = [self.root.find("{*}rect"), self.halo()]
+        return [shape for shape in self.root.iter() if corners(shape) and shape not in behind]
+
+    def halo(self):
+        return self.drawing[0].find("{*}circle")
 
     def route(self, name):
         points = [self.points[name]]

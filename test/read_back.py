@@ -6,7 +6,7 @@ import random
 import subprocess
 
 import model
-from picture import Picture, words
+from picture import Picture, numbers, words
 
 
 def written(amount):
@@ -23,6 +23,23 @@ def check_labels(basin, picture):
     for dam in basin.dams:
         details[dam.name] += f" · {written(dam.storage)} hm³"
     assert picture.details == details
+
+
+def check_all_is_visible(picture):
+    left, top, width, height = numbers(picture.root.get("viewBox"))
+    boxes = {shape: picture.box(shape) for shape in picture.foreground()}
+    for shape, box in boxes.items():
+        assert left < box.left and box.right < left + width, shape.attrib
+        assert top < box.top and box.bottom < top + height, shape.attrib
+
+    # The tables, the title, the key and the notes all keep out of the drawing.
+    drawing = picture.box(picture.drawing)
+    for shape in boxes.keys() - set(picture.drawing.iter()):
+        assert not boxes[shape].overlaps(drawing), shape.attrib
+
+    for text in picture.root.findall(".//{*}text"):
+        covered = [shape for shape, box in boxes.items() if box.overlaps(boxes[text])]
+        assert covered == [text], text.text
 
 
 def check_highlights(dam, sheet):
@@ -61,11 +78,13 @@ def check(basin, folder, all_streams):
 
     whole = Picture(f"{folder}/basin.svg")
     check_labels(basin, whole)
+    check_all_is_visible(whole)
     check_banks_and_order(basin, whole)
     for dam in basin.dams:
         sheet = Picture(f"{folder}/dam-{dam.name.lower().replace(' ', '-')}.svg")
         assert (sheet.points, sheet.below) == (whole.points, whole.below), dam.name
         check_labels(basin, sheet)
+        check_all_is_visible(sheet)
         check_highlights(dam, sheet)
         check_tables(basin, dam, sheet)
 
