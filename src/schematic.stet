@@ -82,11 +82,26 @@ fn Schematic.mark(self, place: Int) -> Html? {
 
 // Symbols are drawn with upstream to the right, and then turned by this.
 fn upstream_angle(link: Link) -> Int {
+  claim if link.upper != link.lower { distance_toward(result, link.lower, link.upper) > 0 }
+
   if link.upper.y == link.lower.y {
     if link.upper.x > link.lower.x { 0 } else { 180 }
   } else {
     if link.upper.y > link.lower.y { 90 } else { 270 }
   }
+}
+
+// How far `to` lies beyond `from`, along an x axis that SVG has turned by `degrees`.
+spec fn distance_toward(degrees: Int, from: Point, to: Point) -> Int {
+  (cosine, sine) = match degrees {
+    0 => (1, 0)
+    90 => (0, 1)
+    180 => (-1, 0)
+    270 => (0, -1)
+    else => (0, 0)
+  }
+
+  cosine * (to.x - from.x) + sine * (to.y - from.y)
 }
 
 pub fn symbol(kind: Kind) -> Html {
@@ -109,6 +124,15 @@ fn arrow(line_width: Int, color: Color) -> Html {
 
 // The lines are aligned toward the symbol at `at`, and a short leader joins them to it.
 fn feature_label(label: Label, rect: Rect, at: Point, tone: Tone) -> Html {
+  // Beside an upright stream, each line starts at the near edge of its room and runs away from it.
+  claim before svg.text(line, x, _, _, anchor) {
+    if rect.left > at.x {
+      svg.left_edge(line, x, anchor) == rect.left
+    } else if rect.right < at.x {
+      svg.left_edge(line, x, anchor) + line.width == rect.right
+    }
+  }
+
   (x, anchor, leader_end) = if rect.left > at.x {
     (rect.left, svg.Anchor.start, Point { ..at, x: rect.left - 3 })
   } else if rect.right < at.x {

@@ -19,6 +19,15 @@ pub table Color | code: Str {
 
 pub type Anchor = start | middle | end
 
+// Where a viewer begins a line of text that's anchored at `x`.
+pub spec fn left_edge(line: Line, x: Int, anchor: Anchor) -> Int {
+  match anchor {
+    :start => x
+    :middle => x - line.width / 2
+    :end => x - line.width
+  }
+}
+
 // Writes a line of text whose top edge is at `top`.
 pub fn text(line: Line, x: Int, top: Int, color: Color, anchor: Anchor = :start) -> Html {
   style = line.style

@@ -60,6 +60,18 @@ def transformed(point, transform):
     return x, y
 
 
+def origin(group):
+    return transformed((0, 0), group.get("transform"))
+
+
+def pointing(group):
+    """Which way the path in a group points: from between its two widest corners to its tip."""
+    outline = corners(group.find("{*}path"))
+    base = max(outline, key=lambda point: abs(point[1]))[0], 0
+    tip = max(outline, key=lambda point: abs(point[0] - base[0]))
+    return direction(*(transformed(point, group.get("transform")) for point in [base, tip]))
+
+
 class Box:
     def __init__(self, points):
         xs, ys = zip(*points)
@@ -113,6 +125,22 @@ class Picture:
 
     def halo(self):
         return self.drawing[0].find("{*}circle")
+
+    def key(self, meaning):
+        """The shapes that the key shows beside those words."""
+        [text] = [text for text in self.root.findall(".//{*}text") if text.text == meaning]
+        row = list(self.parents[text])
+        return [shape for shape in row[row.index(text) - 1].iter() if corners(shape)]
+
+    def symbol(self, name):
+        placed = [group for group in self.drawing.findall("*[@transform]") if not words(group)]
+        there = [group for group in placed if origin(group) == self.points[name]]
+        [symbol] = [group for group in there if self.halo() not in group]
+        return symbol
+
+    def flow(self, point):
+        """Which way the water leaves a point."""
+        return direction(point, self.below[point])
 
     def route(self, name):
         points = [self.points[name]]

@@ -6,7 +6,7 @@ import random
 import subprocess
 
 import model
-from picture import Picture, numbers, words
+from picture import Picture, numbers, origin, pointing, words
 
 
 def written(amount):
@@ -40,6 +40,27 @@ def check_all_is_visible(picture):
     for text in picture.root.findall(".//{*}text"):
         covered = [shape for shape, box in boxes.items() if box.overlaps(boxes[text])]
         assert covered == [text], text.text
+
+
+def check_symbols(basin, picture):
+    for feature in basin.features:
+        symbol = picture.symbol(feature.name)
+        sample = picture.key("dam and reservoir" if feature.kind == "dam" else feature.kind)
+        assert [shape.attrib for shape in symbol] == [shape.attrib for shape in sample]
+        if feature.kind == "dam":  # its reservoir tapers upstream
+            x, y = picture.flow(picture.points[feature.name])
+            assert pointing(symbol) == (-x, -y), feature.name
+
+
+def check_arrows(picture):
+    """Where a stream ends, at a turn or at the outlet, one arrow shows which way it flows."""
+    mouths = [
+        (lower, picture.flow(upper))
+        for upper, lower in picture.below.items()
+        if lower == (0, 0) or picture.flow(lower) != picture.flow(upper)
+    ]
+    arrows = [(origin(arrow), pointing(arrow)) for arrow in picture.streams.findall("{*}g")]
+    assert sorted(arrows) == sorted(mouths)
 
 
 def check_highlights(dam, sheet):
@@ -80,11 +101,14 @@ def check(basin, folder, all_streams):
     check_labels(basin, whole)
     check_all_is_visible(whole)
     check_banks_and_order(basin, whole)
+    check_symbols(basin, whole)
+    check_arrows(whole)
     for dam in basin.dams:
         sheet = Picture(f"{folder}/dam-{dam.name.lower().replace(' ', '-')}.svg")
         assert (sheet.points, sheet.below) == (whole.points, whole.below), dam.name
         check_labels(basin, sheet)
         check_all_is_visible(sheet)
+        check_arrows(sheet)
         check_highlights(dam, sheet)
         check_tables(basin, dam, sheet)
 
