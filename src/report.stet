@@ -58,8 +58,14 @@ pub fn Report.new(basin: Basin, dam: Int) -> Report {
     result.path.has(place) == passes(basin.drainage.below, dam, place)
   }
 
+  claim result.dam == dam and result.path.first() == dam
   claim every i in 1..result.path.size {
     basin.drainage.below.get(result.path[i - 1]) == result.path[i]
+  }
+
+  claim result.catchment.size == basin.places.size
+  claim every place, is_inside in result.catchment {
+    is_inside == passes(basin.drainage.below, place, dam)
   }
 
   stored = List.filled_by(basin.places.size, place => storage_at(basin, place).units)

@@ -2,6 +2,7 @@
 // of the storage upstream.
 import markup
 import ./basin { Basin }
+import ./drainage { passes }
 import ./geometry { Point }
 import ./lettering { Line, Style }
 import ./listing { Feature, Kind, written }
@@ -15,6 +16,13 @@ const max_name_width = 190
 const indent = 22  // for a row's symbol
 
 pub fn dam_sheet(drawing: Schematic, dam: Int) -> Text {
+  // Each place is marked by where it lies from this dam.
+  claim before Page.draw(shown, _) {
+    shown.chosen == dam and every place in 0..drawing.basin.drainage.below.size {
+      shown.tones.get(place) == true_tone(drawing.basin.drainage.below, dam, place)
+    }
+  }
+
   basin = drawing.basin
   facts = Report(basin, dam)
   feature = dam_at(basin, dam)
@@ -31,6 +39,11 @@ pub fn dam_sheet(drawing: Schematic, dam: Int) -> Text {
   }.draw(drawing)
 }
 
+spec fn true_tone(below: [Int], dam: Int, place: Int) -> Tone {
+  if passes(below, dam, place) { return :downstream }
+  if passes(below, place, dam) { :upstream } else { :elsewhere }
+}
+
 fn full_name(feature: Feature) -> Text {
   if feature.id == feature.name { feature.name } else { "{feature.name} ({feature.id})" }
 }
@@ -38,6 +51,11 @@ fn full_name(feature: Feature) -> Text {
 fn tones(facts: Report) -> List<Tone> {
   claim result.size == facts.catchment.size
   claim every place in 0..result.size { (result[place] == :downstream) == facts.path.has(place) }
+  claim every place in 0..result.size {
+    if not facts.path.has(place) {
+      result[place] == if facts.catchment[place] { Tone.upstream } else { Tone.elsewhere }
+    }
+  }
 
   var by_place =
     facts.catchment.map(is_inside => if is_inside { Tone.upstream } else { Tone.elsewhere })

@@ -95,9 +95,9 @@ class Picture:
         self.drawing = self.parents[self.streams]
         lines = self.streams.findall("{*}line")
         self.below = {end(line, 1): end(line, 2) for line in lines}
-        self.red = {end(line, 1) for line in lines if line.get("stroke") == "#c9372c"}
+        self.colors = {end(line, 1): line.get("stroke") for line in lines}
         self.tables = root.find(".//*[@class='tables']")
-        self.points, self.details = {}, {}
+        self.points, self.details, self.inks = {}, {}, {}
         for label in root.findall(".//*[@class='label']"):
             x, y = end(label.find("{*}line"), 1)
             [point] = [p for p in self.below if abs(p[0] - x) + abs(p[1] - y) <= 8]
@@ -105,6 +105,10 @@ class Picture:
             name = " ".join(name_lines)
             assert name not in self.points, name
             self.points[name], self.details[name] = point, detail
+            self.inks[name] = label.find(".//{*}text").get("fill")
+
+        marks = [group for group in self.drawing.findall("*[@transform]") if not words(group)]
+        self.marks = {origin(group): group for group in marks if self.halo() not in group}
 
     def on_page(self, point, element):
         while element is not self.root:
@@ -133,17 +137,17 @@ class Picture:
         return [shape for shape in row[row.index(text) - 1].iter() if corners(shape)]
 
     def symbol(self, name):
-        placed = [group for group in self.drawing.findall("*[@transform]") if not words(group)]
-        there = [group for group in placed if origin(group) == self.points[name]]
-        [symbol] = [group for group in there if self.halo() not in group]
-        return symbol
+        return self.marks[self.points[name]]
 
     def flow(self, point):
         """Which way the water leaves a point."""
         return direction(point, self.below[point])
 
     def route(self, name):
-        points = [self.points[name]]
+        return self.route_from(self.points[name])
+
+    def route_from(self, point):
+        points = [point]
         while points[-1] != (0, 0):
             points.append(self.below[points[-1]])
         return points

@@ -64,7 +64,21 @@ def check_arrows(picture):
 
 
 def check_highlights(dam, sheet):
-    assert sheet.red == set(sheet.route(dam.name)[:-1]), dam.name
+    [upstream] = [swatch.get("stroke") for swatch in sheet.key("drains to this dam")]
+    [downstream] = [swatch.get("stroke") for swatch in sheet.key("downstream of it")]
+    assert downstream == "#c9372c"
+
+    site, chain = sheet.points[dam.name], sheet.route(dam.name)
+    assert origin(sheet.parents[sheet.halo()]) == site, dam.name
+    for point, color in sheet.colors.items():
+        assert (color == downstream) == (point in chain), (dam.name, point)
+        assert (color == upstream) == (site in sheet.route_from(point)[1:]), (dam.name, point)
+
+    # A town in the flood's path is named in red, and only what's on other streams is faded.
+    for name, point in sheet.points.items():
+        assert (sheet.inks[name] == downstream) == (point in chain), (dam.name, name)
+        is_faded = sheet.symbol(name).find("*[@opacity]") is not None
+        assert is_faded == (sheet.colors[point] not in [upstream, downstream]), (dam.name, name)
 
 
 def check_tables(basin, dam, sheet):
