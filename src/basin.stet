@@ -3,6 +3,8 @@ import unicode
 import ./drainage { Drainage }
 import ./listing { Bank, Feature, Kind, Km, Listing, Problem, Reach, Storage, written }
 
+part placement
+
 pub type Role =
   | mouth                                   // the downstream end of a reach
   | feature(Int)                            // an index into the basin's features
@@ -77,13 +79,36 @@ fn Basin.add_reach(edit self, reach: Int, stops: [Place], enters_at: Int?) {
 
 // Returns each reach's places above its mouth, going upstream.
 fn stops_by_reach(rows: Listing) -> List<List<Place>> {
+  claim if succeeds { result.size == rows.reaches.size }
+  claim if succeeds {
+    every reach in 0..result.size {
+      are_stops_of(rows.reaches, rows.features, reach, result[reach])
+    }
+  }
+
+  claim if succeeds {
+    every n in 0..rows.features.size { has_stop(rows.reaches, rows.features, result, n) }
+  }
+
   index = ReachIndex(rows.reaches)
   var stops = List.filled(rows.reaches.size, List<Place>())
   var continued_by = Map<Int, Int>()
 
   // The sort below is stable, so at one km, places stay in the order that they're added here.
-  for kind in Kind.all {
+  for step, kind in Kind.all {
+    invariant are_gathered(rows, stops, step, 0)
+    invariant every n in 0..rows.features.size {
+      if Int(rows.features[n].kind) < step { has_stop(rows.reaches, rows.features, stops, n) }
+    }
+
     for number, feature in rows.features {
+      invariant are_gathered(rows, stops, step, number)
+      invariant every n in 0..rows.features.size {
+        if Int(rows.features[n].kind) < step or (rows.features[n].kind == kind and n < number) {
+          has_stop(rows.reaches, rows.features, stops, n)
+        }
+      }
+
       if feature.kind != kind { continue }
       reach = index.locate(feature.on, feature.km, feature.line)
       stops[reach].push(Place { reach, km: feature.km, role: :feature(number) })
@@ -91,6 +116,12 @@ fn stops_by_reach(rows: Listing) -> List<List<Place>> {
   }
 
   for number, upper in rows.reaches {
+    invariant are_gathered(rows, stops, 3, number)
+    invariant every n in 0..rows.features.size { has_stop(rows.reaches, rows.features, stops, n) }
+    invariant every lower, n in continued_by {
+      rows.reaches.get(n)?.outflow is some(:head(on)) and lower == reach_called(rows.reaches, on)
+    }
+
     match upper.outflow {
       :outlet => {}
       :bank(on, km, bank) => {
@@ -108,6 +139,14 @@ fn stops_by_reach(rows: Listing) -> List<List<Place>> {
   }
 
   for reach, row in rows.reaches {
+    invariant stops.size == rows.reaches.size
+    invariant every r in 0..reach { are_stops_of(rows.reaches, rows.features, r, stops[r]) }
+    invariant every r in reach..stops.size {
+      are_gathered_on(rows, r, stops[r], 3, rows.reaches.size)
+    }
+
+    invariant every n in 0..rows.features.size { has_stop(rows.reaches, rows.features, stops, n) }
+
     stops[reach].sort_by(stop => stop.km)
     stops[reach].push(Place { reach, km: row.length, role: :head(continued_by.get(reach)) })
   }
@@ -116,6 +155,12 @@ fn stops_by_reach(rows: Listing) -> List<List<Place>> {
 }
 
 type ReachIndex { reaches: [Reach], by_id: Map<Text, Int> }
+  claim every key, number in @by_id {
+    0 <= number < @reaches.size and key_of(@reaches[number].id) == key
+  }
+  claim every number, reach in @reaches {
+    key_of(reach.id) is some(key) and @by_id.get(key) == number
+  }
 
 fn ReachIndex.new(reaches: [Reach]) -> ReachIndex {
   var by_id = Map<Text, Int>()
@@ -130,6 +175,11 @@ fn ReachIndex.new(reaches: [Reach]) -> ReachIndex {
 
 // Finds the reach that the row at `line` names, and checks that it's at least `km` long.
 fn ReachIndex.locate(self, id: Str, km: Km, line: Int) -> Int {
+  claim if succeeds { result == reach_called(@reaches, id) }
+  claim if succeeds {
+    0 <= result < @reaches.size and km <= @reaches[result].length
+  }
+
   reach = @by_id.get(unicode.name_key(id))
     else fail Problem { line, message: "there is no reach \"{id}\"" }
   length = @reaches[reach].length

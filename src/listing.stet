@@ -23,9 +23,11 @@ pub type Outflow = outlet | bank(on: Text, km: Km, bank: Bank) | head(on: Text)
 
 // A row's id is its name, unless it gives another.
 pub data Reach { line: Int, id: Text, name: Text, length: Km, outflow: Outflow }
+  where length > 0 and if outflow is :bank(_, km, _) { km >= 0 }
 
 // `km` is measured up from the downstream end of the reach that it's `on`.
 pub data Feature { line: Int, id: Text, name: Text, kind: Kind, on: Text, km: Km, storage: Storage }
+  where km >= 0 and if kind == :dam { storage >= 0 } else { storage == 0 }
 
 pub data Listing { reaches: List<Reach> = [], features: List<Feature> = [] }
 
