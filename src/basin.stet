@@ -1,9 +1,9 @@
 // Joins the rows of a list into one river system.
 import unicode
-import ./drainage { Drainage }
+import ./drainage { Drainage, passes }
 import ./listing { Bank, Feature, Kind, Km, Listing, Problem, Reach, Storage, written }
 
-part placement
+part placement, proofs/basin
 
 pub type Role =
   | mouth                                   // the downstream end of a reach
@@ -19,33 +19,29 @@ pub type Basin {
   pub readonly features: List<Feature>,
   // These have the same numbers as the drainage's points. A reach's places are consecutive, from
   // its mouth to its head.
-  pub readonly places: List<Place> = [],
-  pub readonly drainage: Drainage = Drainage(),
-  mouths: Map<Int, Int> = Map(),  // from a reach to its first place
+  pub readonly places: List<Place>,
+  pub readonly drainage: Drainage,
+  pub readonly mouths: Map<Int, Int>,  // from a reach to its first place
 }
+  claim @places.size > 0 and is_joined_up(@reaches, @features, @places, @drainage.below, @mouths)
+  // No row is left out.
+  claim every number in 0..@features.size { has_role(@places, :feature(number)) }
+  claim every number in 0..@reaches.size { @mouths.has(number) }
+  claim every place in 0..@places.size { is_entered(@places, @drainage.below, @mouths, place) }
 
 pub fn Basin.new(take rows: Listing) -> Basin {
+  claim if succeeds {
+    result.reaches == (old rows).reaches and result.features == (old rows).features
+  }
+
   check_features_differ(rows.features)
   check_totals_fit(rows)
   outlet = find_outlet(rows.reaches)
   stops = stops_by_reach(rows)
+  network = join(rows, outlet, stops)
 
-  Listing { reaches, features } = take rows
-  var basin = Basin { reaches, features }
-  basin.add_reach(outlet, stops[outlet], none)
-
-  // Each reach that's added brings more places to look at.
-  var place = 0
-  while place < basin.places.size {
-    if basin.places[place].role is :confluence(reach, _) | :head(some(reach)) {
-      basin.add_reach(reach, stops[reach], place)
-    }
-
-    place += 1
-  }
-
-  for index, reach in basin.reaches {
-    if not basin.mouths.has(index) {
+  for index, reach in rows.reaches {
+    if not network.mouths.has(index) {
       fail Problem {
         line: reach.line,
         message: "water from \"{reach.id}\" goes round in a circle and never reaches the outlet",
@@ -53,7 +49,13 @@ pub fn Basin.new(take rows: Listing) -> Basin {
     }
   }
 
-  basin
+  prove every number in 0..rows.features.size { has_role(network.places, :feature(number)) } by {
+    stop_is_placed(rows, network, stops, number)
+  }
+
+  Listing { reaches, features } = take rows
+  Network { places, drainage, mouths } = take network
+  Basin { reaches, features, places, drainage, mouths }
 }
 
 pub fn Basin.mouth_of(self, reach: Int) -> Int {
@@ -67,11 +69,85 @@ pub fn Basin.feature_at(self, place: Int) -> read Feature? {
   @features[index]
 }
 
-fn Basin.add_reach(edit self, reach: Int, stops: [Place], enters_at: Int?) {
+// The part of a basin that has been joined to its outlet.
+data Network { places: List<Place>, drainage: Drainage, mouths: Map<Int, Int> }
+
+fn join(rows: Listing, outlet: Int, stops: [List<Place>]) -> Network {
+  proved require stops.size == rows.reaches.size, rows.reaches.get(outlet)?.outflow is some(:outlet)
+  proved require every reach in 0..stops.size {
+    are_stops_of(rows.reaches, rows.features, reach, stops[reach])
+  }
+
+  claim result.places.size > 0 and result.follows(rows) and result.has_stops(stops)
+  claim every place in 0..result.places.size {
+    is_entered(result.places, result.drainage.below, result.mouths, place)
+  }
+
+  var network = Network { places: [], drainage: Drainage(), mouths: Map() }
+  network.add_reach(rows, outlet, stops[outlet], none)
+
+  // Each reach that's added brings more places to look at.
+  var place = 0
+  while place < network.places.size {
+    invariant 0 <= place <= network.places.size and network.places.size > 0
+    invariant network.follows(rows)
+    invariant network.has_stops(stops)
+    invariant every done in 0..place {
+      is_entered(network.places, network.drainage.below, network.mouths, done)
+    }
+
+    invariant every _, mouth in network.mouths {
+      network.drainage.below.get(mouth) is some(entry) and entry < place
+    }
+
+    if network.places[place].role is :confluence(reach, _) | :head(some(reach)) {
+      proof enters_once(rows, network, place, reach)
+      network.add_reach(rows, reach, stops[reach], place)
+    }
+
+    place += 1
+  }
+
+  network
+}
+
+// Only the claims read `rows`.
+fn Network.add_reach(edit self, rows: Listing, reach: Int, stops: [Place], enters_at: Int?) {
+  proved require @follows(rows), not @mouths.has(reach)
+  proved require are_stops_of(rows.reaches, rows.features, reach, stops)
+  proved require flows_into(rows.reaches, @places, reach, enters_at else -1)
+  claim @follows(rows)
+  claim @places.size == old @places.size + 1 + stops.size
+  claim every p in 0..old @places.size {
+    @places[p] == (old @places)[p] and @drainage.below[p] == (old @drainage.below)[p]
+  }
+
+  claim every k, stop in stops { @places[old @places.size + 1 + k].role == stop.role }
+  claim @drainage.below[old @places.size] == (enters_at else -1)
+  claim every other: Int {
+    @mouths.get(other) == if other == reach { old @places.size } else { (old @mouths).get(other) }
+  }
+
   var last = @drainage.add(enters_at)
+  spec mouth = last
   @mouths[reach] = last
   @places.push(Place { reach, km: 0, role: :mouth })
-  for stop in stops {
+  for done, stop in stops {
+    invariant last == mouth + done and @places.size == last + 1 and @drainage.below.size == last + 1
+    invariant every p in 0..mouth {
+      @places[p] == (old @places)[p] and @drainage.below[p] == (old @drainage.below)[p]
+    }
+
+    invariant @places[mouth] == Place { reach, km: 0, role: :mouth }
+      and @drainage.below[mouth] == (enters_at else -1)
+    invariant every p in mouth + 1..@places.size {
+      @places[p].reach == reach
+        and @places[p].km == stops[p - mouth - 1].km
+        and @places[p].role == stops[p - mouth - 1].role
+        and @places[p].run.units == @places[p].km.units - @places[p - 1].km.units
+        and @drainage.below[p] == p - 1
+    }
+
     @places.push(Place { ..stop, run: stop.km - @places[last].km })
     last = @drainage.add(last)
   }
@@ -95,16 +171,17 @@ fn stops_by_reach(rows: Listing) -> List<List<Place>> {
   var continued_by = Map<Int, Int>()
 
   // The sort below is stable, so at one km, places stay in the order that they're added here.
-  for step, kind in Kind.all {
-    invariant are_gathered(rows, stops, step, 0)
+  for kind_rank, kind in Kind.all {
+    invariant are_gathered(rows, stops, kind_rank, 0)
     invariant every n in 0..rows.features.size {
-      if Int(rows.features[n].kind) < step { has_stop(rows.reaches, rows.features, stops, n) }
+      if Int(rows.features[n].kind) < kind_rank { has_stop(rows.reaches, rows.features, stops, n) }
     }
 
     for number, feature in rows.features {
-      invariant are_gathered(rows, stops, step, number)
+      invariant are_gathered(rows, stops, kind_rank, number)
       invariant every n in 0..rows.features.size {
-        if Int(rows.features[n].kind) < step or (rows.features[n].kind == kind and n < number) {
+        if Int(rows.features[n].kind) < kind_rank
+            or (rows.features[n].kind == kind and n < number) {
           has_stop(rows.reaches, rows.features, stops, n)
         }
       }

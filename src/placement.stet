@@ -61,51 +61,121 @@ spec fn row_number(role: Role) -> Int {
   if role is :feature(number) | :confluence(number, _) { number } else { 0 }
 }
 
-// Whether the stops that have been gathered so far are right, in order of rank, and all come before
-// this rank and row.
-spec fn are_gathered(rows: Listing, stops: [List<Place>], next_rank: Int, next_row: Int) -> Bool {
-  stops.size == rows.reaches.size and every reach in 0..stops.size {
-    are_gathered_on(rows, reach, stops[reach], next_rank, next_row)
-  }
-}
-
-spec fn are_gathered_on(
-  rows: Listing,
-  reach: Int,
-  stops: [Place],
-  next_rank: Int,
-  next_row: Int,
+// Whether these places are whole reaches, each once, and joined as their rows say.
+spec fn is_joined_up(
+  reaches: [Reach],
+  features: [Feature],
+  places: [Place],
+  below: [Int],
+  mouths: Map<Int, Int>,
 ) -> Bool {
-  every j in 0..stops.size {
-    stops[j].reach == reach
-      and is_as_listed(rows.reaches, rows.features, stops[j])
-      and stops[j].role is :feature(_) | :confluence(_, _)
-      and precedes(rows.features, stops[j].role, next_rank, next_row)
-  }
-    and every j in 0..stops.size {
-      every i in 0..j { ranks_below(rows.features, stops[i].role, stops[j].role) }
+  below.size == places.size
+    and every place in places {
+      is_as_listed(reaches, features, place) and mouths.has(place.reach)
+    }
+    and every place in 0..places.size { is_linked(reaches, places, below, place) }
+    and are_in_order(features, places)
+    and are_mouths(places, mouths)
+}
+
+// Whether water flows from a place to the one before it on its reach, or from a mouth into the
+// place where its reach enters.
+pub spec fn is_linked(reaches: [Reach], places: [Place], below: [Int], at: Int) -> Bool {
+  (some(place), some(next)) = (places.get(at), below.get(at)) else return false
+  is_top = places.get(at + 1)?.role is none | some(:mouth)
+  is_top == (place.role is :head(_))
+    and if place.role is :mouth {
+      place.run == 0
+        and (next == -1) == (at == 0)
+        and flows_into(reaches, places, place.reach, next)
+    } else {
+      next == at - 1
+        and places.get(next) is some(lower)
+        and lower.reach == place.reach
+        and place.run.units == place.km.units - lower.km.units
     }
 }
 
-// Whether these are places of one reach above its mouth, in order up to its head.
-spec fn are_stops_of(reaches: [Reach], features: [Feature], reach: Int, stops: [Place]) -> Bool {
-  stops.size > 0
-    and every j in 0..stops.size {
-      stops[j].reach == reach
-        and is_as_listed(reaches, features, stops[j])
-        and stops[j].role is not :mouth
-        and (stops[j].role is :head(_)) == (j == stops.size - 1)
+// Whether a reach enters at this place, or is the outlet if that's -1.
+spec fn flows_into(reaches: [Reach], places: [Place], reach: Int, at: Int) -> Bool {
+  if at == -1 { return reaches.get(reach)?.outflow is some(:outlet) }
+  entering(places, at) == reach
+}
+
+pub spec fn entering(places: [Place], at: Int) -> Int? {
+  if places.get(at)?.role is some(:confluence(reach, _)) | some(:head(some(reach))) {
+    reach
+  } else {
+    none
+  }
+}
+
+// Whether any reach that's to enter at this place has been joined to it.
+spec fn is_entered(places: [Place], below: [Int], mouths: Map<Int, Int>, at: Int) -> Bool {
+  reach = entering(places, at) else return true
+  mouths.get(reach) is some(mouth) and below.get(mouth) == at
+}
+
+spec fn are_in_order(features: [Feature], places: [Place]) -> Bool {
+  every j in 0..places.size {
+    every i in 0..j {
+      if places[i].reach == places[j].reach { belongs_below(features, places[i], places[j]) }
     }
-    and every j in 0..stops.size {
-      every i in 0..j { belongs_below(features, stops[i], stops[j]) }
+  }
+}
+
+spec fn are_mouths(places: [Place], mouths: Map<Int, Int>) -> Bool {
+  every reach, at in mouths {
+    places.get(at) is some(place) and place.role is :mouth and place.reach == reach
+  }
+    and every at, place in places {
+      if place.role is :mouth { mouths.get(place.reach) == at }
     }
 }
 
 spec fn has_role(places: [Place], role: Role) -> Bool { places.any(place => place.role == role) }
 
-// Whether a feature is among the stops of the reach that its row names.
-spec fn has_stop(reaches: [Reach], features: [Feature], stops: [List<Place>], number: Int) -> Bool {
-  feature = features.get(number) else return false
-  reach = reach_called(reaches, feature.on)
-  0 <= reach < stops.size and has_role(stops[reach], :feature(number))
+// Each row of a dam, a gauge or a town has exactly one place, which is where the row says.
+pub proof fn feature_has_one_place(basin: Basin, number: Int) {
+  require 0 <= number < basin.features.size
+  claim basin.places.count(place => place.role == :feature(number)) == 1
+  claim every place in basin.places {
+    if place.role == :feature(number) {
+      place.reach == reach_called(basin.reaches, basin.features[number].on)
+        and place.km == basin.features[number].km
+    }
+  }
+
+  if basin.places.find_where(place => place.role == :feature(number)) is some(at) {
+    prove every other, place in basin.places { other == at or place.role != :feature(number) }
+    count_differs_at(basin.places, at, place => place.role == :feature(number), _ => false)
+  }
+}
+
+// On its own reach, water passes just the places that are lower by km, or by the rule for ties.
+pub proof fn water_follows_km(basin: Basin, source: Int, point: Int) {
+  require 0 <= source < basin.places.size, 0 <= point < basin.places.size
+  require basin.places[source].reach == basin.places[point].reach
+  decreases source
+  claim passes(basin.drainage.below, source, point)
+    == (source == point or belongs_below(basin.features, basin.places[point], basin.places[source]))
+
+  prove is_linked(basin.reaches, basin.places, basin.drainage.below, source)
+
+  if point < source { water_follows_km(basin, source - 1, point) }
+}
+
+// It gets to any other reach only by way of the place where its own reach enters.
+pub proof fn water_leaves_by_mouth(basin: Basin, source: Int, point: Int) {
+  require 0 <= source < basin.places.size, 0 <= point < basin.places.size
+  require basin.places[source].reach != basin.places[point].reach
+  decreases source
+  claim basin.mouths.get(basin.places[source].reach) is some(mouth)
+    and basin.drainage.below.get(mouth) is some(entry)
+    and flows_into(basin.reaches, basin.places, basin.places[source].reach, entry)
+    and passes(basin.drainage.below, source, point) == passes(basin.drainage.below, entry, point)
+
+  prove is_linked(basin.reaches, basin.places, basin.drainage.below, source)
+
+  if basin.places[source].role is not :mouth { water_leaves_by_mouth(basin, source - 1, point) }
 }
