@@ -76,6 +76,43 @@ pub fn Model.distance(self, upper: Int, lower: Int) -> Int? {
   if km >= to.km { traveled + km - to.km } else { none }
 }
 
+// The km of river in a reach and all that flows into it.
+pub fn Model.size(self, reach: Int) -> Int {
+  var size = @reaches[reach].length
+  for number, other in @reaches {
+    if other.on == reach { size += @size(number) }
+  }
+
+  size
+}
+
+// The same for the river that a tributary enters, above their confluence.
+pub fn Model.river_size_above(self, tributary: Int) -> Int {
+  ModelReach { on, km, .. } = @reaches[tributary]
+  var size = @reaches[on].length - km
+  for number, other in @reaches {
+    is_higher = other.bank == "head" or (other.km, number) > (km, tributary)
+    if other.on == on and is_higher { size += @size(number) }
+  }
+
+  size
+}
+
+fn Model.is_empty(self, reach: Int) -> Bool {
+  for number, other in @reaches {
+    if other.on == reach and not @is_empty(number) { return false }
+  }
+
+  not @features.any(feature => feature.on == reach)
+}
+
+// An empty reach is drawn only if a stream runs straight on into it.
+pub fn Model.is_drawn(self, reach: Int) -> Bool {
+  if reach == 0 or not @is_empty(reach) { return true }
+  is_straight = @reaches[reach].bank == "head" or @size(reach) > @river_size_above(reach)
+  is_straight and @is_drawn(@reaches[reach].on)
+}
+
 fn rank(kind: Str) -> Int {
   kinds.find_where(each => each == kind) else panic("not a kind")
 }

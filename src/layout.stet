@@ -45,12 +45,15 @@ type Planner { basin: read Basin, labels: List<Label> = [] }
 // `is_upright` says whether the stream will end up running up or down the page.
 fn Planner.figure(edit self, stream: Stream, is_upright: Bool) -> Figure {
   var strip = Strip()
-  for stretch in stream.stretches {
+  for stretch in stream.stretches(@basin) {
     name_end = @add_name(edit strip, stretch)
     for index, step in stretch.steps {
+      is_top = index == stretch.steps.size - 1
+      if not is_top and step.branch is none and @basin.feature_at(step.place) is none { continue }
+
       distance = if step.branch is none { symbol_step } else { confluence_step }
       var x = max(strip.length + distance, first_step)
-      if index == stretch.steps.size - 1 { x = max(x, name_end) }
+      if is_top { x = max(x, name_end) }
 
       if step.branch is some(branch) {
         x = strip.add_tributary(@figure(branch.stream, not is_upright), branch.bank, x)

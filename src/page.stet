@@ -125,7 +125,7 @@ fn footnotes(schematic: Schematic) -> List<Line> {
     "Each km is measured up from the downstream end of its own reach. 1 hm³ is a million cubic metres.",
   ]
 
-  omitted = schematic.omitted_reach_count()
+  omitted = schematic.omitted_reach_count
   if omitted > 0 {
     notes.push(
       "Left out, with nothing listed on or above: {omitted.with_noun("reach", "reaches")}."

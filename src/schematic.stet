@@ -8,19 +8,21 @@ import ./packing { Link }
 import ./streams
 import ./svg { Color }
 
-pub type Schematic { pub readonly basin: Basin, pub readonly layout: Layout, sizes: List<Int> }
+pub type Schematic {
+  pub readonly basin: Basin,
+  pub readonly layout: Layout,
+  pub readonly omitted_reach_count: Int,
+  sizes: List<Int>,
+}
 
 pub fn Schematic.new(take basin: Basin, keeps_empty: Bool) -> Schematic {
+  main_stem = streams.straighten(basin, keeps_empty)
   Schematic {
-    layout: layout.lay_out(basin, streams.straighten(basin, keeps_empty)),
+    layout: layout.lay_out(basin, main_stem),
+    omitted_reach_count: basin.reaches.size - main_stem.reach_count(basin),
     sizes: streams.upstream_sizes(basin),
     basin,
   }
-}
-
-pub fn Schematic.omitted_reach_count(self) -> Int {
-  drawn = Set.of(@layout.links.map(link => @basin.places[link.place].reach))
-  @basin.reaches.size - drawn.size
 }
 
 // How a place is shown, with the line just below it. Later tones are painted over earlier ones.

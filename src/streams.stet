@@ -4,14 +4,13 @@ import ./basin { Basin }
 import ./drainage { passes }
 import ./listing { Bank }
 
-// Stretches and steps are listed going upstream.
-pub data Stream { stretches: List<Stretch> }
+// It has a step for every place along it, going upstream.
+pub data Stream { steps: List<Step> }
 
 // A part of a stream that has one name. It has none if it has no length, as between two
 // tributaries at the same km.
-pub data Stretch { name: Text?, steps: List<Step> }
+pub data Stretch { name: Text?, steps: [Step] }
 
-// A place that's drawn: a feature, a confluence, or the top of a stretch.
 pub data Step { place: Int, branch: Branch? = none }
 
 pub data Branch { bank: Bank, stream: Stream }
@@ -93,8 +92,7 @@ fn Survey.stream_from(self, first: Int) -> Stream {
     steps.push(step)
   }
 
-  parts = steps.chunks_by(step => @basin.reach_at(step.place).name[..])
-  Stream { stretches: parts.map(part => @stretch(part)) }
+  Stream { steps }
 }
 
 fn Survey.arm(self, place: Int) -> Arm { Arm { place, size: @sizes[place] } }
@@ -105,13 +103,23 @@ fn Survey.is_drawn(self, side: Arm, is_whole_reach: Bool) -> Bool {
   @is_needed[side.place] or (side.size > 0 and (@keeps_empty or not is_whole_reach))
 }
 
-fn Survey.stretch(self, steps: [Step]) -> Stretch {
-  top = steps[steps.size - 1].place
-  has_length = steps.any(step => @basin.places[step.place].run > 0)
-  Stretch {
-    name: if has_length { @basin.reach_at(top).name } else { none },
-    steps: steps.filter(step => {
-      step.place == top or step.branch is not none or @basin.feature_at(step.place) is not none
-    }),
+pub fn Stream.stretches(self, basin: Basin) -> List<Stretch> {
+  parts = @steps.chunks_by(step => basin.reach_at(step.place).name[..])
+  parts.map(steps => Stretch { name: name_of(basin, steps), steps })
+}
+
+fn name_of(basin: Basin, steps: [Step]) -> Text? {
+  has_length = steps.any(step => basin.places[step.place].run > 0)
+  if has_length { basin.reach_at(steps[steps.size - 1].place).name } else { none }
+}
+
+// Counts the reaches of this stream and its branches, each at its mouth.
+pub fn Stream.reach_count(self, basin: Basin) -> Int {
+  var count = 0
+  for step in @steps {
+    if basin.places[step.place].role is :mouth { count += 1 }
+    if step.branch is some(branch) { count += branch.stream.reach_count(basin) }
   }
+
+  count
 }

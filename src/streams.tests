@@ -3,7 +3,7 @@ import ./helpers { basin_of }
 // Writes a stream going upstream, as in "A: Town left(B: Dam)".
 fn outline(basin: Basin, stream: Stream) -> Text {
   var words = List<Text>()
-  for stretch in stream.stretches {
+  for stretch in stream.stretches(basin) {
     if stretch.name is some(name) { words.push("{name}:") }
     for step in stretch.steps {
       if basin.feature_at(step.place) is some(feature) { words.push(feature.name) }
