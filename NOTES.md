@@ -31,6 +31,6 @@
 - A reach is drawn whole or not at all, so an empty upper river still shows where a larger tributary
   joins it. The main stem is drawn up to its source even if it's empty.
 - A reach that's alone in entering at the very top of another runs straight on, whatever its bank.
-- Adjoining reaches with one name are labeled as one river.
+- Adjoining reaches with one name are labeled as one river, spelled as the highest one has it.
 - Dams whose file names would be the same get `_2`, `_3` and so on, in the order of their rows.
 - `save` replaces its own files and removes none. It warns of a `dam-*.svg` that's for no listed dam.

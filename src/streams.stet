@@ -1,5 +1,6 @@
 // Straightens a basin into streams. A stream is one straight line of the schematic: going up, it
 // follows the larger arm of each confluence, whatever that's called, until it comes to a source.
+import unicode
 import ./basin { Basin }
 import ./drainage { passes }
 import ./listing { Bank }
@@ -104,7 +105,7 @@ fn Survey.is_drawn(self, side: Arm, is_whole_reach: Bool) -> Bool {
 }
 
 pub fn Stream.stretches(self, basin: Basin) -> List<Stretch> {
-  parts = @steps.chunks_by(step => basin.reach_at(step.place).name[..])
+  parts = @steps.chunks_by(step => unicode.name_key(basin.reach_at(step.place).name))
   parts.map(steps => Stretch { name: name_of(basin, steps), steps })
 }
 

@@ -50,3 +50,13 @@ test "two forks that meet at a head leave no stub of the river that they make" {
 test "a stream runs on through the head of a reach" {
   expect straightened("reach,B,A,,head,2,\ndam,D,B,0,,,1\ntown,T,A,10,,,") == "A: T B: D"
 }
+
+test "adjoining reaches are one river if their names differ only in case" {
+  basin = Basin(listing.parse("""
+    kind,id,name,on,bank,length_km
+    reach,1,ALDER,,,10
+    reach,2,Alder,1,head,10
+    """))
+
+  expect outline(basin, straighten(basin, keeps_empty: false)) == "Alder:"
+}
