@@ -75,6 +75,27 @@ test "each tributary meets its river at a right angle, on its true bank" (seed: 
   }
 }
 
+test "the larger arm of each confluence runs straight, and on a tie the river does" (
+  seed: u64,
+  all: Bool,
+) {
+  model = Model.random(seed)
+  basin = model.basin()
+  layout = drawn(basin, all)
+  for junction in layout.links {
+    arms = layout.links.filter(link => link.lower == junction.upper)
+    if arms.is_empty() { continue }
+
+    // A stream never bends.
+    straight = arms.filter(arm => arm.heading() == junction.heading())
+    expect straight.size == 1
+
+    :confluence(reach, _) = basin.places[junction.place].role else continue
+    is_tributary = basin.drainage.path_from(straight[0].place).has(basin.mouth_of(reach))
+    expect is_tributary == (model.size(reach) > model.river_size_above(reach))
+  }
+}
+
 test "on request, every reach is drawn and named" (seed: u64) {
   model = Model.random(seed)
   layout = drawn(model.basin(), keeps_empty: true)

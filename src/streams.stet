@@ -2,7 +2,7 @@
 // follows the larger arm of each confluence, whatever that's called, until it comes to a source.
 import unicode
 import ./basin { Basin }
-import ./drainage { passes }
+import ./drainage { passes, total_above }
 import ./listing { Bank }
 
 // It has a step for every place along it, going upstream.
@@ -18,6 +18,8 @@ pub data Branch { bank: Bank, stream: Stream }
 
 // Returns the main stem, with the other streams as its branches.
 pub fn straighten(basin: Basin, keeps_empty: Bool) -> Stream {
+  claim result.start() == 0 and result.is_true_to(basin)
+
   survey = Survey {
     basin,
     sizes: upstream_sizes(basin),
@@ -26,6 +28,40 @@ pub fn straighten(basin: Basin, keeps_empty: Bool) -> Stream {
   }
 
   survey.stream_from(0)
+}
+
+spec fn Stream.start(self) -> Int? { @steps.first()?.place }
+
+// Whether a stream and all its branches take the right way up from each place, as far as a source.
+pub spec fn Stream.is_true_to(self, basin: Basin) -> Bool {
+  every i, step in @steps {
+    step.leads_to(basin, @steps.get(i + 1)?.place)
+      and if step.branch is some(branch) { branch.stream.is_true_to(basin) }
+  }
+}
+
+spec fn Step.leads_to(self, basin: Basin, next: Int?) -> Bool {
+  place = basin.places.get(@place) else return false
+  match place.role {
+    :mouth | :feature(_) => @branch is none and next == @place + 1
+    :head(none) => @branch is none and next is none
+    :head(some(reach)) => @branch is none and next == basin.mouths.get(reach)
+    :confluence(reach, bank) => {
+      tributary = basin.mouths.get(reach) else return false
+      river = @place + 1
+      if metres_above(basin, tributary) <= metres_above(basin, river) {
+        next == river
+          and if @branch is some(side) { side.stream.start() == tributary and side.bank == bank }
+      } else {
+        next == tributary
+          and if @branch is some(side) { side.stream.start() == river and side.bank != bank }
+      }
+    }
+  }
+}
+
+spec fn metres_above(basin: Basin, place: Int) -> Int {
+  total_above(basin.drainage.below, basin.places.map(each => each.run.units), place)
 }
 
 // Returns the metres of river that drain through each place, with the run just below it.
@@ -70,11 +106,20 @@ fn fork(river: Arm, tributary: Arm, bank: Bank) -> Fork {
 }
 
 type Survey { basin: read Basin, sizes: List<Int>, is_needed: List<Bool>, keeps_empty: Bool }
+  claim every place, size in @sizes { size == metres_above(@basin, place) }
 
 // A branch is at most half the size of the stream below it, so this recurses under 64 deep.
 fn Survey.stream_from(self, first: Int) -> Stream {
+  claim result.start() == first and result.is_true_to(@basin)
+
   var steps = List<Step>(), next: Int? = first
   while next is some(place) {
+    invariant (steps.first()?.place else next) == first
+    invariant every i, step in steps { step.leads_to(@basin, steps.get(i + 1)?.place else next) }
+    invariant every step in steps {
+      if step.branch is some(branch) { branch.stream.is_true_to(@basin) }
+    }
+
     var step = Step { place }
     match @basin.places[place].role {
       :mouth | :feature(_) => next = place + 1
