@@ -179,3 +179,13 @@ pub proof fn water_leaves_by_mouth(basin: Basin, source: Int, point: Int) {
 
   if basin.places[source].role is not :mouth { water_leaves_by_mouth(basin, source - 1, point) }
 }
+
+pub proof fn water_reaches_outlet(basin: Basin, source: Int) {
+  require 0 <= source < basin.places.size
+  decreases source
+  claim passes(basin.drainage.below, source, 0)
+
+  prove is_linked(basin.reaches, basin.places, basin.drainage.below, source)
+
+  if source > 0 { water_reaches_outlet(basin, basin.drainage.below[source]) }
+}

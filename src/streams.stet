@@ -1,9 +1,11 @@
 // Straightens a basin into streams. A stream is one straight line of the schematic: going up, it
 // follows the larger arm of each confluence, whatever that's called, until it comes to a source.
 import unicode
-import ./basin { Basin }
+import ./basin { Basin, entering, water_reaches_outlet }
 import ./drainage { passes, total_above }
 import ./listing { Bank }
+
+part proofs/streams
 
 // It has a step for every place along it, going upstream.
 pub data Stream { steps: List<Step> }
@@ -20,6 +22,12 @@ pub data Branch { bank: Bank, stream: Stream }
 pub fn straighten(basin: Basin, keeps_empty: Bool) -> Stream {
   claim result.start() == 0 and result.is_true_to(basin)
 
+  // No place is drawn twice, and none is left out with anything listed at it or above it.
+  claim every place in 0..basin.places.size { result.visits(place) <= 1 }
+  claim every place in 0..basin.places.size {
+    if has_listed_above(basin, place) { result.visits(place) == 1 }
+  }
+
   survey = Survey {
     basin,
     sizes: upstream_sizes(basin),
@@ -27,7 +35,25 @@ pub fn straighten(basin: Basin, keeps_empty: Bool) -> Stream {
     keeps_empty,
   }
 
+  prove every place in 0..basin.places.size { passes(basin.drainage.below, place, 0) } by {
+    water_reaches_outlet(basin, place)
+  }
+
   survey.stream_from(0)
+}
+
+// How many steps of a stream and its branches are at this place.
+pub spec fn Stream.visits(self, place: Int) -> Int {
+  @steps.sum(
+    step => Int(step.place == place)
+      + if step.branch is some(branch) { branch.stream.visits(place) } else { 0 }
+  )
+}
+
+pub spec fn has_listed_above(basin: Basin, place: Int) -> Bool {
+  any source in 0..basin.places.size {
+    basin.places[source].role is :feature(_) and passes(basin.drainage.below, source, place)
+  }
 }
 
 spec fn Stream.start(self) -> Int? { @steps.first()?.place }
@@ -107,10 +133,14 @@ fn fork(river: Arm, tributary: Arm, bank: Bank) -> Fork {
 
 type Survey { basin: read Basin, sizes: List<Int>, is_needed: List<Bool>, keeps_empty: Bool }
   claim every place, size in @sizes { size == metres_above(@basin, place) }
+  claim every place, is_needed in @is_needed {
+    if has_listed_above(@basin, place) { is_needed }
+  }
 
 // A branch is at most half the size of the stream below it, so this recurses under 64 deep.
 fn Survey.stream_from(self, first: Int) -> Stream {
   claim result.start() == first and result.is_true_to(@basin)
+  claim every source in 0..@basin.places.size { result.covers(@basin, source, first, -1) }
 
   var steps = List<Step>(), next: Int? = first
   while next is some(place) {
@@ -120,6 +150,10 @@ fn Survey.stream_from(self, first: Int) -> Stream {
       if step.branch is some(branch) { branch.stream.is_true_to(@basin) }
     }
 
+    invariant every source in 0..@basin.places.size {
+      Stream { steps }.covers(@basin, source, first, next else -1)
+    }
+
     var step = Step { place }
     match @basin.places[place].role {
       :mouth | :feature(_) => next = place + 1
@@ -127,6 +161,7 @@ fn Survey.stream_from(self, first: Int) -> Stream {
       :confluence(reach, bank) => {
         tributary = @arm(@basin.mouth_of(reach))
         arms = fork(@arm(place + 1), tributary, bank)
+        proof stays_empty(@basin, arms.side.place)
         if @is_drawn(arms.side, is_whole_reach: arms.side == tributary) {
           step.branch = Branch { bank: arms.bank, stream: @stream_from(arms.side.place) }
         }
@@ -135,6 +170,8 @@ fn Survey.stream_from(self, first: Int) -> Stream {
       }
     }
 
+    proof splits_at(@basin, place)
+    prove every source in 0..@basin.places.size { step.covers(@basin, source, next else -1) }
     steps.push(step)
   }
 
