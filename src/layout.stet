@@ -4,7 +4,7 @@ import ./basin { Basin }
 import ./geometry { Rect, are_apart, is_within }
 import ./lettering { Line }
 import ./listing { Bank, Feature, written }
-import ./packing { Figure, Link, Strip }
+import ./packing { Figure, Link, Strip, links_from }
 import ./streams { Branch, Stream, Stretch }
 
 // Distances along a stream, in pixels.
@@ -22,6 +22,10 @@ pub data Label { place: Int, subject: Subject, lines: List<Line> }
 pub data Layout { links: List<Link>, labels: List<(Label, Rect)>, bounds: Rect }
 
 pub fn lay_out(basin: Basin, main_stem: Stream) -> Layout {
+  claim every at, place in basin.places {
+    if place.role is :feature(_) { links_from(result.links, at) == main_stem.visits(at) }
+  }
+
   claim every (_, rect) in result.labels { is_within(rect, result.bounds) }
   claim every i in 0..result.labels.size {
     every j in 0..i { are_apart(result.labels[i].1, result.labels[j].1) }
@@ -44,10 +48,33 @@ type Planner { basin: read Basin, labels: List<Label> = [] }
 
 // `is_upright` says whether the stream will end up running up or down the page.
 fn Planner.figure(edit self, stream: Stream, is_upright: Bool) -> Figure {
+  claim identical(@basin, old @basin)
+  claim every at, place in @basin.places {
+    if place.role is :feature(_) { links_from(result.links, at) == stream.visits(at) }
+  }
+
   var strip = Strip()
-  for stretch in stream.stretches(@basin) {
+  stretches = stream.stretches(@basin)
+  for done, stretch in stretches {
+    invariant identical(@basin, old @basin)
+    invariant every at, place in @basin.places {
+      if place.role is :feature(_) {
+        links_from(strip.links, at)
+          == stretches[..done].sum(lower => lower.steps.sum(step => step.visits(at)))
+      }
+    }
+
+    spec earlier = strip.links
     name_end = @add_name(edit strip, stretch)
     for index, step in stretch.steps {
+      invariant identical(@basin, old @basin)
+      invariant every at, place in @basin.places {
+        if place.role is :feature(_) {
+          links_from(strip.links, at)
+            == links_from(earlier, at) + stretch.steps[..index].sum(lower => lower.visits(at))
+        }
+      }
+
       is_top = index == stretch.steps.size - 1
       if not is_top and step.branch is none and @basin.feature_at(step.place) is none { continue }
 

@@ -17,6 +17,10 @@ pub data Plot { rect: Rect, label: Int? }
 // A piece of a stream's line, from `place` at `upper` down to the step before it.
 pub data Link { place: Int, upper: Point, lower: Point, is_mouth: Bool }
 
+pub spec fn links_from(links: [Link], place: Int) -> Int {
+  links.count(link => link.place == place)
+}
+
 pub spec fn none_overlap(plots: [Plot]) -> Bool {
   every i in 0..plots.size {
     every j in 0..i { are_apart(plots[i].rect, plots[j].rect) }
@@ -30,7 +34,7 @@ pub type Figure { pub readonly plots: List<Plot>, pub readonly links: List<Link>
   claim every plot in @plots { plot.rect.left >= channel_radius }
 
 // A stream that's still growing upstream.
-pub type Strip { plots: List<Plot>, links: List<Link>, pub readonly length: Int }
+pub type Strip { plots: List<Plot>, pub readonly links: List<Link>, pub readonly length: Int }
   claim none_overlap(@plots)
   claim every plot in @plots { plot.rect.left >= channel_radius and is_ashore(plot.rect) }
 
@@ -77,6 +81,10 @@ fn beside_channel(bank: Bank, along: Int, across: Int) -> Rect {
 
 // Joins a tributary at `earliest` or above, and returns where.
 pub fn Strip.add_tributary(edit self, tributary: Figure, bank: Bank, earliest: Int) -> Int {
+  claim every place: Int {
+    links_from(@links, place) == links_from(old @links, place) + links_from(tributary.links, place)
+  }
+
   x = @pack(tributary.turned_plots(bank), earliest)
   for link in tributary.turned_links(bank) {
     @links.push(Link { ..link, upper: link.upper.moved(x), lower: link.lower.moved(x) })
@@ -110,6 +118,8 @@ pub fn Figure.turned_plots(self, bank: Bank) -> List<Plot> {
 }
 
 pub fn Figure.turned_links(self, bank: Bank) -> List<Link> {
+  claim every place: Int { links_from(result, place) == links_from(@links, place) }
+
   @links.map(link => {
     Link { ..link, upper: link.upper.turned(bank), lower: link.lower.turned(bank) }
   })

@@ -4,7 +4,7 @@ import ./basin { Basin }
 import ./geometry { Point, Rect }
 import ./layout { Label, Layout }
 import ./listing { Kind }
-import ./packing { Link }
+import ./packing { Link, links_from }
 import ./streams
 import ./svg { Color }
 
@@ -14,6 +14,10 @@ pub type Schematic {
   pub readonly omitted_reach_count: Int,
   sizes: List<Int>,
 }
+  // Each dam, gauge and town has one point on the lines, where its symbol goes.
+  claim every at, place in @basin.places {
+    if place.role is :feature(_) { links_from(@layout.links, at) == 1 }
+  }
 
 pub fn Schematic.new(take basin: Basin, keeps_empty: Bool) -> Schematic {
   main_stem = streams.straighten(basin, keeps_empty)

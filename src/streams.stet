@@ -50,6 +50,10 @@ pub spec fn Stream.visits(self, place: Int) -> Int {
   )
 }
 
+pub spec fn Step.visits(self, place: Int) -> Int {
+  Int(@place == place) + if @branch is some(branch) { branch.stream.visits(place) } else { 0 }
+}
+
 pub spec fn has_listed_above(basin: Basin, place: Int) -> Bool {
   any source in 0..basin.places.size {
     basin.places[source].role is :feature(_) and passes(basin.drainage.below, source, place)
@@ -187,8 +191,32 @@ fn Survey.is_drawn(self, side: Arm, is_whole_reach: Bool) -> Bool {
 }
 
 pub fn Stream.stretches(self, basin: Basin) -> List<Stretch> {
-  parts = @steps.chunks_by(step => unicode.name_key(basin.reach_at(step.place).name))
-  parts.map(steps => Stretch { name: name_of(basin, steps), steps })
+  claim every place: Int {
+    result.sum(stretch => stretch.steps.sum(step => step.visits(place))) == @visits(place)
+  }
+
+  var stretches = List<Stretch>(), start = 0
+  for top, step in @steps {
+    invariant 0 <= start <= top and (top < @steps.size or start == top)
+    invariant every place: Int {
+      stretches.sum(stretch => stretch.steps.sum(each => each.visits(place)))
+        == @steps[..start].sum(each => each.visits(place))
+    }
+
+    if @steps.get(top + 1) is some(next) and have_one_name(basin, step.place, next.place) {
+      continue
+    }
+
+    steps = @steps[start..top + 1]
+    stretches.push(Stretch { name: name_of(basin, steps), steps })
+    start = top + 1
+  }
+
+  stretches
+}
+
+fn have_one_name(basin: Basin, lower: Int, upper: Int) -> Bool {
+  unicode.name_key(basin.reach_at(lower).name) == unicode.name_key(basin.reach_at(upper).name)
 }
 
 fn name_of(basin: Basin, steps: [Step]) -> Text? {

@@ -17,10 +17,6 @@ spec fn Step.covers(self, basin: Basin, source: Int, next: Int) -> Bool {
   is_covered(basin, source, @place, next, @visits(source))
 }
 
-spec fn Step.visits(self, place: Int) -> Int {
-  Int(@place == place) + if @branch is some(branch) { branch.stream.visits(place) } else { 0 }
-}
-
 // The two ways up from a place, or -1.
 spec fn river_arm(basin: Basin, place: Int) -> Int {
   if basin.places.get(place)?.role is some(:head(_)) { -1 } else { place + 1 }
