@@ -10,6 +10,15 @@ pub spec fn reach_called(reaches: [Reach], id: Str) -> Int {
 // It's optional so that a proof needn't show that `name_key` returns.
 fn key_of(id: Str) -> Text? { unicode.name_key(id) }
 
+// Whether no dam, gauge or town is listed twice.
+spec fn are_distinct(features: [Feature]) -> Bool {
+  every j in 0..features.size {
+    every i in 0..j {
+      features[i].kind != features[j].kind or key_of(features[i].id) != key_of(features[j].id)
+    }
+  }
+}
+
 // Whether a place is on the reach, at the km and on the bank that its row gives.
 pub spec fn is_as_listed(reaches: [Reach], features: [Feature], place: Place) -> Bool {
   reach = reaches.get(place.reach) else return false
@@ -188,4 +197,23 @@ pub proof fn water_reaches_outlet(basin: Basin, source: Int) {
   prove is_linked(basin.reaches, basin.places, basin.drainage.below, source)
 
   if source > 0 { water_reaches_outlet(basin, basin.drainage.below[source]) }
+}
+
+// A place's own km, plus the km at which each reach below it enters the next.
+pub spec fn metres_to_outlet(basin: Basin, at: Int) -> Int {
+  decreases at + 1
+
+  place = basin.places.get(at) else return 0
+  mouth = basin.mouths.get(place.reach) else return 0
+  entry = basin.drainage.below.get(mouth) else return 0
+  place.km.units + if 0 <= entry < at { metres_to_outlet(basin, entry) } else { 0 }
+}
+
+pub proof fn run_is_distance(basin: Basin, at: Int) {
+  require 0 <= at < basin.places.size
+  claim basin.places[at].run.units
+    == metres_to_outlet(basin, at) - metres_to_outlet(basin, basin.drainage.below[at])
+
+  prove is_linked(basin.reaches, basin.places, basin.drainage.below, at)
+  prove basin.mouths[basin.places[at].reach] <= at
 }

@@ -1,6 +1,6 @@
 // The facts on one dam's sheet.
 import unicode
-import ./basin { Basin }
+import ./basin { Basin, metres_to_outlet, run_is_distance }
 import ./drainage { passes }
 import ./listing { Feature, Km, Storage }
 
@@ -83,15 +83,26 @@ pub fn Report.new(basin: Basin, dam: Int) -> Report {
 
 // Returns the features below the dam, nearest first, and then the outlet.
 pub fn Report.chain(self, basin: Basin) -> List<Stop> {
+  proved require @path.first() == @dam
+  proved require every i in 1..@path.size { basin.drainage.below.get(@path[i - 1]) == @path[i] }
   claim result.map(stop => stop.place) == @path.filter(place => {
     place == 0 or (place != @dam and basin.places.get(place)?.role is some(:feature(_)))
   })
 
+  claim every stop in result {
+    stop.distance.units == metres_to_outlet(basin, @dam) - metres_to_outlet(basin, stop.place)
+  }
+
   var stops = List<Stop>(), distance: Km = 0
-  for place in @path {
+  for done, place in @path {
+    invariant if @path.get(done) is some(next) {
+      distance.units == metres_to_outlet(basin, @dam) - metres_to_outlet(basin, next)
+    }
+
     is_listed = place != @dam and basin.feature_at(place) is not none
     if is_listed or place == 0 { stops.push(Stop { place, distance }) }
     distance += basin.places[place].run
+    proof run_is_distance(basin, place)
   }
 
   stops

@@ -7,7 +7,7 @@ import ./geometry { Point }
 import ./lettering { Line, Style }
 import ./listing { Feature, Kind, written }
 import ./page { Page, Panel }
-import ./report { Report, dam_at, storage_at }
+import ./report { Report, Stop, dam_at, storage_at }
 import ./schematic { Schematic, Tone }
 import ./svg { Color }
 
@@ -33,7 +33,7 @@ pub fn dam_sheet(drawing: Schematic, dam: Int) -> Text {
     chosen: dam,
     panel: panel([
       storage_table(basin, facts),
-      chain_table(basin, facts),
+      chain_table(basin, facts.chain(basin)),
       reservoir_table(basin, facts),
     ]),
   }.draw(drawing)
@@ -96,8 +96,8 @@ fn storage_table(basin: Basin, facts: Report) -> Table {
   }
 }
 
-fn chain_table(basin: Basin, facts: Report) -> Table {
-  rows = facts.chain(basin).map(stop => place_row(basin, stop.place, written(stop.distance)))
+fn chain_table(basin: Basin, chain: [Stop]) -> Table {
+  rows = chain.map(stop => place_row(basin, stop.place, written(stop.distance)))
   Table { heading: "Chain downstream", unit: "km from the dam", color: :alarm, rows }
 }
 
