@@ -39,6 +39,11 @@ fn Link.rect(self) -> Rect {
   }
 }
 
+fn Link.is_alongside(self, x: Int, y: Int) -> Bool {
+  span = @rect()
+  if span.width() > 0 { span.left <= x <= span.right } else { span.top <= y <= span.bottom }
+}
+
 fn clearance(a: Rect, b: Rect) -> Int {
   max(max(a.left - b.right, b.left - a.right), max(a.top - b.bottom, b.top - a.bottom))
 }
@@ -101,6 +106,30 @@ test "on request, every reach is drawn and named" (seed: u64) {
   layout = drawn(model.basin(), keeps_empty: true)
   for reach in 0..model.reaches.size {
     expect layout.labels.any(((label, _)) => label.lines[0].text == "R{reach}")
+  }
+}
+
+test "a river's name lies alongside its own lines, from end to end" (seed: u64, all: Bool) {
+  basin = Model.random(seed).basin()
+  layout = drawn(basin, all)
+  for (label, rect) in layout.labels {
+    if label.subject != :river { continue }
+
+    own = layout.links.filter(link => basin.reach_at(link.place).name == label.lines[0].text)
+    corners = [
+      (rect.left, rect.top),
+      (rect.right, rect.top),
+      (rect.left, rect.bottom),
+      (rect.right, rect.bottom),
+    ]
+    on_bank = corners.filter(((x, y)) => {
+      corner = Rect { left: x, top: y, right: x, bottom: y }
+      own.any(
+        link => link.is_alongside(x, y) and clearance(corner, link.rect()) == packing.channel_radius
+      )
+    })
+
+    expect on_bank is [(x1, y1), (x2, y2)] and x2 - x1 + y2 - y1 == label.lines[0].width
   }
 }
 

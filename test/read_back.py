@@ -13,6 +13,10 @@ def written(amount):
     return f"{amount:,.6f}".rstrip("0").rstrip(".")
 
 
+def counted(count, noun):
+    return f"{count} {noun}{'s' * (count != 1)}"
+
+
 def check_banks_and_order(basin, picture):
     for a, b in itertools.permutations(basin.features, 2):
         assert picture.relation(a.name, b.name) == model.relation(a, b), (a.name, b.name)
@@ -23,6 +27,21 @@ def check_labels(basin, picture):
     for dam in basin.dams:
         details[dam.name] += f" · {written(dam.storage)} hm³"
     assert picture.details == details
+
+
+def check_rivers(basin, picture, all_streams):
+    texts = picture.drawing.findall(".//*[@font-style='italic']/{*}text")
+    named = {text.text for text in texts}
+    needed = {row.on.name for feature in basin.features for row in feature.address()}
+    assert named >= ({reach.name for reach in basin.reaches} if all_streams else needed)
+
+    omitted = len(basin.reaches) - len(named)
+    notes = [numbers(note[:-1]) for note in words(picture.root) if note.startswith("Left out")]
+    assert notes == [[omitted]] * (omitted > 0)
+
+
+def check_title(picture, title, *facts):
+    assert words(picture.root)[:2] == [title, " · ".join(facts)]
 
 
 def check_all_is_visible(picture):
@@ -85,7 +104,7 @@ def check_tables(basin, dam, sheet):
     above = [other for other in basin.lying("above", dam) if other.kind == "dam"]
     upstream = sum(other.storage for other in above)
     cells = ["Storage", "hm³"]
-    cells += [f"{len(above)} reservoir{'s' * (len(above) != 1)} upstream", written(upstream)]
+    cells += [f"{counted(len(above), 'reservoir')} upstream", written(upstream)]
     cells += ["This dam's own", written(dam.storage), "Total", written(upstream + dam.storage)]
 
     # The nearer a feature is to the dam, the more of the chain lies below it.
@@ -112,7 +131,13 @@ def check(basin, folder, all_streams):
     subprocess.run(command, check=True, stdout=subprocess.DEVNULL)
 
     whole = Picture(f"{folder}/basin.svg")
+    [basin_name] = [f"{reach.name} basin" for reach in basin.reaches if reach.on is None]
+    kinds = [feature.kind for feature in basin.features]
+    counts = [counted(kinds.count(kind), kind) for kind in ["dam", "gauge", "town"]]
+    storage = written(sum(dam.storage for dam in basin.dams))
+    check_title(whole, basin_name, *counts, f"{storage} hm³ of storage")
     check_labels(basin, whole)
+    check_rivers(basin, whole, all_streams)
     check_all_is_visible(whole)
     check_banks_and_order(basin, whole)
     check_symbols(basin, whole)
@@ -120,6 +145,7 @@ def check(basin, folder, all_streams):
     for dam in basin.dams:
         sheet = Picture(f"{folder}/dam-{dam.name.lower().replace(' ', '-')}.svg")
         assert (sheet.points, sheet.below) == (whole.points, whole.below), dam.name
+        check_title(sheet, dam.name, f"{dam.on.name}, km {written(dam.km)}", basin_name)
         check_labels(basin, sheet)
         check_all_is_visible(sheet)
         check_arrows(sheet)
