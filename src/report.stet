@@ -24,6 +24,11 @@ pub fn dams(basin: Basin) -> List<Int> {
 
   var found = List<Int>()
   for place in 0..basin.places.size {
+    // Each dam so far has been found once.
+    invariant every other: Int {
+      found.count_of(other) == Int(other < place and is_dam(basin, other))
+    }
+
     if basin.feature_at(place)?.kind == :dam { found.push(place) }
   }
 
