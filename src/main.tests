@@ -90,6 +90,15 @@ test "save points out a sheet whose dam has left the list, and keeps it" with sc
   })
 }
 
+test "dams that would share a file are numbered in the order of their rows" with scenarios {
+  with_tool(() => {
+    write_file("rivers.csv", "{rivers}\ndam,Low?,Alder,1,,,7")
+    _ = run_command("save rivers.csv out")
+    expect read_file("out/dam-low.svg") == run_command("sheet rivers.csv Low").stdout
+    expect read_file("out/dam-low_2.svg") == run_command("sheet rivers.csv Low?").stdout
+  })
+}
+
 test "rows with one name are told apart by their ids" with scenarios {
   with_tool(() => {
     write_file(

@@ -104,3 +104,11 @@ def crowded(rng):
         if kind != "dam" or not any((f.kind, f.on, f.km) == (kind, on, km) for f in features):
             features.append(Row(kind, f"{kind}{number}" + " Mill" * rng.randrange(9), on, km))
     return Basin(rng, reaches + features)
+
+
+def long_words(rng):
+    """A crowded basin in which a reach and a dam have names that are too long to wrap."""
+    basin = crowded(rng)
+    rng.choice(basin.reaches).name += "m" * 30
+    rng.choice(basin.dams).name += "W" * 60
+    return basin

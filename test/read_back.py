@@ -35,6 +35,10 @@ def check_rivers(basin, picture, all_streams):
     needed = {row.on.name for feature in basin.features for row in feature.address()}
     assert named >= ({reach.name for reach in basin.reaches} if all_streams else needed)
 
+    # The only other marks are the ticks where a head reach begins.
+    heads = [reach for reach in basin.reaches if reach.bank == "head" and reach.name in named]
+    assert len(picture.marks) == len(basin.features) + len(heads)
+
     omitted = len(basin.reaches) - len(named)
     notes = [numbers(note[:-1]) for note in words(picture.root) if note.startswith("Left out")]
     assert notes == [[omitted]] * (omitted > 0)
@@ -61,11 +65,15 @@ def check_all_is_visible(picture):
         assert covered == [text], text.text
 
 
+def shows(picture, symbol, kind):
+    sample = picture.key("dam and reservoir" if kind == "dam" else kind)
+    return [shape.attrib for shape in symbol] == [shape.attrib for shape in sample]
+
+
 def check_symbols(basin, picture):
     for feature in basin.features:
         symbol = picture.symbol(feature.name)
-        sample = picture.key("dam and reservoir" if feature.kind == "dam" else feature.kind)
-        assert [shape.attrib for shape in symbol] == [shape.attrib for shape in sample]
+        assert shows(picture, symbol, feature.kind), feature.name
         if feature.kind == "dam":  # its reservoir tapers upstream
             x, y = picture.flow(picture.points[feature.name])
             assert pointing(symbol) == (-x, -y), feature.name
@@ -108,19 +116,25 @@ def check_tables(basin, dam, sheet):
     cells += ["This dam's own", written(dam.storage), "Total", written(upstream + dam.storage)]
 
     # The nearer a feature is to the dam, the more of the chain lies below it.
+    chain = sorted(basin.lying("below", dam), key=lambda stop: -len(basin.lying("below", stop)))
     cells += ["Chain downstream", "km from the dam"]
-    for stop in sorted(basin.lying("below", dam), key=lambda f: -len(basin.lying("below", f))):
+    for stop in chain:
         cells += [stop.name, stop.on.name, written(dam.km_to_outlet() - stop.km_to_outlet())]
     cells += ["Outlet", written(dam.km_to_outlet())]
 
     cells += ["Reservoirs upstream", "hm³"]
-    for other in sorted(above, key=lambda other: -other.storage):
+    above.sort(key=lambda other: -other.storage)
+    for other in above:
         cells += [other.name, other.on.name, written(other.storage)]
     if not above:
         cells += ["None", "0"]
 
     # They're compared as one text, since a long name is wrapped.
     assert " ".join(words(sheet.tables)) == " ".join(cells), (dam.name, words(sheet.tables), cells)
+
+    symbols = sheet.tables.findall("*[@transform]/*")
+    assert len(symbols) == len(chain + above), dam.name
+    assert all(shows(sheet, symbol, row.kind) for symbol, row in zip(symbols, chain + above))
 
 
 def check(basin, folder, all_streams):
@@ -153,7 +167,7 @@ def check(basin, folder, all_streams):
         check_tables(basin, dam, sheet)
 
 
-for make, count in [(model.spread_out, 6), (model.crowded, 40)]:
+for make, count in [(model.spread_out, 6), (model.crowded, 40), (model.long_words, 6)]:
     for seed in range(count):
         case = f"{make.__name__}-{seed}"
         try:
