@@ -135,12 +135,7 @@ fn Network.add_reach(edit self, rows: Listing, reach: Int, stops: [Place], enter
   @places.push(Place { reach, km: 0, role: :mouth })
   for done, stop in stops {
     invariant last == mouth + done and @places.size == last + 1 and @drainage.below.size == last + 1
-    invariant every p in 0..mouth {
-      @places[p] == (old @places)[p] and @drainage.below[p] == (old @drainage.below)[p]
-    }
 
-    invariant @places[mouth] == Place { reach, km: 0, role: :mouth }
-      and @drainage.below[mouth] == (enters_at else -1)
     invariant every p in mouth + 1..@places.size {
       @places[p].reach == reach
         and @places[p].km == stops[p - mouth - 1].km

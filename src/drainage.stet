@@ -24,17 +24,6 @@ pub spec fn passes(below: [Int], source: Int, point: Int) -> Bool {
   source == point or (0 <= below[source] < source and passes(below, below[source], point))
 }
 
-pub proof fn passes_on(below: [Int], source: Int, middle: Int, point: Int) {
-  decreases source + 1
-  claim if passes(below, source, middle) and passes(below, middle, point) {
-    passes(below, source, point)
-  }
-
-  if 0 <= source < below.size and 0 <= below[source] < source {
-    passes_on(below, below[source], middle, point)
-  }
-}
-
 // Water that passes a point starts there or comes by just one of its arms. A missing arm is -1.
 pub proof fn comes_by_one_arm(drainage: Drainage, source: Int, point: Int, a: Int, b: Int) {
   require 0 <= point < drainage.below.size, a != b or a == -1

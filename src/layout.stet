@@ -56,7 +56,6 @@ fn Planner.figure(edit self, stream: Stream, is_upright: Bool) -> Figure {
   var strip = Strip()
   stretches = stream.stretches(@basin)
   for done, stretch in stretches {
-    invariant identical(@basin, old @basin)
     invariant every at, place in @basin.places {
       if place.role is :feature(_) {
         links_from(strip.links, at)
@@ -67,7 +66,6 @@ fn Planner.figure(edit self, stream: Stream, is_upright: Bool) -> Figure {
     spec earlier = strip.links
     name_end = @add_name(edit strip, stretch)
     for index, step in stretch.steps {
-      invariant identical(@basin, old @basin)
       invariant every at, place in @basin.places {
         if place.role is :feature(_) {
           links_from(strip.links, at)

@@ -184,8 +184,6 @@ pub proof fn water_leaves_by_mouth(basin: Basin, source: Int, point: Int) {
     and flows_into(basin.reaches, basin.places, basin.places[source].reach, entry)
     and passes(basin.drainage.below, source, point) == passes(basin.drainage.below, entry, point)
 
-  prove is_linked(basin.reaches, basin.places, basin.drainage.below, source)
-
   if basin.places[source].role is not :mouth { water_leaves_by_mouth(basin, source - 1, point) }
 }
 
@@ -193,8 +191,6 @@ pub proof fn water_reaches_outlet(basin: Basin, source: Int) {
   require 0 <= source < basin.places.size
   decreases source
   claim passes(basin.drainage.below, source, 0)
-
-  prove is_linked(basin.reaches, basin.places, basin.drainage.below, source)
 
   if source > 0 { water_reaches_outlet(basin, basin.drainage.below[source]) }
 }
@@ -214,6 +210,5 @@ pub proof fn run_is_distance(basin: Basin, at: Int) {
   claim basin.places[at].run.units
     == metres_to_outlet(basin, at) - metres_to_outlet(basin, basin.drainage.below[at])
 
-  prove is_linked(basin.reaches, basin.places, basin.drainage.below, at)
   prove basin.mouths[basin.places[at].reach] <= at
 }

@@ -20,6 +20,7 @@ pub data Branch { bank: Bank, stream: Stream }
 
 // Returns the main stem, with the other streams as its branches.
 pub fn straighten(basin: Basin, keeps_empty: Bool) -> Stream {
+  // The larger arm of each confluence runs straight, and the other is on its true bank.
   claim result.start() == 0 and result.is_true_to(basin)
 
   // No place is drawn twice, and none is left out with anything listed at it or above it.
@@ -35,6 +36,7 @@ pub fn straighten(basin: Basin, keeps_empty: Bool) -> Stream {
     keeps_empty,
   }
 
+  // All water reaches the outlet, so a walk up from there can get anywhere.
   prove every place in 0..basin.places.size { passes(basin.drainage.below, place, 0) } by {
     water_reaches_outlet(basin, place)
   }

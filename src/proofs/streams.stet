@@ -27,6 +27,7 @@ spec fn entering_arm(basin: Basin, place: Int) -> Int {
   basin.mouths.get(reach) else -1
 }
 
+// A place's catchment is itself and those of its arms, with nothing in both.
 proof fn splits_at(basin: Basin, place: Int) {
   require 0 <= place < basin.places.size
   claim every source in 0..basin.places.size {
@@ -37,10 +38,8 @@ proof fn splits_at(basin: Basin, place: Int) {
   }
 
   (river, other) = (river_arm(basin, place), entering_arm(basin, place))
-  prove every arm, next in basin.drainage.below {
-    (next == place) == (arm == river or arm == other)
-  }
 
+  // Nothing else flows straight into this place.
   prove every source in 0..basin.places.size {
     Int(passes(basin.drainage.below, source, place))
       == Int(source == place)
@@ -62,8 +61,6 @@ proof fn stays_empty(basin: Basin, place: Int) {
       if passes(basin.drainage.below, source, middle) {
         passes(basin.drainage.below, source, place)
       }
-    } by {
-      drainage.passes_on(basin.drainage.below, source, middle, place)
     }
   }
 }
