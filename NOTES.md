@@ -29,7 +29,7 @@
 - Numbers are exact, with up to 3 decimals for km and 6 for storage. More are refused, not rounded.
 - The basin is named after the reach at its outlet.
 - A reach is drawn whole or not at all, so an empty upper river still shows where a larger tributary
-  joins it. The main stem is drawn up to its source even if it's empty.
+  joins it. The main stem is always drawn, and each stream that's drawn goes on up to its source.
 - A reach that's alone in entering at the very top of another runs straight on, whatever its bank.
 - Adjoining reaches with one name are labeled as one river, spelled as the highest one has it.
 - Dams whose file names would be the same get `_2`, `_3` and so on, in the order of their rows.

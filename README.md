@@ -11,9 +11,9 @@ Build it with `stet build`, and then:
     tmp/main basin examples/alder.csv > tmp/basin.svg
     tmp/main sheet examples/alder.csv "Highgate Dam" > tmp/highgate.svg
 
-A reach with nothing listed on or above it is left out, unless you add `--all-streams`. The exit
-code is 1 for a mistake in the list or an unknown dam, and 2 for a wrong command line or a file that
-can't be read or written.
+A side stream with nothing listed on or above it is left out, unless it's the rest of a reach that's
+drawn or you add `--all-streams`. The exit code is 1 for a mistake in the list or an unknown dam,
+and 2 for a wrong command line or a file that can't be read or written.
 
 ## The list
 It's a CSV file in UTF-8. Rows and columns may come in any order, and other columns are ignored.
@@ -40,18 +40,37 @@ It's a CSV file in UTF-8. Rows and columns may come in any order, and other colu
 Every sheet shows the whole basin, so 500 dams on 2,000 reaches take about 4 seconds and 850 MB.
 
 ## What's proved, and what's tested
-Proved, for any river network once the rows have been joined into one:
-- A dam's total adds up its own storage and that of each place upstream exactly once, and nothing
-  else. Each dam above it is in its list of reservoirs once.
-- A dam's chain has just the features that its water passes and the outlet, in the order that the
-  water flows. Just the places on that path are marked as downstream.
-- A place with anything listed at or above it is marked as one that has to be drawn.
-- Of a confluence's two arms, the one that's chosen to run straight is at least as large, and the
-  one on the left stays on the left. Turning a tributary into place puts it on the bank that was
-  asked for, and doesn't swap its own banks.
-- The rectangles that are set aside for labels and streams never overlap.
+The proofs begin once the CSV has been read into rows, and end before the SVG is written. They're
+about lists that are accepted, and runs that finish.
 
-Only tested: reading and joining the rows, following those marks and choices to draw the streams,
-the order of features along a line, the distances, that lines and text keep to their rectangles, and
-writing the SVG. Random basins are compared with a plain model, and test/read_back.py checks the
-banks, order, highlights and totals in the saved files themselves.
+Proved:
+- **Places.** Each dam, gauge and town has exactly one place, on the reach and at the km that its
+  row gives. Each tributary enters at its row's reach, km and bank. No two dams share an id.
+- **Order.** On its own reach, water passes just what's at a lower km, with ties settled as NOTES.md
+  says. It gets to another reach only through the place where its own enters.
+- **Totals.** A dam's total adds up its own storage and that of each place upstream exactly once,
+  and nothing else. Each dam above it is in its list of reservoirs once.
+- **Chains.** A dam's chain has just the features that its water passes and the outlet, in the order
+  that the water flows, at the distances that the rows' kms give. Its sheet marks just the places on
+  that path as downstream, and just those above the dam as draining to it.
+- **Streams.** Each stream takes its places in order. At every confluence the larger arm runs
+  straight, or the river does on a tie, and the arm that's on the left stays on the left.
+- **Nothing is left out.** A place with anything listed at or above it is on exactly one stream, and
+  each dam, gauge and town has exactly one point on the schematic's lines.
+- **Room.** The rectangles that are set aside for labels and streams never overlap. The labels' are
+  within the drawing's bounds, and the position that's worked out for the drawing puts those bounds
+  inside the margins, clear of the room for a sheet's tables.
+- **Directions.** Turning a tributary into place puts it on the bank that was asked for, and doesn't
+  swap its own banks. The angle that's worked out for a line's symbols points upstream. A label
+  whose room is to the left or right of its symbol is written away from it.
+
+Checked on every run: no km or storage is negative, only a dam has storage, and each point of a
+stream's line is further up it than the one before.
+
+Only tested: reading the CSV; that a sound list is accepted; that the empty side streams are left
+out, and counted in the footnote; that the lines meet as the streams do, on the banks that were
+chosen; that lines, symbols and text keep to their room; what the labels and tables say; and writing
+and saving the SVG. Random basins are compared with a plain model. test/read_back.py checks the
+saved files themselves, for banks, order, symbols, arrows, highlights and every cell of the tables,
+and that all is on the page and no text covers anything. Its basins have head reaches, several
+things at one km, things at both ends of a reach, and very long names.
