@@ -107,8 +107,9 @@ def crowded(rng):
 
 
 def long_words(rng):
-    """A crowded basin in which a reach and a dam have names that are too long to wrap."""
+    """A crowded basin in which a reach and all the features have names that are too long to wrap."""
     basin = crowded(rng)
     rng.choice(basin.reaches).name += "m" * 30
-    rng.choice(basin.dams).name += "W" * 60
+    for feature in basin.features:
+        feature.name += "W" * (60 if feature is basin.dams[0] else 25)
     return basin
