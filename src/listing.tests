@@ -60,3 +60,8 @@ test "a mistake is reported with its line" {
 
 expect complaint("") == "1: the header has no column called kind"
 expect written(Km(1200)) == "1,200" and written(Storage.units(12_500)) == "0.0125"
+
+test "1.240 between semicolons is refused, since it may well mean 1240" {
+  expect complaint((header + "dam,D,A,1,,,1.240").replace(",", ";"))
+    == `2: storage_hm3 "1.240" is unclear between semicolons, so write 1240 or 1.2400`
+}
