@@ -65,3 +65,34 @@ test "1.240 between semicolons is refused, since it may well mean 1240" {
   expect complaint((header + "dam,D,A,1,,,1.240").replace(",", ";"))
     == `2: storage_hm3 "1.240" is unclear between semicolons, so write 1240 or 1.2400`
 }
+
+type Whole = Int where 0 <= it <= 2_000_000
+type Thousandths = Int where 0 <= it <= 999
+
+test "a number is read as its spreadsheet meant it, or else refused" (
+  whole: Whole,
+  fraction: Thousandths?,
+) {
+  (separator, thousands_mark, decimal_mark) = each(
+    (",", "", "."),
+    (",", ",", "."),
+    ("\t", "", "."),
+    (";", "", "."),
+    (";", "", ","),
+    (";", ".", ","),
+    (";", " ", ","),
+    (";", "'", "."),
+  )
+  meant = Km.units(whole * 1000 + (fraction else 0))
+  cell = written(meant).split('.').map(part => part.replace(",", thousands_mark)).join(decimal_mark)
+  row = each("reach,A,,,,#,", "reach,B,A,#,left,1,", "town,T,A,#,,,", "dam,D,A,1,,,#")
+  text = (header + row).replace(",", separator).replace("#", "\"{cell}\"")
+
+  listing = parse(text) catch _ {
+    is_plain = cell.parse_digits(10) is not none or (separator != ";" and thousands_mark == "")
+    expect not is_plain or complaint(text) == "2: length_km has to be more than 0"
+    return
+  }
+
+  expect listing == parse(header + row.replace("#", meant.text()))
+}
