@@ -27,6 +27,8 @@
   refused, so that a repeated row can't count a reservoir twice.
 - A dam needs a storage, even if it's 0, and a cell that doesn't apply to its row has to be blank.
 - Numbers are exact, with up to 3 decimals for km and 6 for storage. More are refused, not rounded.
+- Cells may be separated by commas, semicolons, tabs or bars. A number has a decimal point and no
+  mark for thousands. Between semicolons, one such as 1.240 is refused, since it often means 1240.
 - The basin is named after the reach at its outlet.
 - A reach is drawn whole or not at all, so an empty upper river still shows where a larger tributary
   joins it. The main stem is always drawn, and each stream that's drawn goes on up to its source.

@@ -41,7 +41,8 @@ pub fn parse(text: Str) -> Listing {
 }
 
 fn read_rows(text: Str) -> Listing {
-  var reader = csv.named_reader(text, csv.guess_separator(text)), listing = Listing {}
+  separator = csv.guess_separator(text)
+  var reader = csv.named_reader(text, separator), listing = Listing {}
   reader.rename_columns(name => name.trim().lower_ascii())
   for column in ["kind", "name", "length_km"] {
     if not reader.names.has(column) {
@@ -52,7 +53,7 @@ fn read_rows(text: Str) -> Listing {
   while reader.next() {
     if reader.row.all(cell => cell.is_blank()) { continue }
 
-    row = Row { reader }
+    row = Row { reader, separator }
     word = row.required("kind").lower_ascii()
     if word == "reach" {
       listing.reaches.push(row.reach())
@@ -66,7 +67,7 @@ fn read_rows(text: Str) -> Listing {
   listing
 }
 
-type Row { reader: read csv.Reader }
+type Row { reader: read csv.Reader, separator: csv.Separator }
 
 fn Row.reach(self) -> Reach {
   name = @required("name")
@@ -133,8 +134,20 @@ fn Row.km(self, column: Str) -> Km { @amount<Km>(column) }
 
 fn Row.amount<D: Decimal>(self, column: Str) -> D {
   cell = @required(column)
+  if @separator == ';' and may_mark_thousands(cell) {
+    fail @problem(
+      "{column} \"{cell}\" is unclear between semicolons, so write {cell.replace(".", "")} or {cell}0"
+    )
+  }
+
   if D.read(cell) is some(amount) and amount.units >= 0 { return amount }
   fail @problem("can't read {column} \"{cell}\" as 0 or more, with at most {D.places} decimals")
+}
+
+// Most spreadsheets that save with semicolons write 1240 as 1.240, but some write 1.24 that way.
+fn may_mark_thousands(number: Str) -> Bool {
+  (before, some(after)) = number.cut('.') else return false
+  before.to_int() is some(1..=999) and after.size == 3 and after.parse_digits(10) is not none
 }
 
 fn Row.problem(self, take message: Text) -> Problem { Problem { line: @reader.line, message } }

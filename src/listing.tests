@@ -66,6 +66,12 @@ test "1.240 between semicolons is refused, since it may well mean 1240" {
     == `2: storage_hm3 "1.240" is unclear between semicolons, so write 1240 or 1.2400`
 }
 
+test "a point that can't mark thousands is read between semicolons" {
+  number = each("1240", "1.24", "1.2400", "0.125", "1240.125", "1.2e3")
+  text = header + "town,T,A,{number},,,"
+  expect parse(text.replace(",", ";")) == parse(text)
+}
+
 type Whole = Int where 0 <= it <= 2_000_000
 type Thousandths = Int where 0 <= it <= 999
 
