@@ -61,6 +61,15 @@ test "a sheet lists the chain downstream and totals the storage upstream" with s
   })
 }
 
+test "sheet finds a dam by a name that's copied from the list" with scenarios {
+  with_tool(() => {
+    write_file("rivers.csv", "{rivers}\ndam,Lock\u{a0}5,Alder,1,,,7")
+    result = run_command("sheet rivers.csv Lock\u{a0}5")
+    expect result.stderr == ""
+    expect result.stdout.contains("<title>Lock 5</title>")
+  })
+}
+
 test "only a dam has a sheet" with scenarios {
   with_tool(() => {
     expect run_command("sheet rivers.csv Wren") == CommandResult {
