@@ -43,3 +43,13 @@ test "each dam's report agrees with the rows" (seed: u64) {
     expect chain.map(stop => stop.distance).is_sorted()
   }
 }
+
+test "each dam is found by its name, just as the list has it" (first: Text, second: Text) {
+  space = each("", " ", "  ", "\t", "\n", "\u{a0}", "\u{3000}")
+  names: List<Text> = ["D{first}{space}{second}1", "D{first}{space}{second}", "{space}E"]
+  var rows = "reach,A,,,,9,\n"
+  for km, name in names { rows += "dam,\"{name.replace(`"`, `""`)}\",A,{km},,,1\n" }
+
+  basin = basin_of(rows)
+  for number, name in names { expect find_dam(basin, name) == place_of(basin, number) }
+}
