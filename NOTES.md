@@ -23,8 +23,8 @@
 7. No label covers another label or a stream, and no two streams cross.
 
 ## Other rules
-- Names and ids are compared without regard to case. Two rows of one kind with the same id are
-  refused, so that a repeated row can't count a reservoir twice.
+- Names and ids are compared without regard to case, and any run of spaces counts as one. Two rows
+  of one kind with the same id are refused, so that a repeated row can't count a reservoir twice.
 - A dam needs a storage, even if it's 0, and a cell that doesn't apply to its row has to be blank.
 - Numbers are exact, with up to 3 decimals for km and 6 for storage. More are refused, not rounded.
 - Cells may be separated by commas, semicolons, tabs or bars. A number has a decimal point and no

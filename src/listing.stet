@@ -112,8 +112,11 @@ fn Row.feature(self, kind: Kind) -> Feature {
   }
 }
 
-// Line breaks and runs of spaces become one space. A column that's left out is blank.
-fn Row.cell(self, column: Str) -> Text { unicode.words(@reader.get(column) else "").join(" ") }
+// A column that's left out is blank.
+fn Row.cell(self, column: Str) -> Text { tidied(@reader.get(column) else "") }
+
+// Line breaks and runs of spaces of any kind become one plain space.
+pub fn tidied(text: Str) -> Text { unicode.words(text).join(" ") }
 
 fn Row.id(self) -> Text {
   if @cell("id").is_empty() { @cell("name") } else { @cell("id") }

@@ -36,7 +36,7 @@ pub fn dams(basin: Basin) -> List<Int> {
 }
 
 pub fn find_dam(basin: Basin, id: Str) -> Int? {
-  key = unicode.name_key(id)
+  key = unicode.name_key(listing.tidied(id))
   dams(basin).first_where(place => unicode.name_key(dam_at(basin, place).id) == key)
 }
 
