@@ -33,6 +33,14 @@ test "a spreadsheet's export is read, with its own columns and empty rows" {
     == [Reach { line: 3, id: "M1", name: "Mill Creek", length: 3, outflow: :outlet }]
 }
 
+test "two other columns may have one heading" {
+  expect complaint("kind,name,Notes,length_km,notes\nreach,A,x,3,y") == "accepted"
+}
+
+test "another column's heading may have more commas than the header has semicolons" {
+  expect complaint("kind;name;length_km;Use (C, F, H, I, R)\nreach;A;3;H, I") == "accepted"
+}
+
 fn complaint(text: Str) -> Text {
   _ = parse(text) catch problem { return "{problem.line}: {problem.message}" }
   "accepted"
