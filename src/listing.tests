@@ -41,6 +41,45 @@ test "another column's heading may have more commas than the header has semicolo
   expect complaint("kind;name;length_km;Use (C, F, H, I, R)\nreach;A;3;H, I") == "accepted"
 }
 
+// Quotes a cell only where a spreadsheet would.
+fn saved(rows: [List<Text>], separator: Str) -> Text {
+  lines = rows.map(row => {
+    cells = row.map(cell => {
+      needs_quotes = [separator, `"`, "\r", "\n"].any(special => cell.contains(special))
+      if needs_quotes { "\"{cell.replace(`"`, `""`)}\"" } else { copy cell }
+    })
+
+    cells.join(separator)
+  })
+
+  lines.join("\n")
+}
+
+data OtherColumn { position: u8, heading: Text, cell: Text }
+
+test "other columns make no difference, whatever is in them" (others: List<OtherColumn>) {
+  separator = each(",", ";", "\t", "|")
+  punctuation = each("", ",", ";", "\t", "|").repeat(30)
+  plain = header + "reach,A,,,,9,\nreach,B,A,2,left,3,\ndam,D,B,1,,,4.5"
+  var rows = csv.rows(plain, ',')
+  for other in others {
+    for index, edit row in rows {
+      cell = if index == 0 { "#{other.heading}{punctuation}" } else { copy other.cell }
+      row.insert(Int(other.position) % (row.size + 1), cell)
+    }
+  }
+
+  expect without_lines(parse(saved(rows, separator))) == without_lines(parse(plain))
+}
+
+// A line break in any cell moves the rows after it down.
+fn without_lines(listing: Listing) -> Listing {
+  Listing {
+    reaches: listing.reaches.map(reach => Reach { ..reach, line: 0 }),
+    features: listing.features.map(feature => Feature { ..feature, line: 0 }),
+  }
+}
+
 fn complaint(text: Str) -> Text {
   _ = parse(text) catch problem { return "{problem.line}: {problem.message}" }
   "accepted"
