@@ -41,20 +41,20 @@ pub fn parse(text: Str) -> Listing {
 }
 
 fn read_rows(text: Str) -> Listing {
-  separator = csv.guess_separator(text)
-  var reader = csv.named_reader(text, separator), listing = Listing {}
-  reader.rename_columns(name => name.trim().lower_ascii())
-  for column in ["kind", "name", "length_km"] {
-    if not reader.names.has(column) {
-      fail Problem { line: 1, message: "the header has no column called {column}" }
-    }
-  }
+  separator = separator_of(text)
+  var reader = csv.reader(text, separator), listing = Listing {}
+  columns = read_header(edit reader)
+  check_header(columns)
 
   while reader.next() {
-    if reader.row.all(cell => cell.is_blank()) { continue }
+    row = Row { line: reader.line, cells: reader.row, columns, separator }
+    if row.cells.size != columns.size {
+      fail row.problem("a row has a different number of cells than the header")
+    }
 
-    row = Row { reader, separator }
-    word = row.required("kind").lower_ascii()
+    if row.cells.all(cell => cell.is_blank()) { continue }
+
+    word = row.required(:kind).lower_ascii()
     if word == "reach" {
       listing.reaches.push(row.reach())
     } else {
@@ -67,75 +67,114 @@ fn read_rows(text: Str) -> Listing {
   listing
 }
 
-type Row { reader: read csv.Reader, separator: csv.Separator }
+type Column = kind | name | id | on | km | bank | length_km | storage_hm3
+
+const needed_columns: List<Column> = [:kind, :name, :length_km]
+const separators: List<csv.Separator> = [',', ';', '\t', '|']
+
+// The office's own columns may hold any punctuation, so this goes by the headings that are needed.
+// Without those the list is refused, and the guess only serves to say why.
+fn separator_of(text: Str) -> csv.Separator {
+  for separator in separators {
+    var reader = csv.reader(text, separator)
+    columns = read_header(edit reader) catch csv.ParseError(_) { continue }
+    if needed_columns.all(column => columns.has(column)) { return separator }
+  }
+
+  csv.guess_separator(text)
+}
+
+// A column is none if it's one of the office's own, which are ignored.
+fn read_header(edit reader: csv.Reader) -> List<Column?> {
+  if not reader.next() { return [] }
+  reader.row.map(heading => Column.from_name(tidied(heading).lower_ascii()))
+}
+
+fn check_header(columns: [Column?]) {
+  for column in Column.all {
+    count = columns.count(heading => heading == column)
+    if count > 1 {
+      fail Problem { line: 1, message: "two columns are called {column}" }
+    }
+
+    if count == 0 and needed_columns.has(column) {
+      fail Problem { line: 1, message: "the header has no column called {column}" }
+    }
+  }
+}
+
+type Row { line: Int, cells: [Text], columns: [Column?], separator: csv.Separator }
 
 fn Row.reach(self) -> Reach {
-  name = @required("name")
-  @refuse("storage_hm3", "a reach")
-  length = @km("length_km")
+  name = @required(:name)
+  @refuse(:storage_hm3, "a reach")
+  length = @km(:length_km)
   if length == 0 { fail @problem("length_km has to be more than 0") }
 
-  Reach { line: @reader.line, id: @id(), name, length, outflow: @outflow() }
+  Reach { line: @line, id: @id(), name, length, outflow: @outflow() }
 }
 
 fn Row.outflow(self) -> Outflow {
-  on = @cell("on")
+  on = @cell(:on)
   if on.is_empty() {
-    for column in ["km", "bank"] { @refuse(column, "a reach that isn't on another") }
+    for column in [Column.km, :bank] { @refuse(column, "a reach that isn't on another") }
     return :outlet
   }
 
-  word = @required("bank").lower_ascii()
+  word = @required(:bank).lower_ascii()
   if word == "head" {
-    @refuse("km", "a reach that enters at the head of another")
+    @refuse(:km, "a reach that enters at the head of another")
     return :head(on)
   }
 
   bank =
     Bank.from_name(word) else fail @problem("bank has to be left, right or head, not \"{word}\"")
-  :bank(on, @km("km"), bank)
+  :bank(on, @km(:km), bank)
 }
 
 fn Row.feature(self, kind: Kind) -> Feature {
-  name = @required("name")
-  for column in ["bank", "length_km"] { @refuse(column, "a {kind.name}") }
-  if kind != :dam { @refuse("storage_hm3", "a {kind.name}") }
+  name = @required(:name)
+  for column in [Column.bank, :length_km] { @refuse(column, "a {kind.name}") }
+  if kind != :dam { @refuse(:storage_hm3, "a {kind.name}") }
 
   Feature {
-    line: @reader.line,
+    line: @line,
     id: @id(),
     name,
     kind,
-    on: @required("on"),
-    km: @km("km"),
-    storage: if kind == :dam { @amount<Storage>("storage_hm3") } else { 0 },
+    on: @required(:on),
+    km: @km(:km),
+    storage: if kind == :dam { @amount<Storage>(:storage_hm3) } else { 0 },
   }
 }
 
 // A column that's left out is blank.
-fn Row.cell(self, column: Str) -> Text { tidied(@reader.get(column) else "") }
+fn Row.cell(self, column: Column) -> Text {
+  position = @columns.find(column) else return ""
+  tidied(@cells[position])
+}
 
 // Line breaks and runs of spaces of any kind become one plain space.
 pub fn tidied(text: Str) -> Text { unicode.words(text).join(" ") }
 
 fn Row.id(self) -> Text {
-  if @cell("id").is_empty() { @cell("name") } else { @cell("id") }
+  if @cell(:id).is_empty() { @cell(:name) } else { @cell(:id) }
 }
 
-fn Row.required(self, column: Str) -> Text {
+fn Row.required(self, column: Column) -> Text {
   cell = @cell(column)
   if cell.is_empty() { fail @problem("{column} is missing") }
   cell
 }
 
 // A cell that would be ignored is likely to be in the wrong column, or on the wrong row.
-fn Row.refuse(self, column: Str, subject: Str) {
+fn Row.refuse(self, column: Column, subject: Str) {
   if not @cell(column).is_empty() { fail @problem("{column} has to be blank for {subject}") }
 }
 
-fn Row.km(self, column: Str) -> Km { @amount<Km>(column) }
+fn Row.km(self, column: Column) -> Km { @amount<Km>(column) }
 
-fn Row.amount<D: Decimal>(self, column: Str) -> D {
+fn Row.amount<D: Decimal>(self, column: Column) -> D {
   cell = @required(column)
   if @separator == ';' and may_mark_thousands(cell) {
     fail @problem(
@@ -153,7 +192,7 @@ fn may_mark_thousands(number: Str) -> Bool {
   before.to_int() is some(1..=999) and after.size == 3 and after.parse_digits(10) is not none
 }
 
-fn Row.problem(self, take message: Text) -> Problem { Problem { line: @reader.line, message } }
+fn Row.problem(self, take message: Text) -> Problem { Problem { line: @line, message } }
 
 // Writes an amount exactly, as in 1,204.5.
 pub fn written<D: Decimal>(amount: D) -> Text {

@@ -100,12 +100,16 @@ test "a mistake is reported with its line" {
     ("reach,B,A,1,head,5,", "km has to be blank for a reach that enters at the head of another"),
     ("reach,B,,1,left,5,", "km has to be blank for a reach that isn't on another"),
     ("reach,A,,,,0,", "length_km has to be more than 0"),
+    ("dam,D,A,1,,,1,240", "a row has a different number of cells than the header"),
+    ("town,T,A,1", "a row has a different number of cells than the header"),
     ("reach,\"A,,,,1,", "a quote isn't closed"),
   )
   expect complaint(header + row) == "2: {message}"
 }
 
 expect complaint("") == "1: the header has no column called kind"
+expect complaint("kind;name\nreach;A") == "1: the header has no column called length_km"
+expect complaint("kind,name,km,length_km, KM") == "1: two columns are called km"
 expect written(Km(1200)) == "1,200" and written(Storage.units(12_500)) == "0.0125"
 
 test "1.240 between semicolons is refused, since it may well mean 1240" {
