@@ -25,3 +25,9 @@ test "just the empty side streams are left out, and they're counted" (seed: u64,
   expect drawing.omitted_reach_count == omitted
   expect Schematic(with_one_name(drawing.basin), all).omitted_reach_count == omitted
 }
+
+test "a name that's as tall as it's wide reads up an upright stream, like any other" {
+  drawing = Schematic(basin_of("reach,{each("Alder", "Po")},,,,10,"), keeps_empty: false)
+  picture = drawing.draw([:ordinary, :ordinary], none).xml()
+  expect picture.contains("rotate(270)'><g font-style='italic'>")
+}
