@@ -113,3 +113,11 @@ def long_words(rng):
     for feature in basin.features:
         feature.name += "W" * (60 if feature is basin.dams[0] else 25)
     return basin
+
+
+def short_names(rng):
+    """A crowded basin whose reaches have names of one or two letters."""
+    basin = crowded(rng)
+    for reach, initial in zip(basin.reaches, "ABCDEFGHIJKLMNOP"):
+        reach.name = initial + rng.choice(["", "a", "i", "m"])
+    return basin

@@ -1,4 +1,5 @@
 """Reads a saved SVG file as a person would, by what is drawn where."""
+import math
 import re
 from xml.etree import ElementTree
 
@@ -80,6 +81,10 @@ class Box:
     def overlaps(self, other):
         across = self.left < other.right and other.left < self.right
         return across and self.top < other.bottom and other.top < self.bottom
+
+    def distance(self, other):
+        across = max(self.left - other.right, other.left - self.right, 0)
+        return math.hypot(across, max(self.top - other.bottom, other.top - self.bottom, 0))
 
     def has(self, point):
         return self.left <= point[0] <= self.right and self.top <= point[1] <= self.bottom

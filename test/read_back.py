@@ -6,7 +6,7 @@ import random
 import subprocess
 
 import model
-from picture import Picture, numbers, origin, pointing, words
+from picture import Picture, direction, numbers, origin, pointing, words
 
 
 def written(amount):
@@ -42,6 +42,16 @@ def check_rivers(basin, picture, all_streams):
     omitted = len(basin.reaches) - len(named)
     notes = [numbers(note[:-1]) for note in words(picture.root) if note.startswith("Left out")]
     assert notes == [[omitted]] * (omitted > 0)
+
+
+def check_river_names(picture):
+    """A river's name is written along the line that's nearest to it."""
+    lines = {line: picture.box(line) for line in picture.streams.findall("{*}line")}
+    for text in picture.drawing.findall(".//*[@font-style='italic']/{*}text"):
+        box = picture.box(text)
+        nearest = min(lines, key=lambda line: box.distance(lines[line]))
+        heading = direction(picture.on_page((0, 0), text), picture.on_page((1, 0), text))
+        assert heading == ((0, -1) if nearest.get("x1") == nearest.get("x2") else (1, 0)), text.text
 
 
 def check_title(picture, title, *facts):
@@ -152,6 +162,7 @@ def check(basin, folder, all_streams):
     check_title(whole, basin_name, *counts, f"{storage} hm³ of storage")
     check_labels(basin, whole)
     check_rivers(basin, whole, all_streams)
+    check_river_names(whole)
     check_all_is_visible(whole)
     check_banks_and_order(basin, whole)
     check_symbols(basin, whole)
@@ -167,7 +178,12 @@ def check(basin, folder, all_streams):
         check_tables(basin, dam, sheet)
 
 
-for make, count in [(model.spread_out, 6), (model.crowded, 40), (model.long_words, 6)]:
+for make, count in [
+    (model.spread_out, 6),
+    (model.crowded, 40),
+    (model.long_words, 6),
+    (model.short_names, 6),
+]:
     for seed in range(count):
         case = f"{make.__name__}-{seed}"
         try:
