@@ -14,7 +14,7 @@ const confluence_step = 30
 
 const max_label_width = 130
 
-pub type Subject = feature | river
+pub type Subject = feature | river(is_upright: Bool)
 
 // A feature's label is centered on its `place`. A river's name runs along the stretch below it.
 pub data Label { place: Int, subject: Subject, lines: List<Line> }
@@ -64,7 +64,7 @@ fn Planner.figure(edit self, stream: Stream, is_upright: Bool) -> Figure {
     }
 
     spec earlier = strip.links
-    name_end = @add_name(edit strip, stretch)
+    name_end = @add_name(edit strip, stretch, is_upright)
     for index, step in stretch.steps {
       invariant every at, place in @basin.places {
         if place.role is :feature(_) {
@@ -94,7 +94,7 @@ fn Planner.figure(edit self, stream: Stream, is_upright: Bool) -> Figure {
 }
 
 // Returns how far the stretch has to reach to be alongside all of its name.
-fn Planner.add_name(edit self, edit strip: Strip, stretch: Stretch) -> Int {
+fn Planner.add_name(edit self, edit strip: Strip, stretch: Stretch, is_upright: Bool) -> Int {
   name = stretch.name else return strip.length
   line = Line(name, :river)
 
@@ -104,7 +104,7 @@ fn Planner.add_name(edit self, edit strip: Strip, stretch: Stretch) -> Int {
   start = strip.add_label(@labels.size, line.width, line.style.leading, strip.length + 12, bank)
 
   place = stretch.steps[stretch.steps.size - 1].place
-  @labels.push(Label { place, subject: :river, lines: [line] })
+  @labels.push(Label { place, subject: :river(is_upright), lines: [line] })
   start + line.width + 6
 }
 

@@ -113,7 +113,7 @@ test "a river's name lies alongside its own lines, from end to end" (seed: u64, 
   basin = Model.random(seed).basin()
   layout = drawn(basin, all)
   for (label, rect) in layout.labels {
-    if label.subject != :river { continue }
+    if label.subject is not :river(_) { continue }
 
     own = layout.links.filter(link => basin.reach_at(link.place).name == label.lines[0].text)
     corners = [

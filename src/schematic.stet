@@ -65,7 +65,7 @@ pub fn Schematic.draw(self, tones: [Tone], chosen: Int?) -> Html {
 
   labels = @layout.labels.map(((label, rect)) => match label.subject {
     :feature => feature_label(label, rect, points[label.place], tones[label.place])
-    :river => river_label(label, rect)
+    :river(is_upright) => river_label(label, rect, is_upright)
   })
 
   "{halo}<g class='streams'>\n{lines}</g>\n{labels}{marks}"
@@ -163,12 +163,12 @@ fn feature_label(label: Label, rect: Rect, at: Point, tone: Tone) -> Html {
 }
 
 // Beside an upright stream, the name reads up the page.
-fn river_label(label: Label, rect: Rect) -> Html {
+fn river_label(label: Label, rect: Rect, is_upright: Bool) -> Html {
   line = label.lines[0]
   words = svg.text(line, 0, 0, :deep_water)
-  if rect.width() == line.width {
-    svg.placed(words, Point { x: rect.left, y: rect.top })
-  } else {
+  if is_upright {
     svg.placed(words, Point { x: rect.left, y: rect.bottom }, 270)
+  } else {
+    svg.placed(words, Point { x: rect.left, y: rect.top })
   }
 }
