@@ -64,3 +64,4 @@ expect file_names(["St. Mary's", "st mary s", "../Émosson", "?"])
   == ["dam-st-mary-s.svg", "dam-st-mary-s_2.svg", "dam-émosson.svg", "dam-.svg"]
 
 expect slug("é".repeat(200)).size == 120
+expect file_names(["कोटा", "केटी", "Dam Ⅱ"]) == ["dam-कोटा.svg", "dam-केटी.svg", "dam-dam-ⅱ.svg"]
