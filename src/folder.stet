@@ -65,3 +65,12 @@ expect file_names(["St. Mary's", "st mary s", "../Émosson", "?"])
 
 expect slug("é".repeat(200)).size == 120
 expect file_names(["कोटा", "केटी", "Dam Ⅱ"]) == ["dam-कोटा.svg", "dam-केटी.svg", "dam-dam-ⅱ.svg"]
+
+test "a file name loses only a name's case, spaces, punctuation and symbols, in any script" {
+  for code in 0..0x20000 {
+    c = Char.of(u32(code)) else continue
+    if unicode.is_printable(c) and c != ' ' and not unicode.is_punctuation_or_symbol(c) {
+      expect slug("a{c}b") == unicode.name_key("a{c}b")
+    }
+  }
+}
