@@ -34,5 +34,6 @@
   joins it. The main stem is always drawn, and each stream that's drawn goes on up to its source.
 - A reach that's alone in entering at the very top of another runs straight on, whatever its bank.
 - Adjoining reaches with one name are labeled as one river, spelled as the highest one has it.
+- A sheet's file name has the words of its dam's id in lower case, joined by dashes.
 - Dams whose file names would be the same get `_2`, `_3` and so on, in the order of their rows.
 - `save` replaces its own files and removes none. It warns of a `dam-*.svg` that's for no listed dam.

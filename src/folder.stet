@@ -56,9 +56,12 @@ fn file_names(ids: [Text]) -> List<Text> {
 // Case is folded, since many file systems ignore it.
 fn slug(id: Str) -> Text {
   key = unicode.name_key(id)
-  words = unicode.split_where(key, c => not (unicode.is_letter(c) or unicode.is_digit(c)))
+  words = unicode.split_where(key, c => not is_in_word(c))
   words.filter(word => not word.is_empty()).join("-").first_bytes(max_stem_bytes)
 }
+
+// Letters, numbers, and marks such as the vowel signs of Hindi or Thai.
+fn is_in_word(c: Char) -> Bool { unicode.category(c).label[0] is 'L' | 'N' | 'M' }
 
 expect file_names(["St. Mary's", "st mary s", "../Émosson", "?"])
   == ["dam-st-mary-s.svg", "dam-st-mary-s_2.svg", "dam-émosson.svg", "dam-.svg"]
