@@ -2,7 +2,7 @@
 // the origin, so it flows to the left, and its left bank is down the page. Each new thing slides
 // upstream until it's clear of what's there. It's compared rectangle by rectangle, and not as one
 // block, so that a short tributary can nest beside a long one's branches.
-import ./geometry { Point, Rect, are_apart }
+import ./geometry { Point, Rect, are_apart, is_on_bank }
 import ./listing { Bank }
 
 // How far a stream's line and symbols may spread on each side of its middle.
@@ -83,6 +83,30 @@ fn beside_channel(bank: Bank, along: Int, across: Int) -> Rect {
 pub fn Strip.add_tributary(edit self, tributary: Figure, bank: Bank, earliest: Int) -> Int {
   claim every place: Int {
     links_from(@links, place) == links_from(old @links, place) + links_from(tributary.links, place)
+  }
+
+  // Its lines and its room are turned and moved as one, and nothing that was there is lost.
+  claim @links
+    == old @links + tributary.links.map(link => Link {
+      ..link,
+      upper: link.upper.turned(bank).moved(result),
+      lower: link.lower.turned(bank).moved(result),
+    })
+
+  claim @plots
+    == old @plots
+      + tributary.plots.map(plot => { Plot { ..plot, rect: plot.rect.turned(bank).moved(result) } })
+
+  // What lay above its mouth is now on that bank.
+  claim every i, link in tributary.links {
+    if link.upper.x > 0 {
+      is_on_bank(
+        @links[old @links.size + i].upper,
+        bank,
+        Point { x: 1, y: 0 },
+        Point { x: 0, y: 0 },
+      )
+    }
   }
 
   x = @pack(tributary.turned_plots(bank), earliest)
