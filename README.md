@@ -45,7 +45,8 @@ about lists that are accepted, and runs that finish.
 
 Proved:
 - **Places.** Each dam, gauge and town has exactly one place, on the reach and at the km that its
-  row gives. Each tributary enters at its row's reach, km and bank. No two dams share an id.
+  row gives. Each tributary enters at its row's reach, km and bank. No two dams share an id,
+  or a km of one reach.
 - **Order.** On its own reach, water passes just what's at a lower km, with ties settled as NOTES.md
   says. It gets to another reach only through the place where its own enters.
 - **Totals.** A dam's total adds up its own storage and that of each place upstream exactly once,

@@ -19,6 +19,17 @@ spec fn are_distinct(features: [Feature]) -> Bool {
   }
 }
 
+// Whether no two dams are at one km of one reach, as one that's listed under two names would be.
+spec fn have_own_sites(features: [Feature]) -> Bool {
+  every j in 0..features.size {
+    every i in 0..j {
+      if features[i].kind == :dam and features[j].kind == :dam {
+        features[i].km != features[j].km or key_of(features[i].on) != key_of(features[j].on)
+      }
+    }
+  }
+}
+
 // Whether a place is on the reach, at the km and on the bank that its row gives.
 pub spec fn is_as_listed(reaches: [Reach], features: [Feature], place: Place) -> Bool {
   reach = reaches.get(place.reach) else return false
