@@ -89,6 +89,16 @@ test "save writes what basin and sheet print" with scenarios {
   })
 }
 
+test "a dam that stores nothing has a sheet, and is on the others'" with scenarios {
+  with_tool(() => {
+    write_file("rivers.csv", "{rivers}\ndam,Weir,Alder,25,,,0")
+    expect run_command("save rivers.csv out").stdout == "saved the basin and 3 sheets\n"
+    expect read_file("out/dam-weir.svg") == run_command("sheet rivers.csv Weir").stdout
+    expect words(run_command("sheet rivers.csv Low").stdout).contains("|Wren|2.5|Weir|Alder|0|")
+    expect words(run_command("sheet rivers.csv High").stdout).contains("|Weir|Alder|9|Low|")
+  })
+}
+
 test "save points out a sheet whose dam has left the list, and keeps it" with scenarios {
   with_tool(() => {
     _ = run_command("save rivers.csv out")

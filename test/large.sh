@@ -19,5 +19,11 @@ check_shape() {
 }
 
 check_shape 0 'n / 1000'                 # all on one river
-check_shape 'n - 1' 5                    # each on the one before
 check_shape '(n - 1) / 2' '3 + n % 2'    # two on each
+check_shape 'n - 1' 5                    # each on the one before
+
+# In the last, the lowest dam's tables and the highest's each have a symbol for every other dam.
+for dam in d0 d9999; do
+  "$PROGRAM" sheet list.csv $dam > sheet.svg
+  test "$(grep -c 'scale(0.7)' sheet.svg)" = 9999
+done
