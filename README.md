@@ -11,12 +11,14 @@ Build it with `stet build`, and then:
     tmp/main basin examples/alder.csv > tmp/basin.svg
     tmp/main sheet examples/alder.csv "Highgate Dam" > tmp/highgate.svg
 
-A side stream with nothing listed on or above it is left out, unless it's the rest of a reach that's
-drawn or you add `--all-streams`. The exit code is 1 for a mistake in the list or an unknown dam,
-and 2 for a wrong command line or a file that can't be read or written.
+A side stream with nothing listed on or above it is left out, unless a larger tributary has turned
+it aside or you add `--all-streams`. The exit code is 1 for a mistake in the list or an unknown dam,
+and 2 for a wrong command line or a file that can't be read or written. A `save` that fails may
+leave old sheets beside new ones.
 
 ## The list
-It's a CSV file in UTF-8. Rows and columns may come in any order, and other columns are ignored.
+It's a CSV file in UTF-8. Rows and columns may come in any order, and other columns are ignored. The
+order of the rows settles ties at one km, as NOTES.md says.
 
     kind,name,on,km,bank,length_km,storage_hm3
     reach,River Alder,,,,168,
@@ -61,17 +63,18 @@ Proved:
 - **Room.** The rectangles that are set aside for labels and streams never overlap. The labels' are
   within the drawing's bounds, and the position that's worked out for the drawing puts those bounds
   inside the margins, clear of the room for a sheet's tables.
-- **Directions.** Turning a tributary into place puts it on the bank that was asked for, and doesn't
-  swap its own banks. The angle that's worked out for a line's symbols points upstream. A label
-  whose room is to the left or right of its symbol is written away from it.
+- **Directions.** Joining a tributary puts it on the bank that was asked for, with all of its room,
+  and doesn't swap its own banks. The angle that's worked out for a line's symbols points upstream.
+  A label whose room is to the left or right of its symbol is written away from it.
 
 Checked on every run: no km or storage is negative, only a dam has storage, and each point of a
 stream's line is further up it than the one before.
 
 Only tested: reading the CSV; that a sound list is accepted; that the empty side streams are left
-out, and counted in the footnote; that the lines meet as the streams do, on the banks that were
-chosen; that lines, symbols and text keep to their room; what the labels and tables say; and writing
-and saving the SVG. Random basins are compared with a plain model. test/read_back.py checks the
-saved files themselves, for banks, order, symbols, arrows, highlights and every cell of the tables,
-and that all is on the page and no text covers anything. Its basins have head reaches, several
-things at one km, things at both ends of a reach, and very long names.
+out, and counted in the footnote; that the layout asks for each stream's true bank, and its lines
+meet as the streams do; that each feature and river gets a label; that lines, symbols and text keep
+to their room; what the labels and tables say; that `sheet` finds the right dam; and writing and
+saving the SVG. Random basins are compared with a plain model. test/read_back.py checks the saved
+files themselves, for banks, order, symbols, arrows, highlights and every cell of the tables, and
+that all is on the page and no text covers anything. Its basins have head reaches, several things at
+one km, things at both ends of a reach, and very long names.
