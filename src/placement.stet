@@ -221,5 +221,6 @@ pub proof fn run_is_distance(basin: Basin, at: Int) {
   claim basin.places[at].run.units
     == metres_to_outlet(basin, at) - metres_to_outlet(basin, basin.drainage.below[at])
 
+  // A reach's mouth is the first of its places.
   prove basin.mouths[basin.places[at].reach] <= at
 }

@@ -38,6 +38,7 @@ pub fn straighten(basin: Basin, keeps_empty: Bool) -> Stream {
 
   // All water reaches the outlet, so a walk up from there can get anywhere.
   prove every place in 0..basin.places.size { passes(basin.drainage.below, place, 0) } by {
+    // Each place but the outlet drains to a lower one.
     water_reaches_outlet(basin, place)
   }
 

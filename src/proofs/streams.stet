@@ -46,6 +46,7 @@ proof fn splits_at(basin: Basin, place: Int) {
         + Int(passes(basin.drainage.below, source, river))
         + Int(passes(basin.drainage.below, source, other))
   } by {
+    // So water from above has to come by one of the two arms.
     drainage.comes_by_one_arm(basin.drainage, source, place, river, other)
   }
 }
