@@ -39,7 +39,19 @@ order of the rows settles ties at one km, as NOTES.md says.
 | `length_km` | A reach's length. |
 | `storage_hm3` | A dam's storage, in millions of cubic metres. |
 
-Every sheet shows the whole basin, so 500 dams on 2,000 reaches take about 4 seconds and 850 MB.
+## Limits
+- A river's size is the length of its listed channels, not its flow or its area. A tributary that's
+  larger than the river above it runs straight, and that river turns off on the opposite bank.
+- A lone tributary at the very top of a reach runs straight on, so its bank doesn't show.
+- Of two tributaries at one km, the earlier row is downstream. That can make the smaller one the
+  main stem, and swapping the rows changes it.
+- A sheet's total includes the dam's own storage. It gives that and the storage upstream as well.
+- Rivers don't split, so a list can't have a delta, a bypass or a second outlet.
+- Numbers have a decimal point and no mark for thousands. 96,5 is refused, and 1.240 is 1.24, except
+  between semicolons, where it's refused as unclear.
+- The drawing shows no ids, so dams with one name look alike there. A river in several reaches
+  starts its kms again at each, with no mark.
+- Every sheet shows the whole basin, so 500 dams on 2,000 reaches take about 4 seconds and 850 MB.
 
 ## What's proved, and what's tested
 The proofs begin once the CSV has been read into rows, and end before the SVG is written. They're
