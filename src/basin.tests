@@ -80,3 +80,17 @@ test "rows that don't make one river system are refused" {
 }
 
 expect complaint("") == "1: there is no outlet, a reach that isn't on another"
+
+test "a second fork on one bank is refused, unless a head reach runs between the banks" {
+  forks = """
+    reach,Alder,,,,50,
+    reach,Big,Alder,50,left,20,
+    reach,Small,Alder,50,left,10,
+    town,Ford,Small,5,,,
+    """
+
+  expect complaint(forks)
+    == `4: line 3 already enters the very top of "Alder" from the left, `
+      + "so give one of them head or right as its bank"
+  expect complaint("{forks}\nreach,Upper,Alder,,head,40,") == "accepted"
+}
