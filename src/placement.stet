@@ -30,6 +30,17 @@ spec fn have_own_sites(features: [Feature]) -> Bool {
   }
 }
 
+// Whether a reach enters the side of another at its very top, with no head reach carrying on.
+pub spec fn is_fork(reaches: [Reach], number: Int) -> Bool {
+  reaches.get(number)?.outflow is some(:bank(on, km, _))
+    and reaches.get(reach_called(reaches, on))?.length == km
+    and every upper in 0..reaches.size { not is_head_of(reaches, upper, reach_called(reaches, on)) }
+}
+
+spec fn is_head_of(reaches: [Reach], upper: Int, lower: Int) -> Bool {
+  reaches.get(upper)?.outflow is some(:head(on)) and lower == reach_called(reaches, on)
+}
+
 // Whether a place is on the reach, at the km and on the bank that its row gives.
 pub spec fn is_as_listed(reaches: [Reach], features: [Feature], place: Place) -> Bool {
   reach = reaches.get(place.reach) else return false

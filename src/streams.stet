@@ -1,7 +1,7 @@
 // Straightens a basin into streams. A stream is one straight line of the schematic: going up, it
 // follows the larger arm of each confluence, whatever that's called, until it comes to a source.
 import unicode
-import ./basin { Basin, entering, water_reaches_outlet }
+import ./basin { Basin, entering, is_fork, water_reaches_outlet }
 import ./drainage { passes, total_above }
 import ./listing { Bank }
 
@@ -90,6 +90,18 @@ spec fn Step.leads_to(self, basin: Basin, next: Int?) -> Bool {
           and if @branch is some(side) { side.stream.start() == river and side.bank != bank }
       }
     }
+  }
+}
+
+// Whichever of two forks turns off does so on the bank that its own row gives.
+pub proof fn forks_keep_their_banks(basin: Basin, step: Step, next: Int?) {
+  require step.leads_to(basin, next)
+  claim if basin.places[step.place].role is :confluence(first, first_bank)
+      and basin.places.get(step.place + 1)?.role is some(:confluence(_, second_bank))
+      and is_fork(basin.reaches, first)
+      and step.branch is some(side) {
+    side.bank
+      == if side.stream.start() == basin.mouths.get(first) { first_bank } else { second_bank }
   }
 }
 

@@ -47,6 +47,23 @@ test "two forks that meet at a head leave no stub of the river that they make" {
   expect straightened("{forks[first]}\n{forks[second]}", true) == "A: right(South:) North:"
 }
 
+test "forks of any sizes are refused if they share a bank, and else keep their own" {
+  banks = List.filled_by(each(1, 2, 3), _ => each(Bank.all))
+  var rows = ""
+  for number, bank in banks {
+    rows += "reach,{bank}{number},A,10,{bank},{each(1, 2, 4)},\n"
+  }
+
+  has_twins = Set.of(banks).size < banks.size
+  drawn = straightened(rows, keeps_empty: true) catch _ {
+    expect has_twins
+    return
+  }
+
+  expect not drawn.contains("right(left") and not drawn.contains("left(right")
+  expect not has_twins
+}
+
 test "a stream runs on through the head of a reach" {
   expect straightened("reach,B,A,,head,2,\ndam,D,B,0,,,1\ntown,T,A,10,,,") == "A: T B: D"
 }
