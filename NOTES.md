@@ -4,7 +4,8 @@
 None.
 
 ## Rules that must always hold
-1. A tributary enters from its true bank, as seen facing downstream.
+1. A tributary enters from its true bank, as seen facing downstream. Of two forks, the one listed as
+   left is never drawn as the right arm.
 2. Dams, gauges, towns and confluences keep their order along the river.
 3. A stream is left out only if nothing listed lies on it or above it.
 4. A dam's upstream total counts every reservoir above it exactly once, and no other.

@@ -42,7 +42,8 @@ order of the rows settles ties at one km, as NOTES.md says.
 ## Limits
 - A river's size is the length of its listed channels, not its flow or its area. A tributary that's
   larger than the river above it runs straight, and that river turns off on the opposite bank.
-- A lone tributary at the very top of a reach runs straight on, so its bank doesn't show.
+- A lone tributary at the very top of a reach runs straight on, so its bank doesn't show. A second
+  one on the same bank there is refused, unless the reach has a head reach.
 - Of two tributaries at one km, the earlier row is downstream. That can make the smaller one the
   main stem, and swapping the rows changes it.
 - A sheet's total includes the dam's own storage. It gives that and the storage upstream as well.
@@ -69,7 +70,8 @@ Proved:
   that the water flows, at the distances that the rows' kms give. Its sheet marks just the places on
   that path as downstream, and just those above the dam as draining to it.
 - **Streams.** Each stream takes its places in order. At every confluence the larger arm runs
-  straight, or the river does on a tie, and the arm that's on the left stays on the left.
+  straight, or the river does on a tie, and the arm that's on the left stays on the left. Of two
+  forks at the top of a reach with no head reach, the one that turns off does so on its listed bank.
 - **Nothing is left out.** A place with anything listed at or above it is on exactly one stream, and
   each dam, gauge and town has exactly one point on the schematic's lines.
 - **Room.** The rectangles that are set aside for labels and streams never overlap. The labels' are

@@ -24,7 +24,7 @@ pub type Basin {
   pub readonly mouths: Map<Int, Int>,  // from a reach to its first place
 }
   claim @places.size > 0 and is_joined_up(@reaches, @features, @places, @drainage.below, @mouths)
-  claim are_distinct(@features) and have_own_sites(@features)
+  claim are_distinct(@features) and have_own_sites(@features) and have_own_banks(@reaches)
   // No row is left out.
   claim every number in 0..@features.size { has_role(@places, :feature(number)) }
   claim every number in 0..@reaches.size { @mouths.has(number) }
@@ -38,11 +38,13 @@ pub fn Basin.new(take rows: Listing) -> Basin {
   check_features_differ(rows.features)
   check_totals_fit(rows)
   outlet = find_outlet(rows.reaches)
-  stops = stops_by_reach(rows)
+  index = ReachIndex(rows.reaches)
+  check_forks_differ(index)
+  stops = stops_by_reach(rows, index)
   network = join(rows, outlet, stops)
 
-  for index, reach in rows.reaches {
-    if not network.mouths.has(index) {
+  for number, reach in rows.reaches {
+    if not network.mouths.has(number) {
       fail Problem {
         line: reach.line,
         message: "water from \"{reach.id}\" goes round in a circle and never reaches the outlet",
@@ -150,7 +152,8 @@ fn Network.add_reach(edit self, rows: Listing, reach: Int, stops: [Place], enter
 }
 
 // Returns each reach's places above its mouth, going upstream.
-fn stops_by_reach(rows: Listing) -> List<List<Place>> {
+fn stops_by_reach(rows: Listing, index: ReachIndex) -> List<List<Place>> {
+  proved require index.reaches == rows.reaches
   claim if succeeds { result.size == rows.reaches.size }
   claim if succeeds {
     every reach in 0..result.size {
@@ -162,9 +165,7 @@ fn stops_by_reach(rows: Listing) -> List<List<Place>> {
     every n in 0..rows.features.size { has_stop(rows.reaches, rows.features, result, n) }
   }
 
-  index = ReachIndex(rows.reaches)
   var stops = List.filled(rows.reaches.size, List<Place>())
-  var continued_by = Map<Int, Int>()
 
   // The sort below is stable, so at one km, places stay in the order that they're added here.
   for kind_rank, kind in Kind.all {
@@ -191,24 +192,10 @@ fn stops_by_reach(rows: Listing) -> List<List<Place>> {
   for number, upper in rows.reaches {
     invariant are_gathered(rows, stops, 3, number)
     invariant every n in 0..rows.features.size { has_stop(rows.reaches, rows.features, stops, n) }
-    invariant every lower, n in continued_by {
-      rows.reaches.get(n)?.outflow is some(:head(on)) and lower == reach_called(rows.reaches, on)
-    }
 
-    match upper.outflow {
-      :outlet => {}
-      :bank(on, km, bank) => {
-        reach = index.locate(on, km, upper.line)
-        stops[reach].push(Place { reach, km, role: :confluence(number, bank) })
-      }
-      :head(on) => if continued_by.put(index.locate(on, 0, upper.line), number) is some(other) {
-        fail Problem {
-          line: upper.line,
-          message: "line {rows.reaches[other].line} already enters at the head of \"{on}\", "
-            + "so give this reach a km and a bank",
-        }
-      }
-    }
+    :bank(on, km, bank) = upper.outflow else continue
+    reach = index.locate(on, km, upper.line)
+    stops[reach].push(Place { reach, km, role: :confluence(number, bank) })
   }
 
   for reach, row in rows.reaches {
@@ -221,21 +208,25 @@ fn stops_by_reach(rows: Listing) -> List<List<Place>> {
     invariant every n in 0..rows.features.size { has_stop(rows.reaches, rows.features, stops, n) }
 
     stops[reach].sort_by(stop => stop.km)
-    stops[reach].push(Place { reach, km: row.length, role: :head(continued_by.get(reach)) })
+    stops[reach].push(Place { reach, km: row.length, role: :head(index.heads.get(reach)) })
   }
 
   stops
 }
 
-type ReachIndex { reaches: [Reach], by_id: Map<Text, Int> }
+// `heads` leads from a reach to the one that carries on from its top.
+type ReachIndex { reaches: [Reach], by_id: Map<Text, Int>, heads: Map<Int, Int> }
   claim every key, number in @by_id {
     0 <= number < @reaches.size and key_of(@reaches[number].id) == key
   }
   claim every number, reach in @reaches {
     key_of(reach.id) is some(key) and @by_id.get(key) == number
   }
+  claim are_heads(@reaches, @heads, @reaches.size)
 
 fn ReachIndex.new(reaches: [Reach]) -> ReachIndex {
+  claim if succeeds { result.reaches == reaches }
+
   var by_id = Map<Text, Int>()
   for number, reach in reaches {
     if by_id.put(unicode.name_key(reach.id), number) is some(other) {
@@ -243,7 +234,27 @@ fn ReachIndex.new(reaches: [Reach]) -> ReachIndex {
     }
   }
 
-  ReachIndex { reaches, by_id }
+  var heads = Map<Int, Int>()
+  for number, upper in reaches {
+    invariant are_heads(reaches, heads, number)
+
+    :head(on) = upper.outflow else continue
+    lower = by_id.get(unicode.name_key(on)) else fail no_such_reach(on, upper.line)
+    prove lower == reach_called(reaches, on)
+    if heads.put(lower, number) is some(other) {
+      fail Problem {
+        line: upper.line,
+        message: "line {reaches[other].line} already enters at the head of \"{on}\", "
+          + "so give this reach a km and a bank",
+      }
+    }
+  }
+
+  ReachIndex { reaches, by_id, heads }
+}
+
+fn no_such_reach(id: Str, line: Int) -> Problem {
+  Problem { line, message: "there is no reach \"{id}\"" }
 }
 
 // Finds the reach that the row at `line` names, and checks that it's at least `km` long.
@@ -253,8 +264,7 @@ fn ReachIndex.locate(self, id: Str, km: Km, line: Int) -> Int {
     0 <= result < @reaches.size and km <= @reaches[result].length
   }
 
-  reach = @by_id.get(unicode.name_key(id))
-    else fail Problem { line, message: "there is no reach \"{id}\"" }
+  reach = @by_id.get(unicode.name_key(id)) else fail no_such_reach(id, line)
   length = @reaches[reach].length
   if km > length {
     fail Problem {
@@ -304,6 +314,32 @@ fn check_features_differ(features: [Feature]) {
     if feature.kind != :dam { continue }
     if lines_by_site.put((unicode.name_key(feature.on), feature.km), line) is some(first) {
       fail Problem { line, message: "line {first} already has a dam at this km of this reach" }
+    }
+  }
+}
+
+// Forks have no river above them to be on a bank of, so one is left only if the other is right.
+fn check_forks_differ(index: ReachIndex) {
+  claim if succeeds { have_own_banks(index.reaches) }
+
+  reaches = index.reaches
+  var forks = Map<(Int, Bank), Int>()
+  for number, fork in reaches {
+    invariant every seen in 0..number {
+      if is_fork(reaches, seen) {
+        side_of(reaches, seen) is some(side) and forks.get(side) == seen
+      }
+    }
+
+    :bank(on, km, bank) = fork.outflow else continue
+    reach = index.locate(on, km, fork.line)
+    if km < reaches[reach].length or index.heads.has(reach) { continue }
+    if forks.put((reach, bank), number) is some(first) {
+      fail Problem {
+        line: fork.line,
+        message: "line {reaches[first].line} already enters the very top of \"{on}\" from the {bank}, "
+          + "so give one of them head or {bank.opposite()} as its bank",
+      }
     }
   }
 }

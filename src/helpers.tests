@@ -24,6 +24,9 @@ pub fn Model.random(seed: u64) -> Model {
       rng.below(5) == 0 and not reaches.any(other => other.on == on and other.bank == "head")
     bank = if is_head { "head" } else if rng.below(2) == 0 { "left" } else { "right" }
     km = if is_head { top } else { rng.below(top + 1) }
+    at_top = reaches.filter(other => other.on == on and other.km == top).map(it => copy it.bank)
+    if km == top and at_top.has(bank) and not at_top.has("head") { continue }
+
     reaches.push(ModelReach { on, km, bank, length: 1 + rng.below(6) })
   }
 

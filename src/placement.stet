@@ -30,6 +30,21 @@ spec fn have_own_sites(features: [Feature]) -> Bool {
   }
 }
 
+// Whether no two forks of one reach are on one bank.
+spec fn have_own_banks(reaches: [Reach]) -> Bool {
+  every j in 0..reaches.size {
+    every i in 0..j {
+      if is_fork(reaches, i) and is_fork(reaches, j) { side_of(reaches, i) != side_of(reaches, j) }
+    }
+  }
+}
+
+// The reach that a tributary enters, and from which bank.
+spec fn side_of(reaches: [Reach], number: Int) -> (Int, Bank)? {
+  some(:bank(on, _, bank)) = reaches.get(number)?.outflow else return none
+  (reach_called(reaches, on), bank)
+}
+
 // Whether a reach enters the side of another at its very top, with no head reach carrying on.
 pub spec fn is_fork(reaches: [Reach], number: Int) -> Bool {
   reaches.get(number)?.outflow is some(:bank(on, km, _))

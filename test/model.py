@@ -97,6 +97,9 @@ def crowded(rng):
         (on, km), bank = site(), rng.choice(["left", "right"])
         if rng.random() < 0.25 and not any(r.on is on and r.bank == "head" for r in reaches):
             km, bank = on.length, "head"
+        at_top = [r.bank for r in reaches if r.on is on and r.km == on.length]
+        if km == on.length and bank in at_top and "head" not in at_top:
+            continue
         name = f"r{number}" + " Beck" * rng.randrange(4)
         reaches.append(Row("reach", name, on, km, bank, length()))
     for number in range(rng.randint(3, 24)):

@@ -76,3 +76,12 @@ proof fn stop_is_placed(rows: Listing, network: Network, stops: [List<Place>], n
     prove network.places.get(network.mouths[reach] + 1 + k)?.role == :feature(number)
   }
 }
+
+// Whether `heads` has only head reaches, and all of those among the first `count` reaches.
+spec fn are_heads(reaches: [Reach], heads: Map<Int, Int>, count: Int) -> Bool {
+  every lower, upper in heads { is_head_of(reaches, upper, lower) } and every upper in 0..count {
+    if reaches.get(upper)?.outflow is some(:head(on)) {
+      heads.get(reach_called(reaches, on)) == upper
+    }
+  }
+}
