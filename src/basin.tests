@@ -94,3 +94,15 @@ test "a second fork on one bank is refused, unless a head reach runs between the
       + "so give one of them head or right as its bank"
   expect complaint("{forks}\nreach,Upper,Alder,,head,40,") == "accepted"
 }
+
+test "a dam at the top of a reach and another at km 0 of its head reach are refused" {
+  (first, second) = each(("Lower,50", "Upper,0"), ("Upper,0", "Lower,50"))
+  rows = """
+    reach,Lower,,,,50,
+    reach,Upper,Lower,,head,20,
+    dam,Top,{first},,,90
+    dam,Top Dam,{second},,,90
+    """
+
+  expect complaint(rows) == "5: line 4 already has a dam at this join of two reaches"
+}

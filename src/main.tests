@@ -136,6 +136,36 @@ test "rows with one name are told apart by their ids" with scenarios {
   })
 }
 
+test "a town at km 0 of a head reach is below a dam at the top of the next" with scenarios {
+  with_tool(() => {
+    write_file(
+      "list.csv",
+      """
+        kind,name,on,km,bank,length_km,storage_hm3
+        reach,Lower,,,,50,
+        reach,Upper,Lower,,head,20,
+        reach,Beck,Lower,50,left,8,
+        town,Ford,Upper,0,,,
+        dam,Top,Lower,50,,,90
+        gauge,Tailwater,Upper,0,,,
+        town,Port,Lower,5,,,
+        dam,Side,Beck,3,,,7
+        """,
+    )
+
+    expect run_command("save list.csv out")
+      == CommandResult { stdout: "saved the basin and 2 sheets\n" }
+
+    top = words(run_command("sheet list.csv Top").stdout)
+    expect top.contains("the dam|Tailwater|Upper|0|Ford|Upper|0|Port|Lower|45|Outlet|50|")
+    expect top.starts_with("Top|Lower, km 50 ") and top.contains("|Total|97|")
+    expect top.contains("|Ford|km 0|") and top.contains("|Top|km 50 · 90 hm³|")
+
+    side = words(run_command("sheet list.csv Side").stdout)
+    expect side.contains("dam|Top|Lower|3|Tailwater|Upper|3|Ford|Upper|3|Port|Lower|48|Outlet|53|")
+  })
+}
+
 test "a damaged list is either refused or drawn" (position: u16, insertion: Text) {
   at = Int(position) % rivers.size
   damaged = "{rivers[..at]}{insertion}{rivers[at + 1..]}"
