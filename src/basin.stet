@@ -24,7 +24,8 @@ pub type Basin {
   pub readonly mouths: Map<Int, Int>,  // from a reach to its first place
 }
   claim @places.size > 0 and is_joined_up(@reaches, @features, @places, @drainage.below, @mouths)
-  claim are_distinct(@features) and have_own_sites(@features) and have_own_banks(@reaches)
+  claim are_joins_in_order(@reaches, @features, @places)
+  claim are_distinct(@features) and have_own_sites(@reaches, @features) and have_own_banks(@reaches)
   // No row is left out.
   claim every number in 0..@features.size { has_role(@places, :feature(number)) }
   claim every number in 0..@reaches.size { @mouths.has(number) }
@@ -291,19 +292,13 @@ fn find_outlet(reaches: [Reach]) -> Int {
 
 // A dam that's listed twice would have its reservoir counted twice.
 fn check_features_differ(features: [Feature]) {
-  claim if succeeds { are_distinct(features) and have_own_sites(features) }
+  claim if succeeds { are_distinct(features) }
 
   var lines_by_id = Map<(Kind, Text), Int>(), lines_by_site = Map<(Text, Km), Int>()
   for done, feature in features {
-    invariant are_distinct(features[..done]) and have_own_sites(features[..done])
+    invariant are_distinct(features[..done])
     invariant every seen in features[..done] {
       key_of(seen.id) is some(key) and lines_by_id.has((seen.kind, key))
-    }
-
-    invariant every seen in features[..done] {
-      if seen.kind == :dam {
-        key_of(seen.on) is some(key) and lines_by_site.has((key, seen.km))
-      }
     }
 
     line = feature.line

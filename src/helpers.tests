@@ -35,7 +35,8 @@ pub fn Model.random(seed: u64) -> Model {
     on = rng.below(reaches.size)
     km = rng.below(reaches[on].length + 1)
     kind = kinds[rng.below(3)]
-    if features.any(other => other.kind == "dam" and other.on == on and other.km == km) { continue }
+    dams = features.filter(other => other.kind == "dam")
+    if dams.any(dam => site(reaches, dam.on, dam.km) == site(reaches, on, km)) { continue }
 
     name = "{features.size}{" Mill".repeat(rng.below(8))}"
     storage = if kind == "dam" { rng.below(1000) } else { 0 }
@@ -43,6 +44,36 @@ pub fn Model.random(seed: u64) -> Model {
   }
 
   Model { reaches, features }
+}
+
+// Km 0 of a head reach is another name for the top of the reach below.
+fn site(reaches: [ModelReach], on: Int, km: Int) -> (Int, Int) {
+  if km == 0 and reaches[on].bank == "head" { (reaches[on].on, reaches[on].km) } else { (on, km) }
+}
+
+fn Model.entry(self, reach: Int) -> (Int, Int) {
+  site(@reaches, @reaches[reach].on, @reaches[reach].km)
+}
+
+// Makes a reach's upper part into a head reach. What's at the cut may be listed on either.
+pub fn Model.cut(edit self, reach: Int, km: Int, edit rng: random.Rng) {
+  upper = @reaches.size
+  for edit other in @reaches {
+    if other.on == reach and other.km >= km + rng.below(2) {
+      other.on = upper
+      other.km -= km
+    }
+  }
+
+  for edit feature in @features {
+    if feature.on == reach and feature.km >= km + rng.below(2) {
+      feature.on = upper
+      feature.km -= km
+    }
+  }
+
+  @reaches.push(ModelReach { on: reach, km, bank: "head", length: @reaches[reach].length - km })
+  @reaches[reach].length = km
 }
 
 pub fn Model.basin(self) -> Basin {
@@ -64,26 +95,28 @@ pub fn Model.basin(self) -> Basin {
 // How many km water flows from one feature to another, or none if it never gets there.
 pub fn Model.distance(self, upper: Int, lower: Int) -> Int? {
   (from, to) = (@features[upper], @features[lower])
-  if from.on == to.on {
-    is_above = (from.km, rank(from.kind), upper) > (to.km, rank(to.kind), lower)
-    return if is_above { from.km - to.km } else { none }
+  (to_reach, to_km) = site(@reaches, to.on, to.km)
+  var (reach, km) = site(@reaches, from.on, from.km)
+  if reach == to_reach {
+    is_above = (km, rank(from.kind), upper) > (to_km, rank(to.kind), lower)
+    return if is_above { km - to_km } else { none }
   }
 
-  var reach = from.on, km = from.km, traveled = 0
-  while reach != to.on {
+  var traveled = 0
+  while reach != to_reach {
     if reach == 0 { return none }
     traveled += km
-    (reach, km) = (@reaches[reach].on, @reaches[reach].km)
+    (reach, km) = @entry(reach)
   }
 
-  if km >= to.km { traveled + km - to.km } else { none }
+  if km >= to_km { traveled + km - to_km } else { none }
 }
 
 // The km of river in a reach and all that flows into it.
 pub fn Model.size(self, reach: Int) -> Int {
   var size = @reaches[reach].length
-  for number, other in @reaches {
-    if other.on == reach { size += @size(number) }
+  for number in 1..@reaches.size {
+    if @entry(number).0 == reach { size += @size(number) }
   }
 
   size
@@ -91,11 +124,12 @@ pub fn Model.size(self, reach: Int) -> Int {
 
 // The same for the river that a tributary enters, above their confluence.
 pub fn Model.river_size_above(self, tributary: Int) -> Int {
-  ModelReach { on, km, .. } = @reaches[tributary]
+  (on, km) = @entry(tributary)
   var size = @reaches[on].length - km
-  for number, other in @reaches {
-    is_higher = other.bank == "head" or (other.km, number) > (km, tributary)
-    if other.on == on and is_higher { size += @size(number) }
+  for number in 1..@reaches.size {
+    (other_on, other_km) = @entry(number)
+    is_higher = @reaches[number].bank == "head" or (other_km, number) > (km, tributary)
+    if other_on == on and is_higher { size += @size(number) }
   }
 
   size

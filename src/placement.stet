@@ -19,12 +19,31 @@ spec fn are_distinct(features: [Feature]) -> Bool {
   }
 }
 
-// Whether no two dams are at one km of one reach, as one that's listed under two names would be.
-spec fn have_own_sites(features: [Feature]) -> Bool {
+// Whether two kms, each with its reach, are the top of a reach and km 0 of its head reach.
+spec fn is_join(reaches: [Reach], lower: (Int, Km), upper: (Int, Km)) -> Bool {
+  is_head_of(reaches, upper.0, lower.0) and reaches.get(lower.0)?.length == lower.1 and upper.1 == 0
+}
+
+pub spec fn are_one_spot(reaches: [Reach], a: (Int, Km), b: (Int, Km)) -> Bool {
+  a == b or is_join(reaches, a, b) or is_join(reaches, b, a)
+}
+
+pub spec fn listed_site(reaches: [Reach], feature: Feature) -> (Int, Km) {
+  (reach_called(reaches, feature.on), feature.km)
+}
+
+pub spec fn Place.site(self) -> (Int, Km) { (@reach, @km) }
+
+// Whether no two dams are at one spot, as one that's listed under two names would be.
+spec fn have_own_sites(reaches: [Reach], features: [Feature]) -> Bool {
   every j in 0..features.size {
     every i in 0..j {
       if features[i].kind == :dam and features[j].kind == :dam {
-        features[i].km != features[j].km or key_of(features[i].on) != key_of(features[j].on)
+        not are_one_spot(
+          reaches,
+          listed_site(reaches, features[i]),
+          listed_site(reaches, features[j]),
+        )
       }
     }
   }
@@ -78,6 +97,18 @@ pub spec fn is_as_listed(reaches: [Reach], features: [Feature], place: Place) ->
 // Whether `lower` belongs downstream of `upper`, if they're on one reach.
 pub spec fn belongs_below(features: [Feature], lower: Place, upper: Place) -> Bool {
   lower.km < upper.km or (lower.km == upper.km and ranks_below(features, lower.role, upper.role))
+}
+
+// Whether two places keep the order for one km, if they're for rows on the two sides of a join.
+spec fn is_join_in_order(
+  reaches: [Reach],
+  features: [Feature],
+  lower: Place,
+  upper: Place,
+) -> Bool {
+  if is_join(reaches, lower.site(), upper.site()) {
+    lower.role is :head(_) or upper.role is :mouth or ranks_below(features, lower.role, upper.role)
+  }
 }
 
 // At one km, they lie in order of rank, and then of their rows.
@@ -167,6 +198,12 @@ spec fn are_in_order(features: [Feature], places: [Place]) -> Bool {
     every i in 0..j {
       if places[i].reach == places[j].reach { belongs_below(features, places[i], places[j]) }
     }
+  }
+}
+
+spec fn are_joins_in_order(reaches: [Reach], features: [Feature], places: [Place]) -> Bool {
+  every lower in places {
+    every upper in places { is_join_in_order(reaches, features, lower, upper) }
   }
 }
 

@@ -1,3 +1,4 @@
+import random
 import ./helpers { Model, basin_of, place_of }
 
 test "a cascade's top reservoir is counted once, and a stream that joins below isn't" {
@@ -42,6 +43,30 @@ test "each dam's report agrees with the rows" (seed: u64) {
     expect chain.size == below.size + 1 and below.all(stop => chain.has(stop))
     expect chain.map(stop => stop.distance).is_sorted()
   }
+}
+
+// Each dam's total, and the names and distances in its chain.
+fn totals_and_chains(basin: Basin) -> Map<Text, (Storage, List<(Text?, Km)>)> {
+  Map.of(dams(basin), dam => {
+    report = Report(basin, dam)
+    chain = report.chain(basin).map(stop => {
+      (basin.feature_at(stop.place).map(feature => copy feature.name), stop.distance)
+    })
+
+    (copy dam_at(basin, dam).name, (report.total_storage, chain))
+  })
+}
+
+test "cutting rivers into head reaches changes no chain and no total" (seed: u64, cuts: u64) {
+  var model = Model.random(seed), rng = random.new(cuts)
+  whole = totals_and_chains(model.basin())
+  for reach in 0..model.reaches.size {
+    for km in reverse 1..model.reaches[reach].length {
+      if rng.below(3) > 0 { model.cut(reach, km, edit rng) }
+    }
+  }
+
+  expect totals_and_chains(model.basin()) == whole
 }
 
 test "each dam is found by its name, just as the list has it" (first: Text, second: Text) {

@@ -1,8 +1,11 @@
 """Made-up river systems, which answer questions from their rows alone."""
+from collections import namedtuple
 from dataclasses import dataclass
 from decimal import Decimal
 
 KINDS = ["town", "gauge", "dam", "reach"]  # at one km, going upstream
+
+Site = namedtuple("Site", "on km")
 
 
 @dataclass(eq=False)
@@ -22,16 +25,21 @@ class Row:
         cells = [self.kind, self.name, on, km, self.bank, self.length, self.storage]
         return ",".join("" if cell is None else str(cell) for cell in cells)
 
+    def site(self):
+        """Km 0 of a head reach is another name for the top of the reach below."""
+        is_at_join = self.km == 0 and self.on.bank == "head"
+        return Site(self.on.on, self.on.km) if is_at_join else Site(self.on, self.km)
+
     def order(self):
         """Sorts the rows that are on one reach, going upstream."""
-        return self.km, KINDS.index(self.kind), self.bank == "head", self.line
+        return self.site().km, KINDS.index(self.kind), self.bank == "head", self.line
 
     def address(self):
         """The reaches that lead up to this row from the outlet's, and then the row itself."""
-        return self.on.address() + [self] if self.on else []
+        return self.site().on.address() + [self] if self.on else []
 
     def km_to_outlet(self):
-        return sum(row.km for row in self.address())
+        return sum(row.site().km for row in self.address())
 
 
 def parting(a, b):
@@ -104,8 +112,9 @@ def crowded(rng):
         reaches.append(Row("reach", name, on, km, bank, length()))
     for number in range(rng.randint(3, 24)):
         (on, km), kind = site(), KINDS[number % 3]
-        if kind != "dam" or not any((f.kind, f.on, f.km) == (kind, on, km) for f in features):
-            features.append(Row(kind, f"{kind}{number}" + " Mill" * rng.randrange(9), on, km))
+        feature = Row(kind, f"{kind}{number}" + " Mill" * rng.randrange(9), on, km)
+        if kind != "dam" or not any((f.kind, f.site()) == (kind, feature.site()) for f in features):
+            features.append(feature)
     return Basin(rng, reaches + features)
 
 
