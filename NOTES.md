@@ -12,6 +12,7 @@ None.
 5. A dam's sheet shows everything that its water passes on the way out, in order, and nothing else.
 6. The larger arm of each confluence runs straight, and the other turns off at a right angle.
 7. No label covers another label or a stream, and no two streams cross.
+8. Cutting a river into head reaches changes no chain's order or distances, and no total.
 
 ## Other rules
 - Upstream size is the total length of the listed reaches above a point, drawn or not. On a tie, the
@@ -20,7 +21,11 @@ None.
   downstream, the arm that's on the left on the ground is still on the left.
 - A lone tributary at the very top of a reach runs straight on, with no mark of its bank.
 - At one km, going downstream, tributaries come first, then the dam, then gauges, then towns. Among
-  those of one kind, the earlier row is downstream.
+  those of one kind, the earlier row is downstream. Two dams at one km are refused.
+- The top of a reach and km 0 of its head reach are one km for every rule, though labels and tables
+  give each row's own reach and km. A side tributary's km 0 is above its confluence.
+- A row at the top of a reach is drawn above the tick that starts the head reach if it belongs
+  above something that's listed at that km 0.
 - Tributaries at one km are separate confluences, in the order of their rows, even where that picks
   the main stem. With 5 km and then 4 km listed, and 3 km of river above, the 4 km one runs straight.
 - A sheet gives the storage upstream, the dam's own, and their sum.

@@ -59,11 +59,12 @@ The proofs begin once the CSV has been read into rows, and end before the SVG is
 about lists that are accepted, and runs that finish.
 
 Proved:
-- **Places.** Each dam, gauge and town has exactly one place, on the reach and at the km that its
-  row gives. Each tributary enters at its row's reach, km and bank. No two dams share an id,
-  or a km of one reach.
-- **Order.** On its own reach, water passes just what's at a lower km, with ties settled as NOTES.md
-  says. It gets to another reach only through the place where its own enters.
+- **Places.** Each dam, gauge and town has exactly one place, at the spot that its row gives. The
+  top of a reach and km 0 of its head reach are one spot. Each tributary enters at its row's spot
+  and bank. No two dams share an id or a spot.
+- **Order.** On its own reach, water passes just what's at a lower km, with ties at one spot settled
+  as NOTES.md says, on whichever side of a join they're listed. It gets to another reach only
+  through the place where its own enters.
 - **Totals.** A dam's total adds up its own storage and that of each place upstream exactly once,
   and nothing else. Each dam above it is in its list of reservoirs once.
 - **Chains.** A dam's chain has just the features that its water passes and the outlet, in the order
@@ -84,7 +85,8 @@ Proved:
 Checked on every run: no km or storage is negative, only a dam has storage, and each point of a
 stream's line is further up it than the one before.
 
-Only tested: reading the CSV; that a sound list is accepted; that the empty side streams are left
+Only tested: reading the CSV; that a sound list is accepted; that cutting a river into head reaches
+changes no chain or total; that the empty side streams are left
 out, and counted in the footnote; that the layout asks for each stream's true bank, and its lines
 meet as the streams do; that each feature and river gets a label; that lines, symbols and text keep
 to their room; what the labels and tables say; that `sheet` finds the right dam; and writing and

@@ -11,8 +11,13 @@ pub type Role =
   | confluence(tributary: Int, bank: Bank)  // where that reach enters this one
   | head(continued_by: Int?)                // the upstream end of a reach
 
-// A point on a reach. `run` is how far it is from the next place downstream.
+// A point on a reach. `run` is how far it is from the next place downstream. A row at the top of a
+// reach may have its place at km 0 of the head reach, which is the same spot.
 pub data Place { reach: Int, km: Km, role: Role, run: Km = 0 }
+
+pub data Site { reach: Int, km: Km }
+
+pub fn Place.site(self) -> Site { Site { reach: @reach, km: @km } }
 
 pub type Basin {
   pub readonly reaches: List<Reach>,
@@ -24,7 +29,6 @@ pub type Basin {
   pub readonly mouths: Map<Int, Int>,  // from a reach to its first place
 }
   claim @places.size > 0 and is_joined_up(@reaches, @features, @places, @drainage.below, @mouths)
-  claim are_joins_in_order(@reaches, @features, @places)
   claim are_distinct(@features) and have_own_sites(@reaches, @features) and have_own_banks(@reaches)
   // No row is left out.
   claim every number in 0..@features.size { has_role(@places, :feature(number)) }
@@ -40,6 +44,7 @@ pub fn Basin.new(take rows: Listing) -> Basin {
   check_totals_fit(rows)
   outlet = find_outlet(rows.reaches)
   index = ReachIndex(rows.reaches)
+  check_sites_differ(index, rows.features)
   check_forks_differ(index)
   stops = stops_by_reach(rows, index)
   network = join(rows, outlet, stops)
@@ -54,7 +59,7 @@ pub fn Basin.new(take rows: Listing) -> Basin {
   }
 
   prove every number in 0..rows.features.size { has_role(network.places, :feature(number)) } by {
-    stop_is_placed(rows, network, stops, number)
+    stop_is_placed(network, stops, :feature(number))
   }
 
   Listing { reaches, features } = take rows
@@ -67,6 +72,16 @@ pub fn Basin.mouth_of(self, reach: Int) -> Int {
 }
 
 pub fn Basin.reach_at(self, place: Int) -> read Reach { @reaches[@places[place].reach] }
+
+// The reach that a feature's own row names.
+pub fn Basin.listed_reach(self, place: Int) -> read Reach {
+  claim @places[place].role is :feature(number)
+    and @reaches.get(reach_called(@reaches, @features[number].on)) == result
+
+  feature = @feature_at(place) else panic("only a feature is listed on a reach")
+  Place { reach, km, .. } = @places[place]
+  @reach_at(if km == feature.km { place } else { @drainage.below[@mouth_of(reach)] })
+}
 
 pub fn Basin.feature_at(self, place: Int) -> read Feature? {
   :feature(index) = @places[place].role else return none
@@ -82,6 +97,7 @@ fn join(rows: Listing, outlet: Int, stops: [List<Place>]) -> Network {
     are_stops_of(rows.reaches, rows.features, reach, stops[reach])
   }
 
+  proved require are_joins_gathered(rows, stops), have_own_heads(rows.reaches)
   claim result.places.size > 0 and result.follows(rows) and result.has_stops(stops)
   claim every place in 0..result.places.size {
     is_entered(result.places, result.drainage.below, result.mouths, place)
@@ -96,6 +112,7 @@ fn join(rows: Listing, outlet: Int, stops: [List<Place>]) -> Network {
     invariant 0 <= place <= network.places.size and network.places.size > 0
     invariant network.follows(rows)
     invariant network.has_stops(stops)
+    invariant network.has_only_stops(stops)
     invariant every done in 0..place {
       is_entered(network.places, network.drainage.below, network.mouths, done)
     }
@@ -106,6 +123,7 @@ fn join(rows: Listing, outlet: Int, stops: [List<Place>]) -> Network {
 
     if network.places[place].role is :confluence(reach, _) | :head(some(reach)) {
       proof enters_once(rows, network, place, reach)
+      proof joins_in_order(rows, network, stops, reach)
       network.add_reach(rows, reach, stops[reach], place)
     }
 
@@ -120,6 +138,8 @@ fn Network.add_reach(edit self, rows: Listing, reach: Int, stops: [Place], enter
   proved require @follows(rows), not @mouths.has(reach)
   proved require are_stops_of(rows.reaches, rows.features, reach, stops)
   proved require flows_into(rows.reaches, @places, reach, enters_at else -1)
+  proved require are_joins_in_order(rows.reaches, rows.features, @places, stops)
+  proved require are_joins_in_order(rows.reaches, rows.features, stops, @places)
   claim @follows(rows)
   claim @places.size == old @places.size + 1 + stops.size
   claim every p in 0..old @places.size {
@@ -127,6 +147,10 @@ fn Network.add_reach(edit self, rows: Listing, reach: Int, stops: [Place], enter
   }
 
   claim every k, stop in stops { @places[old @places.size + 1 + k].role == stop.role }
+  claim every p in old @places.size..@places.size {
+    @places[p].reach == reach and @places[p].is_among(stops)
+  }
+
   claim @drainage.below[old @places.size] == (enters_at else -1)
   claim every other: Int {
     @mouths.get(other) == if other == reach { old @places.size } else { (old @mouths).get(other) }
@@ -155,7 +179,10 @@ fn Network.add_reach(edit self, rows: Listing, reach: Int, stops: [Place], enter
 // Returns each reach's places above its mouth, going upstream.
 fn stops_by_reach(rows: Listing, index: ReachIndex) -> List<List<Place>> {
   proved require index.reaches == rows.reaches
-  claim if succeeds { result.size == rows.reaches.size }
+  claim if succeeds {
+    result.size == rows.reaches.size and are_joins_gathered(rows, result)
+  }
+
   claim if succeeds {
     every reach in 0..result.size {
       are_stops_of(rows.reaches, rows.features, reach, result[reach])
@@ -163,7 +190,7 @@ fn stops_by_reach(rows: Listing, index: ReachIndex) -> List<List<Place>> {
   }
 
   claim if succeeds {
-    every n in 0..rows.features.size { has_stop(rows.reaches, rows.features, result, n) }
+    every n in 0..rows.features.size { has_stop(result, :feature(n)) }
   }
 
   var stops = List.filled(rows.reaches.size, List<Place>())
@@ -172,7 +199,7 @@ fn stops_by_reach(rows: Listing, index: ReachIndex) -> List<List<Place>> {
   for kind_rank, kind in Kind.all {
     invariant are_gathered(rows, stops, kind_rank, 0)
     invariant every n in 0..rows.features.size {
-      if Int(rows.features[n].kind) < kind_rank { has_stop(rows.reaches, rows.features, stops, n) }
+      if Int(rows.features[n].kind) < kind_rank { has_stop(stops, :feature(n)) }
     }
 
     for number, feature in rows.features {
@@ -180,39 +207,59 @@ fn stops_by_reach(rows: Listing, index: ReachIndex) -> List<List<Place>> {
       invariant every n in 0..rows.features.size {
         if Int(rows.features[n].kind) < kind_rank
             or (rows.features[n].kind == kind and n < number) {
-          has_stop(rows.reaches, rows.features, stops, n)
+          has_stop(stops, :feature(n))
         }
       }
 
       if feature.kind != kind { continue }
       reach = index.locate(feature.on, feature.km, feature.line)
-      stops[reach].push(Place { reach, km: feature.km, role: :feature(number) })
+      add_stop(edit stops, rows, index, Place { reach, km: feature.km, role: :feature(number) })
     }
   }
 
   for number, upper in rows.reaches {
     invariant are_gathered(rows, stops, 3, number)
-    invariant every n in 0..rows.features.size { has_stop(rows.reaches, rows.features, stops, n) }
+    invariant every n in 0..rows.features.size { has_stop(stops, :feature(n)) }
 
     :bank(on, km, bank) = upper.outflow else continue
     reach = index.locate(on, km, upper.line)
-    stops[reach].push(Place { reach, km, role: :confluence(number, bank) })
+    add_stop(edit stops, rows, index, Place { reach, km, role: :confluence(number, bank) })
   }
 
   for reach, row in rows.reaches {
-    invariant stops.size == rows.reaches.size
+    invariant stops.size == rows.reaches.size and are_joins_gathered(rows, stops)
     invariant every r in 0..reach { are_stops_of(rows.reaches, rows.features, r, stops[r]) }
     invariant every r in reach..stops.size {
       are_gathered_on(rows, r, stops[r], 3, rows.reaches.size)
     }
 
-    invariant every n in 0..rows.features.size { has_stop(rows.reaches, rows.features, stops, n) }
+    invariant every n in 0..rows.features.size { has_stop(stops, :feature(n)) }
 
     stops[reach].sort_by(stop => stop.km)
     stops[reach].push(Place { reach, km: row.length, role: :head(index.heads.get(reach)) })
   }
 
   stops
+}
+
+// Puts a stop above those that are at its spot already, some of which may be on a head reach. Only
+// the claims read `rows`.
+fn add_stop(edit stops: List<List<Place>>, rows: Listing, index: ReachIndex, stop: Place) {
+  proved require index.reaches == rows.reaches, stop.role is :feature(_) | :confluence(_, _)
+  proved require is_as_listed(rows.reaches, rows.features, stop)
+  proved require are_gathered(rows, stops, rank(rows.features, stop.role), row_number(stop.role))
+  claim are_gathered(rows, stops, rank(rows.features, stop.role), row_number(stop.role) + 1)
+  claim has_stop(stops, stop.role)
+  claim every role: Role {
+    if has_stop(old stops, role) { has_stop(stops, role) }
+  }
+
+  spot = index.spot(stop.site())
+  if spot != stop.site() and stops[spot.reach].any(other => other.km == spot.km) {
+    stops[spot.reach].push(Place { ..stop, reach: spot.reach, km: spot.km })
+  } else {
+    stops[stop.reach].push(stop)
+  }
 }
 
 // `heads` leads from a reach to the one that carries on from its top.
@@ -277,6 +324,15 @@ fn ReachIndex.locate(self, id: Str, km: Km, line: Int) -> Int {
   reach
 }
 
+// Gives each spot one name. The top of a reach goes by km 0 of its head reach, if it has one.
+fn ReachIndex.spot(self, site: Site) -> Site {
+  if @reaches.get(site.reach)?.length == site.km and @heads.get(site.reach) is some(upper) {
+    return Site { reach: upper, km: 0 }
+  }
+
+  site
+}
+
 fn find_outlet(reaches: [Reach]) -> Int {
   outlet = reaches.find_where(reach => reach.outflow is :outlet)
     else fail Problem { line: 1, message: "there is no outlet, a reach that isn't on another" }
@@ -294,7 +350,7 @@ fn find_outlet(reaches: [Reach]) -> Int {
 fn check_features_differ(features: [Feature]) {
   claim if succeeds { are_distinct(features) }
 
-  var lines_by_id = Map<(Kind, Text), Int>(), lines_by_site = Map<(Text, Km), Int>()
+  var lines_by_id = Map<(Kind, Text), Int>()
   for done, feature in features {
     invariant are_distinct(features[..done])
     invariant every seen in features[..done] {
@@ -305,10 +361,27 @@ fn check_features_differ(features: [Feature]) {
     if lines_by_id.put((feature.kind, unicode.name_key(feature.id)), line) is some(first) {
       fail listed_twice(feature.kind.name, feature.id, first, line)
     }
+  }
+}
 
-    if feature.kind != :dam { continue }
-    if lines_by_site.put((unicode.name_key(feature.on), feature.km), line) is some(first) {
-      fail Problem { line, message: "line {first} already has a dam at this km of this reach" }
+// So would one that's listed under two names.
+fn check_sites_differ(index: ReachIndex, features: [Feature]) {
+  claim if succeeds { have_own_sites(index.reaches, features) }
+
+  var dams = Map<Site, Int>()
+  for number, dam in features {
+    invariant every seen in 0..number {
+      if features[seen].kind == :dam {
+        dams.get(index.spot(listed_site(index.reaches, features[seen]))) == seen
+      }
+    }
+
+    if dam.kind != :dam { continue }
+    reach = index.locate(dam.on, dam.km, dam.line)
+    if dams.put(index.spot(Site { reach, km: dam.km }), number) is some(other) {
+      first = features[other]
+      spot = if first.km == dam.km { "km of this reach" } else { "join of two reaches" }
+      fail Problem { line: dam.line, message: "line {first.line} already has a dam at this {spot}" }
     }
   }
 }

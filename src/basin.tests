@@ -61,6 +61,10 @@ test "rows that don't make one river system are refused" {
       `3: water from "B" goes round in a circle and never reaches the outlet`,
     ),
     (
+      "reach,B,B,,head,2,\ntown,T,B,0,,,\ngauge,G,B,2,,,",
+      `3: water from "B" goes round in a circle and never reaches the outlet`,
+    ),
+    (
       "reach,B,A,,head,2,\nreach,C,A,,head,2,",
       `4: line 3 already enters at the head of "A", so give this reach a km and a bank`,
     ),

@@ -19,20 +19,20 @@ spec fn are_distinct(features: [Feature]) -> Bool {
   }
 }
 
-// Whether two kms, each with its reach, are the top of a reach and km 0 of its head reach.
-spec fn is_join(reaches: [Reach], lower: (Int, Km), upper: (Int, Km)) -> Bool {
-  is_head_of(reaches, upper.0, lower.0) and reaches.get(lower.0)?.length == lower.1 and upper.1 == 0
+// Whether these are the top of a reach and km 0 of its head reach.
+spec fn is_join(reaches: [Reach], lower: Site, upper: Site) -> Bool {
+  is_head_of(reaches, upper.reach, lower.reach)
+    and reaches.get(lower.reach)?.length == lower.km
+    and upper.km == 0
 }
 
-pub spec fn are_one_spot(reaches: [Reach], a: (Int, Km), b: (Int, Km)) -> Bool {
+pub spec fn are_one_spot(reaches: [Reach], a: Site, b: Site) -> Bool {
   a == b or is_join(reaches, a, b) or is_join(reaches, b, a)
 }
 
-pub spec fn listed_site(reaches: [Reach], feature: Feature) -> (Int, Km) {
-  (reach_called(reaches, feature.on), feature.km)
+pub spec fn listed_site(reaches: [Reach], feature: Feature) -> Site {
+  Site { reach: reach_called(reaches, feature.on), km: feature.km }
 }
-
-pub spec fn Place.site(self) -> (Int, Km) { (@reach, @km) }
 
 // Whether no two dams are at one spot, as one that's listed under two names would be.
 spec fn have_own_sites(reaches: [Reach], features: [Feature]) -> Bool {
@@ -71,21 +71,33 @@ pub spec fn is_fork(reaches: [Reach], number: Int) -> Bool {
     and every upper in 0..reaches.size { not is_head_of(reaches, upper, reach_called(reaches, on)) }
 }
 
+// Whether no reach has two head reaches.
+spec fn have_own_heads(reaches: [Reach]) -> Bool {
+  every j, upper in reaches {
+    every i in 0..j {
+      if upper.outflow is :head(on) { not is_head_of(reaches, i, reach_called(reaches, on)) }
+    }
+  }
+}
+
 spec fn is_head_of(reaches: [Reach], upper: Int, lower: Int) -> Bool {
   reaches.get(upper)?.outflow is some(:head(on)) and lower == reach_called(reaches, on)
 }
 
-// Whether a place is on the reach, at the km and on the bank that its row gives.
+// Whether a place is at `site`, or just across the join if that's the top of a reach.
+pub spec fn Place.is_at(self, reaches: [Reach], site: Site) -> Bool {
+  @site() == site or is_join(reaches, site, @site())
+}
+
+// Whether a place is at the spot and on the bank that its row gives.
 pub spec fn is_as_listed(reaches: [Reach], features: [Feature], place: Place) -> Bool {
   reach = reaches.get(place.reach) else return false
   0 <= place.km <= reach.length and match place.role {
     :mouth => place.km == 0
-    :feature(number) => features.get(number) is some(feature)
-      and place.reach == reach_called(reaches, feature.on)
-      and place.km == feature.km
+    :feature(number) =>
+      features.get(number) is some(feature) and place.is_at(reaches, listed_site(reaches, feature))
     :confluence(number, bank) => reaches.get(number)?.outflow is some(:bank(on, km, listed_bank))
-      and place.reach == reach_called(reaches, on)
-      and place.km == km
+      and place.is_at(reaches, Site { reach: reach_called(reaches, on), km })
       and bank == listed_bank
     :head(none) => place.km == reach.length
     :head(some(number)) => reaches.get(number)?.outflow is some(:head(on))
@@ -112,7 +124,7 @@ spec fn is_join_in_order(
 }
 
 // At one km, they lie in order of rank, and then of their rows.
-spec fn ranks_below(features: [Feature], lower: Role, upper: Role) -> Bool {
+pub spec fn ranks_below(features: [Feature], lower: Role, upper: Role) -> Bool {
   precedes(features, lower, rank(features, upper), row_number(upper))
 }
 
@@ -147,11 +159,13 @@ spec fn is_joined_up(
   mouths: Map<Int, Int>,
 ) -> Bool {
   below.size == places.size
+    and have_own_heads(reaches)
     and every place in places {
       is_as_listed(reaches, features, place) and mouths.has(place.reach)
     }
     and every place in 0..places.size { is_linked(reaches, places, below, place) }
     and are_in_order(features, places)
+    and are_joins_in_order(reaches, features, places, places)
     and are_mouths(places, mouths)
 }
 
@@ -201,9 +215,14 @@ spec fn are_in_order(features: [Feature], places: [Place]) -> Bool {
   }
 }
 
-spec fn are_joins_in_order(reaches: [Reach], features: [Feature], places: [Place]) -> Bool {
-  every lower in places {
-    every upper in places { is_join_in_order(reaches, features, lower, upper) }
+spec fn are_joins_in_order(
+  reaches: [Reach],
+  features: [Feature],
+  lowers: [Place],
+  uppers: [Place],
+) -> Bool {
+  every lower in lowers {
+    every upper in uppers { is_join_in_order(reaches, features, lower, upper) }
   }
 }
 
@@ -224,13 +243,15 @@ pub proof fn feature_has_one_place(basin: Basin, number: Int) {
   claim basin.places.count(place => place.role == :feature(number)) == 1
   claim every place in basin.places {
     if place.role == :feature(number) {
-      place.reach == reach_called(basin.reaches, basin.features[number].on)
-        and place.km == basin.features[number].km
+      place.is_at(basin.reaches, listed_site(basin.reaches, basin.features[number]))
     }
   }
 
   if basin.places.find_where(place => place.role == :feature(number)) is some(at) {
-    prove every other, place in basin.places { other == at or place.role != :feature(number) }
+    prove every other, place in basin.places { other == at or place.role != :feature(number) } by {
+      row_has_one_place(basin.reaches, basin.features, basin.places, at, other)
+    }
+
     count_differs_at(basin.places, at, place => place.role == :feature(number), _ => false)
   }
 }
@@ -248,7 +269,28 @@ pub proof fn water_follows_km(basin: Basin, source: Int, point: Int) {
   if point < source { water_follows_km(basin, source - 1, point) }
 }
 
-// It gets to any other reach only by way of the place where its own reach enters.
+// That rule for ties holds for any two rows at one spot, even on the two sides of a join.
+pub proof fn water_follows_rank(basin: Basin, source: Int, point: Int) {
+  require 0 <= source < basin.places.size, 0 <= point < basin.places.size, source != point
+  require basin.places[source].role is :feature(_) | :confluence(_, _)
+  require basin.places[point].role is :feature(_) | :confluence(_, _)
+  require are_one_spot(basin.reaches, basin.places[source].site(), basin.places[point].site())
+  claim passes(basin.drainage.below, source, point)
+    == ranks_below(basin.features, basin.places[point].role, basin.places[source].role)
+
+  (from, to) = (basin.places[source], basin.places[point])
+  if from.reach == to.reach {
+    is_not_own_head(basin, source)
+    prove from.km == to.km
+    water_follows_km(basin, source, point)
+  } else if is_join(basin.reaches, to.site(), from.site()) {
+    water_crosses_join(basin, source, point)
+  } else {
+    water_crosses_join(basin, point, source)
+  }
+}
+
+// Water gets to any other reach only by way of the place where its own reach enters.
 pub proof fn water_leaves_by_mouth(basin: Basin, source: Int, point: Int) {
   require 0 <= source < basin.places.size, 0 <= point < basin.places.size
   require basin.places[source].reach != basin.places[point].reach

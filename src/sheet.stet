@@ -28,7 +28,7 @@ pub fn dam_sheet(drawing: Schematic, dam: Int) -> Text {
   feature = dam_at(basin, dam)
   Page {
     title: full_name(feature),
-    subtitle: "{basin.reach_at(dam).name}, km {written(feature.km)} · {basin.reach_at(0).name} basin",
+    subtitle: "{basin.listed_reach(dam).name}, km {written(feature.km)} · {basin.reach_at(0).name} basin",
     tones: tones(facts),
     chosen: dam,
     panel: panel([
@@ -78,7 +78,7 @@ fn place_row(basin: Basin, place: Int, amount: Str) -> Row {
   feature = basin.feature_at(place) else return Row("Outlet", amount)
   var row = Row(full_name(feature), amount)
   row.kind = feature.kind
-  row.lines.push(Line(basin.reach_at(place).name, :detail))
+  row.lines.push(Line(basin.listed_reach(place).name, :detail))
   row
 }
 

@@ -68,6 +68,11 @@ test "a stream runs on through the head of a reach" {
   expect straightened("reach,B,A,,head,2,\ndam,D,B,0,,,1\ntown,T,A,10,,,") == "A: T B: D"
 }
 
+test "tributaries at a join enter in the order of their rows, whichever reach they name" {
+  rows = "reach,B,A,,head,9,\nreach,First,B,0,left,1,\nreach,Second,A,10,left,1,"
+  expect straightened(rows, keeps_empty: true) == "A: B: left(First:) left(Second:)"
+}
+
 test "adjoining reaches are one river if their names differ only in case" {
   basin = Basin(listing.parse("""
     kind,id,name,on,bank,length_km

@@ -13,18 +13,94 @@ spec fn Network.has_stops(self, stops: [List<Place>]) -> Bool {
   }
 }
 
+// Whether every place that has been joined is a mouth, or one of its reach's stops.
+spec fn Network.has_only_stops(self, stops: [List<Place>]) -> Bool {
+  every place in @places {
+    0 <= place.reach < stops.size and place.is_among(stops[place.reach])
+  }
+}
+
+spec fn Place.is_among(self, stops: [Place]) -> Bool {
+  @role is :mouth or stops.any(stop => stop.site() == @site() and stop.role == @role)
+}
+
+spec fn are_joins_gathered(rows: Listing, stops: [List<Place>]) -> Bool {
+  every lowers in stops {
+    every uppers in stops {
+      are_joins_in_order(rows.reaches, rows.features, lowers, uppers)
+    }
+  }
+}
+
+proof fn joins_in_order(rows: Listing, network: Network, stops: [List<Place>], reach: Int) {
+  require are_joins_gathered(rows, stops), network.has_only_stops(stops), 0 <= reach < stops.size
+  claim are_joins_in_order(rows.reaches, rows.features, network.places, stops[reach])
+  claim are_joins_in_order(rows.reaches, rows.features, stops[reach], network.places)
+}
+
+proof fn is_not_own_head(basin: Basin, at: Int) {
+  require 0 <= at < basin.places.size
+  claim not is_head_of(basin.reaches, basin.places[at].reach, basin.places[at].reach)
+
+  mouth = basin.mouths[basin.places[at].reach]
+  prove is_linked(basin.reaches, basin.places, basin.drainage.below, mouth)
+  prove basin.places.get(basin.drainage.below[mouth])?.reach != basin.places[at].reach
+}
+
+// Water from a head reach passes all of the reach below.
+proof fn water_crosses_join(basin: Basin, source: Int, point: Int) {
+  require 0 <= source < basin.places.size, 0 <= point < basin.places.size
+  require basin.places[source].reach != basin.places[point].reach
+  require is_head_of(basin.reaches, basin.places[source].reach, basin.places[point].reach)
+  claim passes(basin.drainage.below, source, point)
+
+  water_leaves_by_mouth(basin, source, point)
+  head = basin.drainage.below[basin.mouths[basin.places[source].reach]]
+  prove basin.places.get(head) is some(top)
+    and top.role is :head(_)
+    and top.reach == basin.places[point].reach
+  water_follows_km(basin, head, point)
+}
+
+// Two places for one row would be at one spot, where neither could be below the other.
+proof fn row_has_one_place(reaches: [Reach], features: [Feature], places: [Place], a: Int, b: Int) {
+  require 0 <= a < places.size, 0 <= b < places.size, have_own_heads(reaches)
+  require is_as_listed(reaches, features, places[a]), is_as_listed(reaches, features, places[b])
+  require are_in_order(features, places), are_joins_in_order(reaches, features, places, places)
+  claim if places[a].role == places[b].role and places[a].role is not :mouth | :head(none) {
+    a == b
+  }
+
+  if places[a].role == places[b].role and places[a].role is not :mouth | :head(none) {
+    prove are_one_spot(reaches, places[a].site(), places[b].site())
+    prove is_join_in_order(reaches, features, places[a], places[b])
+    prove is_join_in_order(reaches, features, places[b], places[a])
+    prove places[a].site() == places[b].site()
+  }
+}
+
 // A reach has one row, so only one place can bring it in.
 proof fn enters_once(rows: Listing, network: Network, at: Int, reach: Int) {
   require network.follows(rows), entering(network.places, at) == reach
   claim if network.mouths.get(reach) is some(mouth) { network.drainage.below.get(mouth) == at }
+
+  if network.mouths.get(reach) is some(mouth) {
+    prove is_linked(rows.reaches, network.places, network.drainage.below, mouth)
+    entry = network.drainage.below[mouth]
+    prove entering(network.places, entry) == reach
+    prove network.places[entry].role == network.places[at].role
+    row_has_one_place(rows.reaches, rows.features, network.places, at, entry)
+  }
 }
 
 // Whether the stops that have been gathered so far are right, in order of rank, and all come before
 // this rank and row.
 spec fn are_gathered(rows: Listing, stops: [List<Place>], next_rank: Int, next_row: Int) -> Bool {
-  stops.size == rows.reaches.size and every reach in 0..stops.size {
-    are_gathered_on(rows, reach, stops[reach], next_rank, next_row)
-  }
+  stops.size == rows.reaches.size
+    and are_joins_gathered(rows, stops)
+    and every reach in 0..stops.size {
+      are_gathered_on(rows, reach, stops[reach], next_rank, next_row)
+    }
 }
 
 spec fn are_gathered_on(
@@ -59,21 +135,18 @@ spec fn are_stops_of(reaches: [Reach], features: [Feature], reach: Int, stops: [
     }
 }
 
-// Whether a feature is among the stops of the reach that its row names.
-spec fn has_stop(reaches: [Reach], features: [Feature], stops: [List<Place>], number: Int) -> Bool {
-  feature = features.get(number) else return false
-  reach = reach_called(reaches, feature.on)
-  0 <= reach < stops.size and has_role(stops[reach], :feature(number))
+spec fn has_stop(stops: [List<Place>], role: Role) -> Bool {
+  stops.any(on_reach => has_role(on_reach, role))
 }
 
-proof fn stop_is_placed(rows: Listing, network: Network, stops: [List<Place>], number: Int) {
-  require network.has_stops(stops), has_stop(rows.reaches, rows.features, stops, number)
+proof fn stop_is_placed(network: Network, stops: [List<Place>], role: Role) {
+  require network.has_stops(stops), has_stop(stops, role)
   require every reach in 0..stops.size { network.mouths.has(reach) }
-  claim has_role(network.places, :feature(number))
+  claim has_role(network.places, role)
 
-  reach = reach_called(rows.reaches, rows.features[number].on)
-  if stops[reach].find_where(stop => stop.role == :feature(number)) is some(k) {
-    prove network.places.get(network.mouths[reach] + 1 + k)?.role == :feature(number)
+  if stops.find_where(on_reach => has_role(on_reach, role)) is some(reach)
+      and stops[reach].find_where(stop => stop.role == role) is some(k) {
+    prove network.places.get(network.mouths[reach] + 1 + k)?.role == role
   }
 }
 
