@@ -166,6 +166,80 @@ test "a town at km 0 of a head reach is below a dam at the top of the next" with
   })
 }
 
+const saddle = """
+  kind,name,on,km,bank,length_km,storage_hm3,shares_with
+  reach,Alder,,,,100,,
+  reach,Beck,Alder,20,left,15,,
+  dam,Saddle,Beck,12,,,,Main
+  dam,High,Alder,70,,,40,
+  dam,Main,Alder,30,,,900,
+  dam,Mill,Beck,4,,,2,
+  dam,Low,Alder,10,,,5,
+  """
+
+fn storage_words(reservoirs: Str, upstream: Int, own: Int, total: Int) -> Text {
+  "|{reservoirs} upstream|{upstream}|This dam&#39;s own|{own}|Total|{total}|"
+}
+
+test "a saddle dam's lake is its own, and counts once below either dam" with scenarios {
+  (dam, storage, chain, reservoirs) = each(
+    (
+      "High",
+      storage_words("0 reservoirs", 0, 40, 40),
+      "Main|Alder|40|Low|Alder|60|Outlet|70",
+      "None|0",
+    ),
+    ("Main", storage_words("1 reservoir", 40, 900, 940), "Low|Alder|20|Outlet|30", "High|Alder|40"),
+    (
+      "Saddle",
+      storage_words("1 reservoir", 40, 900, 940),
+      "Mill|Beck|8|Low|Alder|22|Outlet|32",
+      "High|Alder|40",
+    ),
+    (
+      "Mill",
+      storage_words("2 reservoirs", 940, 2, 942),
+      "Low|Alder|14|Outlet|24",
+      "Main|Alder|900|High|Alder|40",
+    ),
+    (
+      "Low",
+      storage_words("3 reservoirs", 942, 5, 947),
+      "Outlet|10",
+      "Main|Alder|900|High|Alder|40|Mill|Beck|2",
+    ),
+  )
+  with_tool(() => {
+    write_file("list.csv", saddle)
+    expect run_command("save list.csv out")
+      == CommandResult { stdout: "saved the basin and 5 sheets\n" }
+
+    shown = words(run_command("sheet list.csv {dam}").stdout)
+    expect shown.contains(storage)
+    expect shown.contains("from the dam|{chain}|Reservoirs upstream|hm³|{reservoirs}|")
+  })
+}
+
+const dikes = """
+  kind,name,id,on,km,bank,length_km,storage_hm3,shares_with,reservoir
+  reach,Alder,,,,,100,,,
+  dam,Main,D17,Alder,30,,,900,,Long Water
+  dam,North Dike,,Alder,30.5,,,,d17,Long Water
+  dam,South Dike,,Alder,29.8,,,,D17,Long Water
+  """
+
+test "dams of one reservoir on one river aren't upstream of each other" with scenarios {
+  with_tool(() => {
+    write_file("list.csv", dikes)
+    expect run_command("save list.csv out")
+      == CommandResult { stdout: "saved the basin and 3 sheets\n" }
+    for dam in ["d17", "north-dike", "south-dike"] {
+      shown = words(read_file("out/dam-{dam}.svg") else panic("it wasn't saved"))
+      expect shown.contains(storage_words("0 reservoirs", 0, 900, 900))
+    }
+  })
+}
+
 test "a damaged list is either refused or drawn" (position: u16, insertion: Text) {
   at = Int(position) % rivers.size
   damaged = "{rivers[..at]}{insertion}{rivers[at + 1..]}"
