@@ -10,7 +10,15 @@ pub fn basin_of(rows: Str) -> Basin {
 // a feature's name begins with its number. Lengths are small, so there are many ties.
 pub data Model { reaches: List<ModelReach>, features: List<ModelFeature> }
 pub data ModelReach { on: Int, km: Int, bank: Text, length: Int }
-pub data ModelFeature { name: Text, kind: Text, on: Int, km: Int, storage: Int }
+
+pub data ModelFeature {
+  name: Text,
+  kind: Text,
+  on: Int,
+  km: Int,
+  storage: Int,
+  shares_with: Int? = none,
+}
 
 const kinds: List<Text> = ["town", "gauge", "dam"]
 
@@ -41,6 +49,19 @@ pub fn Model.random(seed: u64) -> Model {
     name = "{features.size}{" Mill".repeat(rng.below(8))}"
     storage = if kind == "dam" { rng.below(1000) } else { 0 }
     features.push(ModelFeature { name, kind, on, km, storage })
+  }
+
+  // Some dams give up their storage, and share another's.
+  for number in 0..features.size {
+    holder = rng.below(features.size)
+    can_share = [number, holder].all(row => {
+      features[row].kind == "dam" and features[row].shares_with is none
+    })
+
+    if can_share and holder != number and not features.any(other => other.shares_with == number) {
+      features[number].shares_with = holder
+      features[number].storage = 0
+    }
   }
 
   Model { reaches, features }
@@ -77,19 +98,43 @@ pub fn Model.cut(edit self, reach: Int, km: Int, edit rng: random.Rng) {
 }
 
 pub fn Model.basin(self) -> Basin {
-  var rows = "reach,R0,,,,{@reaches[0].length},\n"
+  var rows = "kind,name,on,km,bank,length_km,storage_hm3,shares_with\n"
+  rows += "reach,R0,,,,{@reaches[0].length},,\n"
   for number in 1..@reaches.size {
     reach = @reaches[number]
     km = if reach.bank == "head" { "" } else { "{reach.km}" }
-    rows += "reach,R{number},R{reach.on},{km},{reach.bank},{reach.length},\n"
+    rows += "reach,R{number},R{reach.on},{km},{reach.bank},{reach.length},,\n"
   }
 
   for feature in @features {
-    storage = if feature.kind == "dam" { "{feature.storage}" } else { "" }
-    rows += "{feature.kind},{feature.name},R{feature.on},{feature.km},,,{storage}\n"
+    holder = feature.shares_with.map(number => copy @features[number].name) else ""
+    storage = if feature.kind == "dam" and holder == "" { "{feature.storage}" } else { "" }
+    rows += "{feature.kind},{feature.name},R{feature.on},{feature.km},,,{storage},{holder}\n"
   }
 
-  basin_of(rows)
+  Basin(listing.parse(rows))
+}
+
+// A reservoir goes by the dam whose row has its storage.
+pub fn Model.reservoir(self, dam: Int) -> Int { @features[dam].shares_with else dam }
+
+// The other reservoirs whose water comes to a dam's, by way of any dams of theirs or of its own.
+pub fn Model.reservoirs_above(self, dam: Int) -> List<Int> {
+  var found: List<Int> = [@reservoir(dam)], done = 0
+  while done < found.size {
+    for lower in 0..@features.size {
+      if @reservoir(lower) != found[done] { continue }
+      for upper, feature in @features {
+        if feature.kind == "dam" and @distance(upper, lower) is not none {
+          found.push_unique(@reservoir(upper))
+        }
+      }
+    }
+
+    done += 1
+  }
+
+  copy found[1..]
 }
 
 // How many km water flows from one feature to another, or none if it never gets there.

@@ -24,20 +24,20 @@ test "each dam's report agrees with the rows" (seed: u64) {
   for dam, row in model.features {
     if row.kind != "dam" { continue }
 
-    var above = List<Int>(), below = List<Stop>(), storage = 0
-    for other, feature in model.features {
-      place = place_of(basin, other)
-      if model.distance(dam, other) is some(km) { below.push(Stop { place, distance: Km(km) }) }
-      if feature.kind == "dam" and model.distance(other, dam) is not none {
-        above.push(place)
-        storage += feature.storage
-      }
+    var below = List<Stop>()
+    for other in 0..model.features.size {
+      km = model.distance(dam, other) else continue
+      below.push(Stop { place: place_of(basin, other), distance: Km(km) })
     }
 
+    above = model.reservoirs_above(dam)
+    storage = above.sum(other => model.features[other].storage)
+    own = model.features[model.reservoir(dam)].storage
+
     report = Report(basin, place_of(basin, dam))
-    expect report.reservoirs.sorted() == above.sorted()
+    expect report.reservoirs.sorted() == above.map(other => place_of(basin, other)).sorted()
     expect report.upstream_storage == Storage(storage)
-    expect report.total_storage == Storage(storage + row.storage)
+    expect report.total_storage == Storage(storage + own)
 
     chain = report.chain(basin)
     expect chain.size == below.size + 1 and below.all(stop => chain.has(stop))
