@@ -8,7 +8,8 @@ None.
    left is never drawn as the right arm.
 2. Dams, gauges, towns and confluences keep their order along the river.
 3. A stream is left out only if nothing listed lies on it or above it.
-4. A dam's upstream total counts every reservoir above it exactly once, and no other.
+4. A sheet counts its own reservoir and every one upstream exactly once, however many dams hold each
+   back, and no other.
 5. A dam's sheet shows everything that its water passes on the way out, in order, and nothing else.
 6. The larger arm of each confluence runs straight, and the other turns off at a right angle.
 7. No label covers another label or a stream, and no two streams cross.
@@ -34,7 +35,10 @@ None.
 - Names and ids are compared without regard to case, and any run of spaces counts as one. Two rows
   of one kind with the same id are refused, so that a repeated row can't count a reservoir twice.
   Turkish is the exception for case: Ilısu and ILISU are two names.
-- A dam needs a storage, even if it's 0, and a cell that doesn't apply to its row has to be blank.
+- A dam needs either a storage, even if it's 0, or a `shares_with`. A cell that doesn't apply to its
+  row has to be blank. A `shares_with` is refused if it names no dam, or one that itself shares.
+- A dam that lies between two dams of one reservoir is upstream of both, and that reservoir is
+  upstream of it.
 - Numbers are exact, with up to 3 decimals for km and 6 for storage. More are refused, not rounded.
 - Cells may be separated by commas, semicolons, tabs or bars. A number has a decimal point and no
   mark for thousands, so 96,5 is refused. Between semicolons, so is one such as 1.240, since it

@@ -32,12 +32,18 @@ order of the rows settles ties at one km, as NOTES.md says.
 |-|-|
 | `kind` | `reach`, `dam`, `gauge` or `town`. A reach is a whole river or any piece of one. |
 | `name` | What the label says. |
-| `id` | Optional. It tells apart rows with one name, and replaces the name in `on` and after `sheet`. |
+| `id` | Optional. It tells apart rows with one name, and replaces the name in `on`, in `shares_with` and after `sheet`. |
 | `on` | The reach that this lies on or flows into. It's blank for the one reach that leaves the basin. |
 | `km` | How far up that reach, from its downstream end. |
 | `bank` | Where a reach enters: `left` or `right`, facing downstream, or `head`, with no km, if it carries on from the other's top end. |
 | `length_km` | A reach's length. |
 | `storage_hm3` | A dam's storage, in millions of cubic metres. |
+| `shares_with` | Optional. For a dam that holds back another's reservoir, the dam whose row has the storage. Leave `storage_hm3` blank. |
+
+The dams of one reservoir may be on any reaches, and each shows its storage as its own. Whatever
+drains to one of them counts as draining to all, so it and that reservoir are upstream of every dam
+below any of them. The reservoir has one row on such a sheet, that of the dam with the storage. A
+chain follows the streams down from its own dam alone.
 
 ## Limits
 - A river's size is the length of its listed channels, not its flow or its area. A tributary that's
@@ -65,11 +71,12 @@ Proved:
 - **Order.** On its own reach, water passes just what's at a lower km, with ties at one spot settled
   as NOTES.md says, on whichever side of a join they're listed. It gets to another reach only
   through the place where its own enters.
-- **Totals.** A dam's total adds up its own storage and that of each place upstream exactly once,
-  and nothing else. Each dam above it is in its list of reservoirs once.
+- **Totals.** A dam that shares is tied to the dam that its row names. A dam's total adds up its own
+  reservoir and each one that drains to it exactly once, and nothing else, through any number of
+  shared reservoirs. Each of those but its own is in its list of reservoirs once.
 - **Chains.** A dam's chain has just the features that its water passes and the outlet, in the order
   that the water flows, at the distances that the rows' kms give. Its sheet marks just the places on
-  that path as downstream, and just those above the dam as draining to it.
+  that path as downstream, and of the rest, just those that drain to it as draining.
 - **Streams.** Each stream takes its places in order. At every confluence the larger arm runs
   straight, or the river does on a tie, and the arm that's on the left stays on the left. Of two
   forks at the top of a reach with no head reach, the one that turns off does so on its listed bank.

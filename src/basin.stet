@@ -3,7 +3,7 @@ import unicode
 import ./drainage { Drainage, passes }
 import ./listing { Bank, Feature, Kind, Km, Listing, Problem, Reach, Storage, written }
 
-part placement, proofs/basin
+part placement, sharing, proofs/basin
 
 pub type Role =
   | mouth                                   // the downstream end of a reach
@@ -27,9 +27,12 @@ pub type Basin {
   pub readonly places: List<Place>,
   pub readonly drainage: Drainage,
   pub readonly mouths: Map<Int, Int>,  // from a reach to its first place
+  // For each place, that of the dam whose row has its storage. It's itself, unless it shares.
+  pub readonly holders: List<Int>,
 }
   claim @places.size > 0 and is_joined_up(@reaches, @features, @places, @drainage.below, @mouths)
   claim are_distinct(@features) and have_own_sites(@reaches, @features) and have_own_banks(@reaches)
+  claim are_holders(@features, @places, @holders)
   // No row is left out.
   claim every number in 0..@features.size { has_role(@places, :feature(number)) }
   claim every number in 0..@reaches.size { @mouths.has(number) }
@@ -62,9 +65,10 @@ pub fn Basin.new(take rows: Listing) -> Basin {
     stop_is_placed(network, stops, :feature(number))
   }
 
+  holders = find_holders(rows.features, network.places)
   Listing { reaches, features } = take rows
   Network { places, drainage, mouths } = take network
-  Basin { reaches, features, places, drainage, mouths }
+  Basin { reaches, features, places, drainage, mouths, holders }
 }
 
 pub fn Basin.mouth_of(self, reach: Int) -> Int {

@@ -60,19 +60,6 @@ pub fn Drainage.path_from(self, source: Int) -> List<Int> {
   path
 }
 
-// Returns, for each point, whether its water passes `point`.
-pub fn Drainage.catchment(self, point: Int) -> List<Bool> {
-  claim result.size == @below.size
-  claim every source in 0..result.size { result[source] == passes(@below, source, point) }
-
-  var is_inside = List<Bool>()
-  for source, next in @below {
-    is_inside.push(source == point or (next >= 0 and is_inside[next]))
-  }
-
-  is_inside
-}
-
 // The sum with one term for each point whose water passes `point`.
 pub spec fn total_above(below: [Int], amounts: [Int], point: Int) -> Int {
   range_list(0, amounts.size).sum(source => {

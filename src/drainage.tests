@@ -11,10 +11,6 @@ test "a path leads to the outlet and passes the other arm by" {
   expect forked().path_from(0) == [0]
 }
 
-test "a catchment has only what lies above its point" {
-  expect forked().catchment(2) == [false, false, true, false, true]
-}
-
 test "totals count both arms once" {
   expect forked().totals([1, 10, 100, 1000, 10_000]) == [11_111, 11_110, 10_100, 1000, 10_000]
 }

@@ -26,8 +26,18 @@ pub data Reach { line: Int, id: Text, name: Text, length: Km, outflow: Outflow }
   where length > 0 and if outflow is :bank(_, km, _) { km >= 0 }
 
 // `km` is measured up from the downstream end of the reach that it's `on`.
-pub data Feature { line: Int, id: Text, name: Text, kind: Kind, on: Text, km: Km, storage: Storage }
-  where km >= 0 and if kind == :dam { storage >= 0 } else { storage == 0 }
+pub data Feature {
+  line: Int,
+  id: Text,
+  name: Text,
+  kind: Kind,
+  on: Text,
+  km: Km,
+  storage: Storage,
+  shares_with: Text? = none,  // the id of the dam whose row has this dam's storage
+}
+  where km >= 0 and if kind == :dam and shares_with is none { storage >= 0 } else { storage == 0 },
+    kind == :dam or shares_with is none
 
 pub data Listing { reaches: List<Reach> = [], features: List<Feature> = [] }
 
@@ -67,9 +77,10 @@ fn read_rows(text: Str) -> Listing {
   listing
 }
 
-type Column = kind | name | id | on | km | bank | length_km | storage_hm3
+type Column = kind | name | id | on | km | bank | length_km | storage_hm3 | shares_with
 
 const needed_columns: List<Column> = [:kind, :name, :length_km]
+const dam_columns: List<Column> = [:shares_with, :storage_hm3]
 const separators: List<csv.Separator> = [',', ';', '\t', '|']
 
 // The office's own columns may hold any punctuation, so this goes by the headings that are needed.
@@ -107,7 +118,7 @@ type Row { line: Int, cells: [Text], columns: [Column?], separator: csv.Separato
 
 fn Row.reach(self) -> Reach {
   name = @required(:name)
-  @refuse(:storage_hm3, "a reach")
+  for column in dam_columns { @refuse(column, "a reach") }
   length = @km(:length_km)
   if length == 0 { fail @problem("length_km has to be more than 0") }
 
@@ -135,7 +146,12 @@ fn Row.outflow(self) -> Outflow {
 fn Row.feature(self, kind: Kind) -> Feature {
   name = @required(:name)
   for column in [Column.bank, :length_km] { @refuse(column, "a {kind.name}") }
-  if kind != :dam { @refuse(:storage_hm3, "a {kind.name}") }
+  if kind != :dam {
+    for column in dam_columns { @refuse(column, "a {kind.name}") }
+  }
+
+  is_sharing = not @cell(:shares_with).is_empty()
+  if is_sharing { @refuse(:storage_hm3, "a dam that has a shares_with") }
 
   Feature {
     line: @line,
@@ -144,7 +160,8 @@ fn Row.feature(self, kind: Kind) -> Feature {
     kind,
     on: @required(:on),
     km: @km(:km),
-    storage: if kind == :dam { @amount<Storage>(:storage_hm3) } else { 0 },
+    storage: if kind == :dam and not is_sharing { @amount<Storage>(:storage_hm3) } else { 0 },
+    shares_with: if is_sharing { @cell(:shares_with) } else { none },
   }
 }
 

@@ -240,6 +240,47 @@ test "dams of one reservoir on one river aren't upstream of each other" with sce
   })
 }
 
+test "a wrong shares_with is refused with its line" with scenarios {
+  (row, message) = each(
+    ("reach,Beck,,Alder,5,left,3,,D17,", "shares_with has to be blank for a reach"),
+    ("gauge,Staff,,Alder,5,,,,D17,", "shares_with has to be blank for a gauge"),
+    ("town,Ely,,Alder,5,,,9,D17,", "shares_with has to be blank for a town"),
+    (
+      "dam,Saddle,,Alder,31,,,900,D17,",
+      "storage_hm3 has to be blank for a dam that has a shares_with",
+    ),
+    (
+      "dam,Saddle,,Alder,31,,,0,D17,",
+      "storage_hm3 has to be blank for a dam that has a shares_with",
+    ),
+  )
+  expect_refusal("{dikes}\n{row}", "line 6: {message}")
+}
+
+test "shares_with has to name a dam, just as sheet would" with scenarios {
+  name = each("Main", "Alder", "Ely", "Long Water")
+  expect_refusal(
+    "{dikes}\ndam,Saddle,,Alder,31,,,,{name},\ntown,Ely,,Alder,5,,,,,",
+    "line 6: shares_with names \"{name}\", but there is no such dam. If it has an id, give that",
+  )
+}
+
+test "shares_with can't name a dam that shares" with scenarios {
+  name = each("North Dike", "Saddle")
+  expect_refusal(
+    "{dikes}\ndam,Saddle,,Alder,31,,,,{name},",
+    "line 6: shares_with names \"{name}\", which itself shares. Give the dam with the storage",
+  )
+}
+
+fn expect_refusal(list: Str, message: Str) {
+  with_tool(() => {
+    write_file("list.csv", list)
+    expect run_command("save list.csv out")
+      == CommandResult { exit_code: 1, stderr: "dams: {message}\n" }
+  })
+}
+
 test "a damaged list is either refused or drawn" (position: u16, insertion: Text) {
   at = Int(position) % rivers.size
   damaged = "{rivers[..at]}{insertion}{rivers[at + 1..]}"

@@ -256,6 +256,23 @@ pub proof fn feature_has_one_place(basin: Basin, number: Int) {
   }
 }
 
+// The next tributary above a fork is on the other bank.
+pub proof fn forks_differ(basin: Basin, at: Int) {
+  claim if basin.places.get(at)?.role is some(:confluence(first, first_bank))
+      and basin.places.get(at + 1)?.role is some(:confluence(_, second_bank))
+      and is_fork(basin.reaches, first) {
+    first_bank != second_bank
+  } by {
+    prove is_linked(basin.reaches, basin.places, basin.drainage.below, at + 1)
+    prove belongs_below(basin.features, basin.places[at], basin.places[at + 1])
+    prove basin.places[at].site() == basin.places[at + 1].site()
+    prove basin.places[at].role is :confluence(first, _)
+      and basin.places[at + 1].role is :confluence(second, _)
+      and second != first
+      and is_fork(basin.reaches, second)
+  }
+}
+
 // On its own reach, water passes just the places that are lower by km, or by the rule for ties.
 pub proof fn water_follows_km(basin: Basin, source: Int, point: Int) {
   require 0 <= source < basin.places.size, 0 <= point < basin.places.size

@@ -1,6 +1,7 @@
 // The facts on one dam's sheet.
 import unicode
 import ./basin { Basin, metres_to_outlet, run_is_distance }
+import ./catchment { drains_to }
 import ./drainage { passes }
 import ./listing { Feature, Km, Storage }
 
@@ -10,10 +11,11 @@ pub data Stop { place: Int, distance: Km }
 pub data Report {
   dam: Int,
   path: List<Int>,        // every place from the dam down to the outlet
-  catchment: List<Bool>,  // whether each place drains through the dam
-  reservoirs: List<Int>,  // the other dams in the catchment
+  catchment: List<Bool>,  // whether each place drains to the dam
+  reservoirs: List<Int>,  // the holders of the other reservoirs in the catchment
   upstream_storage: Storage,
-  total_storage: Storage,  // with the dam's own
+  own_storage: Storage,
+  total_storage: Storage,
 }
 
 // Returns the places of the basin's dams.
@@ -46,17 +48,28 @@ pub fn dam_at(basin: Basin, place: Int) -> read Feature {
 
 pub fn Report.new(basin: Basin, dam: Int) -> Report {
   claim result.total_storage.units == range_list(0, basin.places.size).sum(place => {
-    if passes(basin.drainage.below, place, dam) { cubic_metres(basin, place) } else { 0 }
+    if drains_to(basin, place, dam) { cubic_metres(basin, place) } else { 0 }
   })
 
-  claim result.upstream_storage.units == result.total_storage.units - cubic_metres(basin, dam)
+  claim result.own_storage.units == cubic_metres(basin, basin.holders[dam])
+  claim result.upstream_storage.units == result.total_storage.units - result.own_storage.units
   claim every place in 0..basin.places.size {
-    result.reservoirs.count_of(place)
-      == if is_dam(basin, place) and place != dam and passes(basin.drainage.below, place, dam) {
-        1
-      } else {
-        0
-      }
+    result.reservoirs.count_of(place) == Int(
+      is_dam(basin, place)
+        and basin.holders[place] == place
+        and place != basin.holders[dam]
+        and drains_to(basin, place, dam)
+    )
+  }
+
+  // By whichever of its dams a reservoir is reached, it's counted once: as upstream or as the own.
+  claim every place, holder in basin.holders {
+    if is_dam(basin, place) {
+      result.reservoirs.count_of(holder) + Int(holder == basin.holders[dam])
+        == Int(drains_to(basin, place, dam))
+    }
+  } by {
+    catchment.drains_as_one(basin, place, dam)
   }
 
   claim every place in 0..basin.places.size {
@@ -69,19 +82,29 @@ pub fn Report.new(basin: Basin, dam: Int) -> Report {
   }
 
   claim result.catchment.size == basin.places.size
-  claim every place, is_inside in result.catchment {
-    is_inside == passes(basin.drainage.below, place, dam)
+  claim every place, is_inside in result.catchment { is_inside == drains_to(basin, place, dam) }
+
+  is_inside = catchment.of(basin, dam)
+  holder = basin.holders[dam]
+  var total_storage: Storage = 0
+  for done in 0..basin.places.size {
+    invariant total_storage.units == range_list(0, done).sum(place => {
+      if drains_to(basin, place, dam) { cubic_metres(basin, place) } else { 0 }
+    })
+
+    if is_inside[done] { total_storage += storage_at(basin, done) }
   }
 
-  stored = List.filled_by(basin.places.size, place => storage_at(basin, place).units)
-  total_storage = Storage.units(basin.drainage.totals(stored)[dam])
-  catchment = basin.drainage.catchment(dam)
+  own_storage = storage_at(basin, holder)
   Report {
     dam,
     path: basin.drainage.path_from(dam),
-    reservoirs: dams(basin).filter(place => catchment[place] and place != dam),
-    catchment,
-    upstream_storage: total_storage - storage_at(basin, dam),
+    reservoirs: dams(basin).filter(place => {
+      is_inside[place] and basin.holders[place] == place and place != holder
+    }),
+    catchment: is_inside,
+    upstream_storage: total_storage - own_storage,
+    own_storage,
     total_storage,
   }
 }

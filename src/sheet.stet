@@ -2,6 +2,7 @@
 // of the storage upstream.
 import markup
 import ./basin { Basin }
+import ./catchment { drains_to }
 import ./drainage { passes }
 import ./geometry { Point }
 import ./lettering { Line, Style }
@@ -19,7 +20,7 @@ pub fn dam_sheet(drawing: Schematic, dam: Int) -> Text {
   // Each place is marked by where it lies from this dam.
   claim before Page.draw(shown, _) {
     shown.chosen == dam and every place in 0..drawing.basin.drainage.below.size {
-      shown.tones.get(place) == true_tone(drawing.basin.drainage.below, dam, place)
+      shown.tones.get(place) == true_tone(drawing.basin, dam, place)
     }
   }
 
@@ -32,16 +33,16 @@ pub fn dam_sheet(drawing: Schematic, dam: Int) -> Text {
     tones: tones(facts),
     chosen: dam,
     panel: panel([
-      storage_table(basin, facts),
+      storage_table(facts),
       chain_table(basin, facts.chain(basin)),
       reservoir_table(basin, facts),
     ]),
   }.draw(drawing)
 }
 
-spec fn true_tone(below: [Int], dam: Int, place: Int) -> Tone {
-  if passes(below, dam, place) { return :downstream }
-  if passes(below, place, dam) { :upstream } else { :elsewhere }
+spec fn true_tone(basin: Basin, dam: Int, place: Int) -> Tone {
+  if passes(basin.drainage.below, dam, place) { return :downstream }
+  if drains_to(basin, place, dam) { :upstream } else { :elsewhere }
 }
 
 fn full_name(feature: Feature) -> Text {
@@ -82,7 +83,7 @@ fn place_row(basin: Basin, place: Int, amount: Str) -> Row {
   row
 }
 
-fn storage_table(basin: Basin, facts: Report) -> Table {
+fn storage_table(facts: Report) -> Table {
   count = facts.reservoirs.size.with_noun("reservoir", "reservoirs")
   Table {
     heading: "Storage",
@@ -90,7 +91,7 @@ fn storage_table(basin: Basin, facts: Report) -> Table {
     color: :ink,
     rows: [
       Row("{count} upstream", written(facts.upstream_storage)),
-      Row("This dam's own", written(storage_at(basin, facts.dam))),
+      Row("This dam's own", written(facts.own_storage)),
       Row("Total", written(facts.total_storage), :strong),
     ],
   }

@@ -1,7 +1,7 @@
 // Straightens a basin into streams. A stream is one straight line of the schematic: going up, it
 // follows the larger arm of each confluence, whatever that's called, until it comes to a source.
 import unicode
-import ./basin { Basin, entering, is_fork, water_reaches_outlet }
+import ./basin { Basin, entering, forks_differ, is_fork, water_reaches_outlet }
 import ./drainage { passes, total_above }
 import ./listing { Bank }
 
@@ -103,6 +103,8 @@ pub proof fn forks_keep_their_banks(basin: Basin, step: Step, next: Int?) {
     side.bank
       == if side.stream.start() == basin.mouths.get(first) { first_bank } else { second_bank }
   }
+
+  forks_differ(basin, step.place)
 }
 
 spec fn metres_above(basin: Basin, place: Int) -> Int {
