@@ -39,6 +39,9 @@ None.
   row has to be blank. A `shares_with` is refused if it names no dam, or one that itself shares.
 - A dam that lies between two dams of one reservoir is upstream of both, and that reservoir is
   upstream of it.
+- A sharing dam's label says "shares with" and the other's name, in place of a storage.
+- A stretch that's both downstream and draining shows as downstream. The stream below another dam
+  of a reservoir isn't marked as draining unless it too leads to a dam that drains to this one.
 - Numbers are exact, with up to 3 decimals for km and 6 for storage. More are refused, not rounded.
 - Cells may be separated by commas, semicolons, tabs or bars. A number has a decimal point and no
   mark for thousands, so 96,5 is refused. Between semicolons, so is one such as 1.240, since it

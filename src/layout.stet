@@ -83,7 +83,7 @@ fn Planner.figure(edit self, stream: Stream, is_upright: Bool) -> Figure {
       if step.branch is some(branch) {
         x = strip.add_tributary(@figure(branch.stream, not is_upright), branch.bank, x)
       } else if @basin.feature_at(step.place) is some(feature) {
-        x = @add_feature(edit strip, step.place, describe(feature), x, is_upright)
+        x = @add_feature(edit strip, step.place, @describe(step.place, feature), x, is_upright)
       }
 
       strip.extend_to(x, step.place)
@@ -124,10 +124,15 @@ fn Planner.add_feature(
   start + along / 2
 }
 
-fn describe(feature: Feature) -> List<Line> {
+fn Planner.describe(self, place: Int, feature: Feature) -> List<Line> {
   is_dam = feature.kind == :dam
   var detail = "km {written(feature.km)}"
-  if is_dam { detail += " · {written(feature.storage)} hm³" }
+  if feature.shares_with is not none {
+    holder = @basin.feature_at(@basin.holders[place]) else panic("a dam shares with a dam")
+    detail += " · shares with {holder.name}"
+  } else if is_dam {
+    detail += " · {written(feature.storage)} hm³"
+  }
 
   name = lettering.wrapped(feature.name, if is_dam { :strong } else { :plain }, max_label_width)
   name + [Line(detail, :detail)]

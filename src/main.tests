@@ -236,6 +236,7 @@ test "dams of one reservoir on one river aren't upstream of each other" with sce
     for dam in ["d17", "north-dike", "south-dike"] {
       shown = words(read_file("out/dam-{dam}.svg") else panic("it wasn't saved"))
       expect shown.contains(storage_words("0 reservoirs", 0, 900, 900))
+      expect shown.contains("|North Dike|km 30.5 · shares with Main|")
     }
   })
 }

@@ -30,7 +30,7 @@ pub fn dam_sheet(drawing: Schematic, dam: Int) -> Text {
   Page {
     title: full_name(feature),
     subtitle: "{basin.listed_reach(dam).name}, km {written(feature.km)} · {basin.reach_at(0).name} basin",
-    tones: tones(facts),
+    tones: tones(facts, basin.drainage.below),
     chosen: dam,
     panel: panel([
       storage_table(facts),
@@ -42,26 +42,35 @@ pub fn dam_sheet(drawing: Schematic, dam: Int) -> Text {
 
 spec fn true_tone(basin: Basin, dam: Int, place: Int) -> Tone {
   if passes(basin.drainage.below, dam, place) { return :downstream }
-  if drains_to(basin, place, dam) { :upstream } else { :elsewhere }
+  if not drains_to(basin, place, dam) { return :elsewhere }
+  next = basin.drainage.below.get(place) else -1
+  if next >= 0 and drains_to(basin, next, dam) { :upstream } else { :rim }
 }
 
 fn full_name(feature: Feature) -> Text {
   if feature.id == feature.name { feature.name } else { "{feature.name} ({feature.id})" }
 }
 
-fn tones(facts: Report) -> List<Tone> {
+fn tones(facts: Report, below: [Int]) -> List<Tone> {
   claim result.size == facts.catchment.size
   claim every place in 0..result.size { (result[place] == :downstream) == facts.path.has(place) }
   claim every place in 0..result.size {
     if not facts.path.has(place) {
-      result[place] == if facts.catchment[place] { Tone.upstream } else { Tone.elsewhere }
+      result[place] == tone_off_path(facts.catchment, place, below[place])
     }
   }
 
-  var by_place =
-    facts.catchment.map(is_inside => if is_inside { Tone.upstream } else { Tone.elsewhere })
+  var by_place = List.filled_by(
+    facts.catchment.size,
+    place => tone_off_path(facts.catchment, place, below[place]),
+  )
   for place in facts.path { by_place[place] = :downstream }
   by_place
+}
+
+fn tone_off_path(is_draining: [Bool], place: Int, next: Int) -> Tone {
+  if not is_draining[place] { return :elsewhere }
+  if next >= 0 and is_draining[next] { :upstream } else { :rim }
 }
 
 data Table { heading: Text, unit: Text, color: Color, rows: List<Row> }

@@ -1,5 +1,5 @@
 #!/bin/sh
-# Draws basins of 10,000 reaches, each with a dam that stores 1 hm³, in three extreme shapes.
+# Draws basins of 10,000 reaches, each with a dam that stores 1 hm³, in four extreme shapes.
 set -e
 
 # Reach n enters reach $1 at km $2.
@@ -27,3 +27,15 @@ for dam in d0 d9999; do
   "$PROGRAM" sheet list.csv $dam > sheet.svg
   test "$(grep -c 'scale(0.7)' sheet.svg)" = 9999
 done
+
+# Each lake's saddle dam is above the lake before it, on another stream, so all drain to the first.
+awk 'BEGIN {
+  print "kind,name,on,km,bank,length_km,storage_hm3,shares_with\nreach,r0,,,,10,,"
+  for (n = 1; n < 10000; n++) {
+    printf "reach,r%d,r0,%.3f,left,10,,\ndam,d%d,r%d,1,,,1,\n", n, 10 - n / 1000, n, n
+    if (n > 1) printf "dam,s%d,r%d,2,,,,d%d\n", n, n - 1, n
+  }
+}' > list.csv
+"$PROGRAM" sheet list.csv d1 > sheet.svg
+grep -q '>9,998 reservoirs upstream<' sheet.svg
+grep -q '>9,999<' sheet.svg

@@ -17,13 +17,18 @@ class Row:
     bank: str = None
     length: Decimal = None
     storage: Decimal = None
+    shares_with: "Row" = None
     line: int = 0
 
     def csv(self):
         km = None if self.bank == "head" else self.km
         on = self.on and self.on.name
-        cells = [self.kind, self.name, on, km, self.bank, self.length, self.storage]
+        holder = self.shares_with and self.shares_with.name.upper()
+        cells = [self.kind, self.name, on, km, self.bank, self.length, self.storage, holder]
         return ",".join("" if cell is None else str(cell) for cell in cells)
+
+    def holder(self):
+        return self.shares_with or self
 
     def site(self):
         """Km 0 of a head reach is another name for the top of the reach below."""
@@ -68,12 +73,20 @@ class Basin:
             dam.storage = Decimal(2**number) / 8  # so that a total says just which dams are in it
 
     def csv(self):
-        header = "kind,name,on,km,bank,length_km,storage_hm3"
+        header = "kind,name,on,km,bank,length_km,storage_hm3,shares_with"
         return "\n".join([header] + [row.csv() for row in self.rows])
 
     def lying(self, where, feature):
         others = (other for other in self.features if other is not feature)
         return [other for other in others if relation(other, feature) == where]
+
+    def draining_to(self, dam):
+        """The dam, all that's above it or shares its reservoir, and so on from each of those."""
+        found = [dam]
+        for feature in found:
+            sharing = [other for other in self.dams if other.holder() is feature.holder()]
+            found += set(sharing + self.lying("above", feature)) - set(found)
+        return found
 
 
 def spread_out(rng):
@@ -132,4 +145,14 @@ def short_names(rng):
     basin = crowded(rng)
     for reach, initial in zip(basin.reaches, "ABCDEFGHIJKLMNOP"):
         reach.name = initial + rng.choice(["", "a", "i", "m"])
+    return basin
+
+
+def shared_reservoirs(rng):
+    """A basin of either sort, in which up to half the dams share others' reservoirs."""
+    basin = rng.choice([spread_out, crowded, crowded])(rng)
+    dams = rng.sample(basin.dams, len(basin.dams))
+    count = rng.randint(len(dams) // 4, len(dams) // 2)
+    for dam in dams[:count]:
+        dam.storage, dam.shares_with = None, rng.choice(dams[count:])
     return basin

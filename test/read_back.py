@@ -25,7 +25,10 @@ def check_banks_and_order(basin, picture):
 def check_labels(basin, picture):
     details = {feature.name: f"km {written(feature.km)}" for feature in basin.features}
     for dam in basin.dams:
-        details[dam.name] += f" · {written(dam.storage)} hm³"
+        if dam.shares_with:
+            details[dam.name] += f" · shares with {dam.shares_with.name}"
+        else:
+            details[dam.name] += f" · {written(dam.storage)} hm³"
     assert picture.details == details
 
 
@@ -100,30 +103,33 @@ def check_arrows(picture):
     assert sorted(arrows) == sorted(mouths)
 
 
-def check_highlights(dam, sheet):
+def check_highlights(basin, dam, sheet):
     [upstream] = [swatch.get("stroke") for swatch in sheet.key("drains to this dam")]
     [downstream] = [swatch.get("stroke") for swatch in sheet.key("downstream of it")]
     assert downstream == "#c9372c"
 
     site, chain = sheet.points[dam.name], sheet.route(dam.name)
     assert origin(sheet.parents[sheet.halo()]) == site, dam.name
+    draining = {sheet.points[feature.name] for feature in basin.draining_to(dam)}
     for point, color in sheet.colors.items():
+        drains = not draining.isdisjoint(sheet.route_from(point)[1:])
         assert (color == downstream) == (point in chain), (dam.name, point)
-        assert (color == upstream) == (site in sheet.route_from(point)[1:]), (dam.name, point)
+        assert (color == upstream) == (drains and point not in chain), (dam.name, point)
 
     # A town in the flood's path is named in red, and only what's on other streams is faded.
     for name, point in sheet.points.items():
         assert (sheet.inks[name] == downstream) == (point in chain), (dam.name, name)
         is_faded = sheet.symbol(name).find("*[@opacity]") is not None
-        assert is_faded == (sheet.colors[point] not in [upstream, downstream]), (dam.name, name)
+        assert is_faded == (point not in chain and point not in draining), (dam.name, name)
 
 
 def check_tables(basin, dam, sheet):
-    above = [other for other in basin.lying("above", dam) if other.kind == "dam"]
+    reservoirs = {other.holder() for other in basin.draining_to(dam) if other.kind == "dam"}
+    above, own = list(reservoirs - {dam.holder()}), dam.holder().storage
     upstream = sum(other.storage for other in above)
     cells = ["Storage", "hm³"]
     cells += [f"{counted(len(above), 'reservoir')} upstream", written(upstream)]
-    cells += ["This dam's own", written(dam.storage), "Total", written(upstream + dam.storage)]
+    cells += ["This dam's own", written(own), "Total", written(upstream + own)]
 
     # The nearer a feature is to the dam, the more of the chain lies below it.
     chain = sorted(basin.lying("below", dam), key=lambda stop: -len(basin.lying("below", stop)))
@@ -158,7 +164,7 @@ def check(basin, folder, all_streams):
     [basin_name] = [f"{reach.name} basin" for reach in basin.reaches if reach.on is None]
     kinds = [feature.kind for feature in basin.features]
     counts = [counted(kinds.count(kind), kind) for kind in ["dam", "gauge", "town"]]
-    storage = written(sum(dam.storage for dam in basin.dams))
+    storage = written(sum(dam.storage for dam in basin.dams if not dam.shares_with))
     check_title(whole, basin_name, *counts, f"{storage} hm³ of storage")
     check_labels(basin, whole)
     check_rivers(basin, whole, all_streams)
@@ -174,7 +180,7 @@ def check(basin, folder, all_streams):
         check_labels(basin, sheet)
         check_all_is_visible(sheet)
         check_arrows(sheet)
-        check_highlights(dam, sheet)
+        check_highlights(basin, dam, sheet)
         check_tables(basin, dam, sheet)
 
 
@@ -183,6 +189,7 @@ for make, count in [
     (model.crowded, 40),
     (model.long_words, 6),
     (model.short_names, 6),
+    (model.shared_reservoirs, 20),
 ]:
     for seed in range(count):
         case = f"{make.__name__}-{seed}"
