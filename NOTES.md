@@ -1,7 +1,10 @@
 # Notes
 
 ## Open questions about the spec
-None.
+- **Are two tributaries on one bank still forks below a short head reach?** They're taken not to be,
+  and are accepted. With Big (20 km) and then Small (10 km) on the left, and a head reach of 5 km,
+  Big runs straight, and Small turns off to its right with the head reach. Both are still left of
+  the head reach, as they would be of the river at any other km.
 
 ## Rules that must always hold
 1. A tributary enters from its true bank, as seen facing downstream. Of two forks, the one listed as

@@ -64,6 +64,15 @@ test "forks of any sizes are refused if they share a bank, and else keep their o
   expect not has_twins
 }
 
+test "two tributaries on one bank, below a head reach, are both on that side of it" {
+  rows =
+    "reach,Big,A,10,left,20,\nreach,Small,A,10,left,10,\ndam,One,Big,5,,,1\ndam,Two,Small,5,,,2"
+  expect straightened("reach,Upper,A,,head,40,\n{rows}")
+    == "A: left(Big: One) left(Small: Two) Upper:"
+  expect straightened("reach,Upper,A,,head,5,\n{rows}")
+    == "A: right(right(Upper:) Small: Two) Big: One"
+}
+
 test "a stream runs on through the head of a reach" {
   expect straightened("reach,B,A,,head,2,\ndam,D,B,0,,,1\ntown,T,A,10,,,") == "A: T B: D"
 }
