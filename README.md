@@ -89,15 +89,15 @@ Proved:
   and doesn't swap its own banks. The angle that's worked out for a line's symbols points upstream.
   A label whose room is to the left or right of its symbol is written away from it.
 
-Checked on every run: no km or storage is negative, only a dam has storage, and each point of a
-stream's line is further up it than the one before.
+Checked on every run: no km or storage is negative, only a dam that doesn't share has storage, and
+each point of a stream's line is further up it than the one before.
 
 Only tested: reading the CSV; that a sound list is accepted; that cutting a river into head reaches
-changes no chain or total; that the empty side streams are left
-out, and counted in the footnote; that the layout asks for each stream's true bank, and its lines
-meet as the streams do; that each feature and river gets a label; that lines, symbols and text keep
-to their room; what the labels and tables say; that `sheet` finds the right dam; and writing and
-saving the SVG. Random basins are compared with a plain model. test/read_back.py checks the saved
-files themselves, for banks, order, symbols, arrows, highlights and every cell of the tables, and
-that all is on the page and no text covers anything. Its basins have head reaches, several things at
-one km, things at both ends of a reach, and very long names.
+changes no chain or total; that the empty side streams are left out, and counted in the footnote;
+that the layout asks for each stream's true bank, and its lines meet as the streams do; that each
+feature and river gets a label; that lines, symbols and text keep to their room; what the labels and
+tables say; that `sheet` finds the right dam; and writing and saving the SVG. Random basins are
+compared with a plain model. test/read_back.py checks the saved files themselves, for banks, order,
+symbols, arrows, highlights and every cell of the tables, and that all is on the page and no text
+covers anything. Its basins have head reaches, several things at one km, things at both ends of a
+reach, shared reservoirs, and very long names.

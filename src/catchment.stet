@@ -35,9 +35,7 @@ pub fn of(basin: Basin, target: Int) -> List<Bool> {
 
   feeders = feeders_by_place(basin)
   var is_inside = List.filled(basin.places.size, false), pending: List<Int> = [target]
-  proof drains_to_itself(basin, target)
   while pending.pop() is some(place) {
-    invariant is_inside.size == basin.places.size
     invariant every source in pending { drains_to(basin, source, target) }
     invariant every source in 0..is_inside.size {
       if is_inside[source] { drains_to(basin, source, target) }
@@ -93,11 +91,9 @@ pub proof fn follows_the_streams(basin: Basin, source: Int, target: Int) {
   } by {
     above =
       range_list(0, basin.places.size).map(place => passes(basin.drainage.below, place, target))
-    prove every at, holder in basin.holders { holder == at }
     misses_none(basin, above, target)
   }
 
-  drains_to_itself(basin, target)
   if source != target and passes(basin.drainage.below, source, target) {
     follows_the_streams(basin, basin.drainage.below[source], target)
     drains_onward(basin, source, basin.drainage.below[source], target)
@@ -110,10 +106,5 @@ pub proof fn drains_as_one(basin: Basin, dam: Int, target: Int) {
   claim drains_to(basin, dam, target) == drains_to(basin, basin.holders[dam], target)
   claim if basin.holders[dam] == basin.holders[target] { drains_to(basin, dam, target) }
 
-  holder = basin.holders[dam]
-  prove basin.holders.get(holder) == holder
-  drains_to_itself(basin, target)
-  if holder == basin.holders[target] { drains_onward(basin, dam, target, target) }
-  if drains_to(basin, dam, target) { drains_onward(basin, holder, dam, target) }
-  if drains_to(basin, holder, target) { drains_onward(basin, dam, holder, target) }
+  if basin.holders[dam] == basin.holders[target] { drains_onward(basin, dam, target, target) }
 }

@@ -251,8 +251,6 @@ pub proof fn feature_has_one_place(basin: Basin, number: Int) {
     prove every other, place in basin.places { other == at or place.role != :feature(number) } by {
       row_has_one_place(basin.reaches, basin.features, basin.places, at, other)
     }
-
-    count_differs_at(basin.places, at, place => place.role == :feature(number), _ => false)
   }
 }
 
@@ -263,7 +261,6 @@ pub proof fn forks_differ(basin: Basin, at: Int) {
       and is_fork(basin.reaches, first) {
     first_bank != second_bank
   } by {
-    prove is_linked(basin.reaches, basin.places, basin.drainage.below, at + 1)
     prove belongs_below(basin.features, basin.places[at], basin.places[at + 1])
     prove basin.places[at].site() == basin.places[at + 1].site()
     prove basin.places[at].role is :confluence(first, _)
@@ -298,9 +295,9 @@ pub proof fn water_follows_rank(basin: Basin, source: Int, point: Int) {
   (from, to) = (basin.places[source], basin.places[point])
   if from.reach == to.reach {
     is_not_own_head(basin, source)
-    prove from.km == to.km
     water_follows_km(basin, source, point)
   } else if is_join(basin.reaches, to.site(), from.site()) {
+    // Across a join, the one on the head reach is upstream, and has the higher rank.
     water_crosses_join(basin, source, point)
   } else {
     water_crosses_join(basin, point, source)

@@ -70,13 +70,6 @@ proof fn row_has_one_place(reaches: [Reach], features: [Feature], places: [Place
   claim if places[a].role == places[b].role and places[a].role is not :mouth | :head(none) {
     a == b
   }
-
-  if places[a].role == places[b].role and places[a].role is not :mouth | :head(none) {
-    prove are_one_spot(reaches, places[a].site(), places[b].site())
-    prove is_join_in_order(reaches, features, places[a], places[b])
-    prove is_join_in_order(reaches, features, places[b], places[a])
-    prove places[a].site() == places[b].site()
-  }
 }
 
 // A reach has one row, so only one place can bring it in.
@@ -85,10 +78,7 @@ proof fn enters_once(rows: Listing, network: Network, at: Int, reach: Int) {
   claim if network.mouths.get(reach) is some(mouth) { network.drainage.below.get(mouth) == at }
 
   if network.mouths.get(reach) is some(mouth) {
-    prove is_linked(rows.reaches, network.places, network.drainage.below, mouth)
     entry = network.drainage.below[mouth]
-    prove entering(network.places, entry) == reach
-    prove network.places[entry].role == network.places[at].role
     row_has_one_place(rows.reaches, rows.features, network.places, at, entry)
   }
 }
@@ -143,11 +133,6 @@ proof fn stop_is_placed(network: Network, stops: [List<Place>], role: Role) {
   require network.has_stops(stops), has_stop(stops, role)
   require every reach in 0..stops.size { network.mouths.has(reach) }
   claim has_role(network.places, role)
-
-  if stops.find_where(on_reach => has_role(on_reach, role)) is some(reach)
-      and stops[reach].find_where(stop => stop.role == role) is some(k) {
-    prove network.places.get(network.mouths[reach] + 1 + k)?.role == role
-  }
 }
 
 // Whether `heads` has only head reaches, and all of those among the first `count` reaches.

@@ -37,14 +37,7 @@ proof fn feeders_close(basin: Basin, feeders: [List<Int>], is_inside: [Bool]) {
 
   claim is_closed(basin, is_inside)
 
-  prove every source, holder in basin.holders { is_inside.get(holder) == is_inside[source] } by {
-    prove 0 <= holder < feeders.size
-    prove holder == source or (feeders[holder].has(source) and feeders[source].has(holder))
-  }
-
-  prove every source, next in basin.drainage.below {
-    if next >= 0 { feeders[next].has(source) }
-  }
+  prove every source, holder in basin.holders { is_inside.get(holder) == is_inside[source] }
 }
 
 proof fn misses_none(basin: Basin, is_inside: [Bool], target: Int) {
@@ -77,12 +70,6 @@ proof fn misses_none_within(basin: Basin, is_inside: [Bool], source: Int, target
 proof fn drains_in(basin: Basin, source: Int, target: Int, steps: Steps) {
   require drains_within(basin, source, target, steps.count)
   claim drains_to(basin, source, target)
-}
-
-proof fn drains_to_itself(basin: Basin, target: Int) {
-  claim drains_to(basin, target, target)
-
-  drains_in(basin, target, target, Steps { count: 0 })
 }
 
 proof fn drains_onward(basin: Basin, source: Int, next: Int, target: Int) {
