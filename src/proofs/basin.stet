@@ -70,6 +70,16 @@ proof fn row_has_one_place(reaches: [Reach], features: [Feature], places: [Place
   claim if places[a].role == places[b].role and places[a].role is not :mouth | :head(none) {
     a == b
   }
+
+  (first, second) = (places[a], places[b])
+  if first.role == second.role and first.role is not :mouth | :head(none) {
+    // They aren't on the two sides of a join, either way round.
+    prove not is_join(reaches, first.site(), second.site()) or first.role is :head(_)
+    prove not is_join(reaches, second.site(), first.site()) or first.role is :head(_)
+
+    // So they're on one reach.
+    prove first.site() == second.site() by { cases first.role }
+  }
 }
 
 // A reach has one row, so only one place can bring it in.
