@@ -1,10 +1,9 @@
 # Notes
 
 ## Open questions about the spec
-- **Are two tributaries on one bank still forks below a short head reach?** They're taken not to be,
-  and are accepted. With Big (20 km) and then Small (10 km) on the left, and a head reach of 5 km,
-  Big runs straight, and Small turns off to its right with the head reach. Both are still left of
-  the head reach, as they would be of the river at any other km.
+- **Whose `min_per_km` does a tributary take, if it enters just where a head reach begins?** It's
+  taken to be that of the reach that its `on` names. So where the two reaches differ, it matters
+  which of them the tributary is listed on, though for every other rule they're one km there.
 
 ## Rules that must always hold
 1. A tributary enters from its true bank, as seen facing downstream. Of two forks, the one listed as
@@ -16,7 +15,10 @@
 5. A dam's sheet shows everything that its water passes on the way out, in order, and nothing else.
 6. The larger arm of each confluence runs straight, and the other turns off at a right angle.
 7. No label covers another label or a stream, and no two streams cross.
-8. Cutting a river into head reaches changes no chain's order or distances, and no total.
+8. Cutting a river into head reaches changes no chain's order or distances, no total, and no
+   flood's time, water or outcome.
+9. Everything in a dam's chain, down to the first dam that holds, is in its flood exactly once.
+10. No figure counts a reservoir's water or a town's people twice.
 
 ## Other rules
 - Upstream size is the total length of the listed reaches above a point, drawn or not. On a tie, the
@@ -24,10 +26,12 @@
 - Where a larger tributary runs straight, the upper river turns off on the opposite bank. Facing
   downstream, the arm that's on the left on the ground is still on the left.
 - A lone tributary at the very top of a reach runs straight on, with no mark of its bank.
+- Below a head reach, however short, tributaries aren't forks.
 - At one km, going downstream, tributaries come first, then the dam, then gauges, then towns. Among
   those of one kind, the earlier row is downstream. Two dams at one km are refused.
-- The top of a reach and km 0 of its head reach are one km for every rule, though labels and tables
-  give each row's own reach and km. A side tributary's km 0 is above its confluence.
+- The top of a reach and km 0 of its head reach are one km, though labels and tables give each row's
+  own reach and km, and a blank `min_per_km` goes by the row's own `on`. A side tributary's km 0 is
+  above its confluence.
 - A row at the top of a reach is drawn above the tick that starts the head reach if it belongs
   above something that's listed at that km 0.
 - Tributaries at one km are separate confluences, in the order of their rows, even where that picks
@@ -56,3 +60,13 @@
 - A sheet's file name has the words of its dam's id in lower case, joined by dashes.
 - Dams whose file names would be the same get `_2`, `_3` and so on, in the order of their rows.
 - `save` replaces its own files and removes none. It warns of a `dam-*.svg` that's for no listed dam.
+- A flood's time on each stretch goes by the reach that the stretch is on.
+- A dam that stores 0 still has a flood, of no water. It stops at the next reservoir, which holds.
+- Of a reservoir that holds, only the dams that the flood reaches have rows. Each has its own time,
+  and the water that reaches all of them.
+- A reservoir that fails does so when the first water reaches it, even if it takes later water to
+  use up its spare room. Water that only its own failure would set free can't make it fail.
+- A flood can cross a reservoir to a dam further up and come down again, even through the named dam.
+  Whatever it sets free on the way counts as reaching that reservoir, and goes on below all its dams.
+- In a tie of times, all the dams, gauges and towns down the streams count, flooded or not.
+- A sheet's total of people is 0 if its flood reaches no town that has a figure.
