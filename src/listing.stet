@@ -8,6 +8,9 @@ pub type Km = Decimal(3)
 // Cubic hectometres, or millions of cubic metres.
 pub type Storage = Decimal(6)
 
+// The minutes that a flood takes per km.
+pub type Pace = Decimal(3)
+
 // As seen facing downstream.
 pub type Bank = left | right
 
@@ -22,8 +25,9 @@ pub type Kind = town | gauge | dam
 pub type Outflow = outlet | bank(on: Text, km: Km, bank: Bank) | head(on: Text)
 
 // A row's id is its name, unless it gives another.
-pub data Reach { line: Int, id: Text, name: Text, length: Km, outflow: Outflow }
-  where length > 0 and if outflow is :bank(_, km, _) { km >= 0 }
+pub data Reach { line: Int, id: Text, name: Text, length: Km, outflow: Outflow, pace: Pace? = none }
+  where length > 0 and if outflow is :bank(_, km, _) { km >= 0 },
+    if pace is some(given) { given > 0 }
 
 // `km` is measured up from the downstream end of the reach that it's `on`.
 pub data Feature {
@@ -35,6 +39,8 @@ pub data Feature {
   km: Km,
   storage: Storage,
   shares_with: Text? = none,  // the id of the dam whose row has this dam's storage
+  spare: Storage = 0,         // how much more a dam's reservoir can take
+  people: Int? = none,
 }
   where km >= 0 and if kind == :dam and shares_with is none { storage >= 0 } else { storage == 0 },
     kind == :dam or shares_with is none
@@ -77,10 +83,22 @@ fn read_rows(text: Str) -> Listing {
   listing
 }
 
-type Column = kind | name | id | on | km | bank | length_km | storage_hm3 | shares_with
+type Column =
+  | kind
+  | name
+  | id
+  | on
+  | km
+  | bank
+  | length_km
+  | storage_hm3
+  | shares_with
+  | min_per_km
+  | spare_hm3
+  | people
 
 const needed_columns: List<Column> = [:kind, :name, :length_km]
-const dam_columns: List<Column> = [:shares_with, :storage_hm3]
+const dam_columns: List<Column> = [:shares_with, :storage_hm3, :spare_hm3]
 const separators: List<csv.Separator> = [',', ';', '\t', '|']
 
 // The office's own columns may hold any punctuation, so this goes by the headings that are needed.
@@ -119,10 +137,11 @@ type Row { line: Int, cells: [Text], columns: [Column?], separator: csv.Separato
 fn Row.reach(self) -> Reach {
   name = @required(:name)
   for column in dam_columns { @refuse(column, "a reach") }
-  length = @km(:length_km)
-  if length == 0 { fail @problem("length_km has to be more than 0") }
+  @refuse(:people, "a reach")
+  length = @above_zero<Km>(:length_km)
+  pace: Pace? = if @is_blank(:min_per_km) { none } else { @above_zero<Pace>(:min_per_km) }
 
-  Reach { line: @line, id: @id(), name, length, outflow: @outflow() }
+  Reach { line: @line, id: @id(), name, length, outflow: @outflow(), pace }
 }
 
 fn Row.outflow(self) -> Outflow {
@@ -145,13 +164,19 @@ fn Row.outflow(self) -> Outflow {
 
 fn Row.feature(self, kind: Kind) -> Feature {
   name = @required(:name)
-  for column in [Column.bank, :length_km] { @refuse(column, "a {kind.name}") }
+  for column in [Column.bank, :length_km, :min_per_km] { @refuse(column, "a {kind.name}") }
   if kind != :dam {
     for column in dam_columns { @refuse(column, "a {kind.name}") }
   }
 
-  is_sharing = not @cell(:shares_with).is_empty()
-  if is_sharing { @refuse(:storage_hm3, "a dam that has a shares_with") }
+  if kind != :town { @refuse(:people, "a {kind.name}") }
+
+  is_sharing = not @is_blank(:shares_with)
+  if is_sharing {
+    for column in [Column.storage_hm3, :spare_hm3] {
+      @refuse(column, "a dam that has a shares_with")
+    }
+  }
 
   Feature {
     line: @line,
@@ -162,6 +187,8 @@ fn Row.feature(self, kind: Kind) -> Feature {
     km: @km(:km),
     storage: if kind == :dam and not is_sharing { @amount<Storage>(:storage_hm3) } else { 0 },
     shares_with: if is_sharing { @cell(:shares_with) } else { none },
+    spare: if @is_blank(:spare_hm3) { 0 } else { @amount<Storage>(:spare_hm3) },
+    people: if @is_blank(:people) { none } else { @count(:people) },
   }
 }
 
@@ -171,11 +198,13 @@ fn Row.cell(self, column: Column) -> Text {
   tidied(@cells[position])
 }
 
+fn Row.is_blank(self, column: Column) -> Bool { @cell(column).is_empty() }
+
 // Line breaks and runs of spaces of any kind become one plain space.
 pub fn tidied(text: Str) -> Text { unicode.words(text).join(" ") }
 
 fn Row.id(self) -> Text {
-  if @cell(:id).is_empty() { @cell(:name) } else { @cell(:id) }
+  if @is_blank(:id) { @cell(:name) } else { @cell(:id) }
 }
 
 fn Row.required(self, column: Column) -> Text {
@@ -186,7 +215,7 @@ fn Row.required(self, column: Column) -> Text {
 
 // A cell that would be ignored is likely to be in the wrong column, or on the wrong row.
 fn Row.refuse(self, column: Column, subject: Str) {
-  if not @cell(column).is_empty() { fail @problem("{column} has to be blank for {subject}") }
+  if not @is_blank(column) { fail @problem("{column} has to be blank for {subject}") }
 }
 
 fn Row.km(self, column: Column) -> Km { @amount<Km>(column) }
@@ -201,6 +230,21 @@ fn Row.amount<D: Decimal>(self, column: Column) -> D {
 
   if D.read(cell) is some(amount) and amount.units >= 0 { return amount }
   fail @problem("can't read {column} \"{cell}\" as 0 or more, with at most {D.places} decimals")
+}
+
+fn Row.above_zero<D: Decimal>(self, column: Column) -> D {
+  amount = @amount<D>(column)
+  if amount.units == 0 { fail @problem("{column} has to be more than 0") }
+  amount
+}
+
+fn Row.count(self, column: Column) -> Int {
+  cell = @required(column)
+  if not cell.bytes.all(byte => byte.is_digit()) {
+    fail @problem("{column} has to be digits only, not \"{cell}\"")
+  }
+
+  cell.to_int() else fail @problem("{column} \"{cell}\" is too large")
 }
 
 // Most spreadsheets that save with semicolons write 1240 as 1.240, but some write 1.24 that way.

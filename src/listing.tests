@@ -153,3 +153,61 @@ test "a number is read as its spreadsheet meant it, or else refused" (
 
   expect listing == parse(header + row.replace("#", meant.text()))
 }
+
+const flood_header =
+  "kind,name,on,km,length_km,storage_hm3,shares_with,min_per_km,spare_hm3,people\n"
+
+test "a flood's columns are read, and may be blank" {
+  listing = parse(
+    flood_header + """
+      reach,A,,,9,,,0.001,,
+      reach,B,,,9,,,,,
+      dam,D,A,1,,0,,,6.999999,
+      dam,E,A,2,,5,,,,
+      town,T,A,1,,,,,,01200
+      town,U,A,1,,,,,,0
+      town,V,A,1,,,,,,
+      """
+  )
+
+  expect listing.reaches.map(reach => reach.pace) == [0.001, none]
+  expect listing.features.map(feature => feature.spare) == [6.999999, 0, 0, 0, 0]
+  expect listing.features.map(feature => feature.people) == [none, none, 1200, 0, none]
+}
+
+test "a bad or misplaced value for a flood is refused, with its line and column" {
+  (row, message) = each(
+    ("reach,A,,,9,,,0,,", "min_per_km has to be more than 0"),
+    ("reach,A,,,9,,,-1,,", `can't read min_per_km "-1" as 0 or more, with at most 3 decimals`),
+    (
+      "reach,A,,,9,,,1.0001,,",
+      `can't read min_per_km "1.0001" as 0 or more, with at most 3 decimals`,
+    ),
+    ("dam,D,A,1,,5,,6,,", "min_per_km has to be blank for a dam"),
+    ("gauge,G,A,1,,,,6,,", "min_per_km has to be blank for a gauge"),
+    ("town,T,A,1,,,,6,,", "min_per_km has to be blank for a town"),
+    ("dam,D,A,1,,5,,,-1,", `can't read spare_hm3 "-1" as 0 or more, with at most 6 decimals`),
+    ("dam,D,A,1,,,E,,0,", "spare_hm3 has to be blank for a dam that has a shares_with"),
+    ("reach,A,,,9,,,,1,", "spare_hm3 has to be blank for a reach"),
+    ("gauge,G,A,1,,,,,1,", "spare_hm3 has to be blank for a gauge"),
+    ("town,T,A,1,,,,,1,", "spare_hm3 has to be blank for a town"),
+    ("reach,A,,,9,,,,,1", "people has to be blank for a reach"),
+    ("dam,D,A,1,,5,,,,1", "people has to be blank for a dam"),
+    ("gauge,G,A,1,,,,,,0", "people has to be blank for a gauge"),
+    ("town,T,A,1,,,,,,9223372036854775808", `people "9223372036854775808" is too large`),
+  )
+  expect complaint(flood_header + row) == "2: {message}"
+}
+
+test "people are digits only" {
+  cell = each("1.200", "1,200", "1 200", "1_200", "12.0", "+5", "-0", "1e3", "many", "١٢")
+  expect complaint(flood_header + "town,T,A,1,,,,,,\"{cell}\"")
+    == "2: people has to be digits only, not \"{cell}\""
+}
+
+test "a pace or a spare room of 1.240 is unclear between semicolons too" {
+  (row, column) =
+    each(("reach,A,,,9,,,1.240,,", "min_per_km"), ("dam,D,A,1,,5,,,1.240,", "spare_hm3"))
+  expect complaint((flood_header + row).replace(",", ";"))
+    == "2: {column} \"1.240\" is unclear between semicolons, so write 1240 or 1.2400"
+}
