@@ -6,6 +6,11 @@ pub fn basin_of(rows: Str) -> Basin {
   Basin(listing.parse("kind,name,on,km,bank,length_km,storage_hm3\n{rows}"))
 }
 
+pub const flood_header =
+  "kind,name,on,km,bank,length_km,storage_hm3,shares_with,min_per_km,spare_hm3,people\n"
+
+pub fn flood_basin_of(rows: Str) -> Basin { Basin(listing.parse(flood_header + rows)) }
+
 // A made-up river system, which answers questions from its rows alone. Reach n is called "Rn", and
 // a feature's name begins with its number. Lengths are small, so there are many ties.
 pub data Model { reaches: List<ModelReach>, features: List<ModelFeature> }
