@@ -87,6 +87,13 @@ pub fn Basin.listed_reach(self, place: Int) -> read Reach {
   @reach_at(if km == feature.km { place } else { @drainage.below[@mouth_of(reach)] })
 }
 
+// The reach that another's own row says that it flows into.
+pub fn Basin.receiver(self, reach: Int) -> Int {
+  entry = @places[@drainage.below[@mouth_of(reach)]]
+  is_across_join = @reaches[reach].outflow is :bank(_, km, _) and km != entry.km
+  if is_across_join { @places[@drainage.below[@mouth_of(entry.reach)]].reach } else { entry.reach }
+}
+
 pub fn Basin.feature_at(self, place: Int) -> read Feature? {
   :feature(index) = @places[place].role else return none
   @features[index]
