@@ -14,7 +14,7 @@ pub fn flood_basin_of(rows: Str) -> Basin { Basin(listing.parse(flood_header + r
 // A made-up river system, which answers questions from its rows alone. Reach n is called "Rn", and
 // a feature's name begins with its number. Lengths are small, so there are many ties.
 pub data Model { reaches: List<ModelReach>, features: List<ModelFeature> }
-pub data ModelReach { on: Int, km: Int, bank: Text, length: Int }
+pub data ModelReach { on: Int, km: Int, bank: Text, length: Int, pace: Int? = none }
 
 pub data ModelFeature {
   name: Text,
@@ -23,6 +23,7 @@ pub data ModelFeature {
   km: Int,
   storage: Int,
   shares_with: Int? = none,
+  spare: Int = 0,
 }
 
 const kinds: List<Text> = ["town", "gauge", "dam"]
@@ -72,6 +73,38 @@ pub fn Model.random(seed: u64) -> Model {
   Model { reaches, features }
 }
 
+// This has more dams, more of which share. Amounts are small, so reservoirs are often just filled.
+pub fn Model.random_with_floods(seed: u64) -> Model {
+  var model = Model.random(seed), rng = random.new(~seed)
+  for number, edit reach in model.reaches {
+    if number == 0 or rng.below(2) == 0 { reach.pace = 1 + rng.below(4) }
+  }
+
+  for _ in 0..rng.below(16) {
+    on = rng.below(model.reaches.size)
+    km = rng.below(model.reaches[on].length + 1)
+    spot = site(model.reaches, on, km)
+    if model.features.any(
+      dam => dam.kind == "dam" and site(model.reaches, dam.on, dam.km) == spot
+    ) {
+      continue
+    }
+
+    var dam = ModelFeature { name: "{model.features.size}", kind: "dam", on, km, storage: 0 }
+    other = rng.below(model.features.size + 1)
+    if model.features.get(other)?.kind == "dam" { dam.shares_with = model.reservoir(other) }
+    model.features.push(dam)
+  }
+
+  for edit dam in model.features {
+    if dam.kind != "dam" or dam.shares_with is not none { continue }
+    dam.storage = rng.below(9)
+    dam.spare = rng.below(3) * rng.below(9)
+  }
+
+  model
+}
+
 // Km 0 of a head reach is another name for the top of the reach below.
 fn site(reaches: [ModelReach], on: Int, km: Int) -> (Int, Int) {
   if km == 0 and reaches[on].bank == "head" { (reaches[on].on, reaches[on].km) } else { (on, km) }
@@ -103,18 +136,20 @@ pub fn Model.cut(edit self, reach: Int, km: Int, edit rng: random.Rng) {
 }
 
 pub fn Model.basin(self) -> Basin {
-  var rows = "kind,name,on,km,bank,length_km,storage_hm3,shares_with\n"
-  rows += "reach,R0,,,,{@reaches[0].length},,\n"
+  var rows = "kind,name,on,km,bank,length_km,storage_hm3,shares_with,min_per_km,spare_hm3\n"
+  paces = @reaches.map(reach => reach.pace.map(pace => "{pace}") else "")
+  rows += "reach,R0,,,,{@reaches[0].length},,,{paces[0]},\n"
   for number in 1..@reaches.size {
     reach = @reaches[number]
     km = if reach.bank == "head" { "" } else { "{reach.km}" }
-    rows += "reach,R{number},R{reach.on},{km},{reach.bank},{reach.length},,\n"
+    rows += "reach,R{number},R{reach.on},{km},{reach.bank},{reach.length},,,{paces[number]},\n"
   }
 
   for feature in @features {
     holder = feature.shares_with.map(number => copy @features[number].name) else ""
     storage = if feature.kind == "dam" and holder == "" { "{feature.storage}" } else { "" }
-    rows += "{feature.kind},{feature.name},R{feature.on},{feature.km},,,{storage},{holder}\n"
+    spare = if feature.spare > 0 { "{feature.spare}" } else { "" }
+    rows += "{feature.kind},{feature.name},R{feature.on},{feature.km},,,{storage},{holder},,{spare}\n"
   }
 
   Basin(listing.parse(rows))
