@@ -45,6 +45,10 @@ pub data Feature {
   where km >= 0 and if kind == :dam and shares_with is none { storage >= 0 } else { storage == 0 },
     kind == :dam or shares_with is none
 
+pub fn Feature.full_name(self) -> Text {
+  if @id == @name { @name } else { "{@name} ({@id})" }
+}
+
 pub data Listing { reaches: List<Reach> = [], features: List<Feature> = [] }
 
 // A mistake in the list.

@@ -2,12 +2,15 @@ import cli
 import io
 import system
 import ./basin { Basin }
+import ./flood
+import ./flood_csv
 import ./folder
 import ./listing
 import ./page
 import ./report
 import ./schematic { Schematic }
 import ./sheet
+import ./timing
 
 // Draws a river system as a schematic of its dams, gauges and towns.
 data Options {
@@ -19,13 +22,20 @@ type Command =
   | save(list: cli.File, folder: cli.File)  // save the basin and every dam's sheet
   | basin(list: cli.File)                   // print the basin as SVG
   | sheet(list: cli.File, dam: Text)        // print one dam's sheet as SVG
+  | flood(list: cli.File, dam: Text)        // print who is flooded if a dam fails, as CSV
 
 Options is cli.Cli { command as "COMMAND" }
 
 data NoSuchDam { id: Text }
 
+fn read_basin(list: cli.File) -> Basin { Basin(listing.parse(io.read_text(list.path()))) }
+
 fn load(list: cli.File, options: Options) -> Schematic {
-  Schematic(Basin(listing.parse(io.read_text(list.path()))), options.all_streams)
+  Schematic(read_basin(list), options.all_streams)
+}
+
+fn dam_called(rivers: Basin, id: Str) -> Int {
+  report.find_dam(rivers, id) else fail NoSuchDam { id }
 }
 
 fn run(options: Options) {
@@ -40,8 +50,16 @@ fn run(options: Options) {
     :basin(list) => io.write_stdout(page.basin_page(load(list, options)))
     :sheet(list, id) => {
       drawing = load(list, options)
-      dam = report.find_dam(drawing.basin, id) else fail NoSuchDam { id }
-      io.write_stdout(sheet.dam_sheet(drawing, dam))
+      io.write_stdout(sheet.dam_sheet(drawing, dam_called(drawing.basin, id)))
+    }
+    :flood(list, id) => {
+      rivers = read_basin(list)
+      paces = timing.paces(rivers) else fail listing.Problem {
+        line: rivers.reach_at(0).line,
+        message: "min_per_km is missing, and a flood needs it on the outlet's reach",
+      }
+
+      io.write_stdout(flood_csv.text(rivers, flood.of(rivers, paces, dam_called(rivers, id))))
     }
   }
 }

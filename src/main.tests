@@ -1,5 +1,6 @@
 // These run the real main on a simulated machine.
 import server/scenarios { CommandResult, read_file, run_command, write_file }
+import ./helpers { flood_header }
 
 const rivers = """
   kind,name,on,km,bank,length_km,storage_hm3
@@ -291,4 +292,180 @@ test "a damaged list is either refused or drawn" (position: u16, insertion: Text
   for dam in report.dams(drawing.basin) {
     expect sheet.dam_sheet(drawing, dam).ends_with("</svg>\n")
   }
+}
+
+fn expect_flood(list: Str, dam: Str, rows: Str) {
+  with_tool(() => {
+    write_file("list.csv", list)
+    expect run_command("flood list.csv {dam}") == CommandResult {
+      stdout: "kind,name,reach,km_from_dam,minutes,water_hm3,people,outcome\n{rows}\n",
+    }
+  })
+}
+
+test "a flood gathers the water of dams that fail, and stops at one that holds" with scenarios {
+  expect_flood(
+    flood_header + """
+      reach,Alder,,,,100,,,6,,
+      reach,Wren,Alder,60,left,30,,,3,,
+      reach,Beck,Wren,20,right,10,,,,,
+      dam,Tarn,Beck,9,,,7,,,,
+      dam,High,Beck,5,,,40,,,,
+      town,Ford,Wren,15,,,,,,,1200
+      dam,Weir,Wren,10,,,2.5,,,,
+      gauge,Bridge,Alder,55,,,,,,,
+      town,Holt,Alder,50,,,,,,,
+      dam,Main,Alder,30,,,900,,,42.5,
+      town,Port,Alder,5,,,,,,,30000
+      """,
+    "High",
+    """
+      town,Ford,Wren,10,30,40,1200,
+      dam,Weir,Wren,15,45,40,,fails
+      gauge,Bridge,Alder,30,105,42.5,,
+      town,Holt,Alder,35,135,42.5,,
+      dam,Main,Alder,55,255,42.5,,holds
+      """,
+  )
+}
+
+const two_ways = """
+  kind,name,on,km,bank,length_km,storage_hm3,shares_with,min_per_km,spare_hm3,people
+  reach,Alder,,,,100,,,6,,
+  reach,Beck,Alder,20,left,15,,,2,,
+  dam,High,Alder,70,,,40,,,,
+  dam,Main,Alder,30,,,900,,,39.9,
+  dam,Saddle,Beck,12,,,,Main,,,
+  town,Holt,Alder,22,,,,,,,800
+  town,Nook,Beck,9,,,,,,,
+  dam,Mill,Beck,4,,,2,,,,
+  town,Meet,Alder,18,,,,,,,4500
+  dam,Low,Alder,10,,,5,,,1000,
+  town,Port,Alder,5,,,,,,,30000
+  """
+
+test "a flood goes on below each dam of a reservoir that fails" with scenarios {
+  expect_flood(
+    two_ways,
+    "High",
+    """
+      dam,Saddle,Beck,40,240,40,,fails
+      dam,Main,Alder,40,240,40,,fails
+      town,Nook,Beck,43,246,940,,
+      dam,Mill,Beck,48,256,940,,fails
+      town,Meet,Alder,54,276,942,4500,
+      town,Holt,Alder,48,288,940,800,
+      dam,Low,Alder,62,324,942,,holds
+      """,
+  )
+}
+
+test "a flood passes another dam of its own reservoir as it would a gauge" with scenarios {
+  expect_flood(
+    """
+      kind,name,id,on,km,bank,length_km,storage_hm3,shares_with,min_per_km,spare_hm3,people
+      reach,Alder,,,,,100,,,5,,
+      reach,Beck,,Alder,20,left,15,,,,,
+      dam,North Dike,,Alder,30.5,,,,D17,,,
+      dam,Main,D17,Alder,30,,,1205,,,2000,
+      dam,Saddle,,Beck,12,,,,D17,,,
+      town,Nook,,Beck,9,,,,,,,60
+      town,"Port, East",,Alder,0,,,,,,,0
+      """,
+    "'north dike'",
+    """
+      dam,Main (D17),Alder,0.5,2,1205,,
+      town,"Port, East",Alder,30.5,152,1205,0,
+      outlet,Outlet,Alder,30.5,152,1205,,
+      """,
+  )
+}
+
+test "a flood keeps the order at a join, and its times are exact until printed" with scenarios {
+  expect_flood(
+    flood_header + """
+      reach,Lower,,,,50,,,2.5,,
+      reach,Upper,Lower,,head,20,,,1.5,,
+      town,Ford,Upper,0,,,,,,,300
+      gauge,Tailwater,Upper,0,,,,,,,
+      dam,Top,Lower,50,,,90,,,6.999999,
+      dam,High,Upper,3,,,7,,,,
+      town,Port,Lower,5,,,,,,,30000
+      """,
+    "High",
+    """
+      dam,Top,Lower,3,4,7,,fails
+      gauge,Tailwater,Upper,3,4,97,,
+      town,Ford,Upper,3,4,97,300,
+      town,Port,Lower,48,117,97,30000,
+      outlet,Outlet,Lower,53,129,97,,
+      """,
+  )
+}
+
+test "a dam that stores nothing has a flood, which the next dam holds" with scenarios {
+  expect_flood(
+    flood_header + "reach,A,,,,2000,,,1,,\ndam,Weir,A,2000,,,0,,,,\ndam,Low,A,1,,,0,,,,",
+    "Weir",
+    "dam,Low,A,1999,1999,0,,holds",
+  )
+}
+
+test "a flood's cell is quoted only where CSV needs it" with scenarios {
+  name = each(`"The ""Old"" Mill"`, "St. Mary's; a|b", "=1+1", "#1", "007", "Émosson")
+  expect_flood(
+    flood_header + "reach,A,,,,9,,,1,,\ndam,D,A,2,,,1,,,,\ntown,{name},A,1,,,,,,,",
+    "D",
+    "town,{name},A,1,1,1,,\noutlet,Outlet,A,2,2,1,,",
+  )
+}
+
+test "flood alone needs a pace on the outlet's reach" with scenarios {
+  with_tool(() => {
+    write_file(
+      "list.csv",
+      flood_header + """
+        reach,Alder,,,,100,,,,,
+        reach,Beck,Alder,20,left,15,,,2,,
+        dam,High,Beck,5,,,40,,,,
+        """,
+    )
+
+    expect run_command("flood list.csv High") == CommandResult {
+      exit_code: 1,
+      stderr: "dams: line 2: min_per_km is missing, and a flood needs it on the outlet's reach\n",
+    }
+
+    expect run_command("save list.csv out").exit_code == 0
+  })
+}
+
+test "only a dam has a flood" with scenarios {
+  with_tool(() => {
+    write_file("list.csv", two_ways)
+    expect run_command("flood list.csv Holt") == CommandResult {
+      exit_code: 1,
+      stderr: "dams: there is no dam \"Holt\". If it has an id, give that\n",
+    }
+  })
+}
+
+test "every command refuses a bad or misplaced value for a flood" with scenarios {
+  command =
+    each("basin list.csv", "sheet list.csv Main", "save list.csv out", "flood list.csv Main")
+  (row, message) = each(
+    (
+      "dam,Saddle,Alder,30.5,,,,Main,,50,",
+      "spare_hm3 has to be blank for a dam that has a shares_with",
+    ),
+    ("town,Port,Alder,5,,,,,,,1.200", `people has to be digits only, not "1.200"`),
+  )
+  with_tool(() => {
+    write_file(
+      "list.csv",
+      flood_header + "reach,Alder,,,,100,,,6,,\ndam,Main,Alder,30,,,900,,,,\n{row}",
+    )
+    expect run_command(command)
+      == CommandResult { exit_code: 1, stderr: "dams: line 4: {message}\n" }
+  })
 }

@@ -6,7 +6,7 @@ import ./catchment { drains_to }
 import ./drainage { passes }
 import ./geometry { Point }
 import ./lettering { Line, Style }
-import ./listing { Feature, Kind, written }
+import ./listing { Kind, written }
 import ./page { Page, Panel }
 import ./report { Report, Stop, dam_at, storage_at }
 import ./schematic { Schematic, Tone }
@@ -28,7 +28,7 @@ pub fn dam_sheet(drawing: Schematic, dam: Int) -> Text {
   facts = Report(basin, dam)
   feature = dam_at(basin, dam)
   Page {
-    title: full_name(feature),
+    title: feature.full_name(),
     subtitle: "{basin.listed_reach(dam).name}, km {written(feature.km)} · {basin.reach_at(0).name} basin",
     tones: tones(facts, basin.drainage.below),
     chosen: dam,
@@ -45,10 +45,6 @@ spec fn true_tone(basin: Basin, dam: Int, place: Int) -> Tone {
   if not drains_to(basin, place, dam) { return :elsewhere }
   next = basin.drainage.below.get(place) else -1
   if next >= 0 and drains_to(basin, next, dam) { :upstream } else { :rim }
-}
-
-fn full_name(feature: Feature) -> Text {
-  if feature.id == feature.name { feature.name } else { "{feature.name} ({feature.id})" }
 }
 
 fn tones(facts: Report, below: [Int]) -> List<Tone> {
@@ -86,7 +82,7 @@ fn Row.new(name: Str, amount: Str, style: Style = :plain) -> Row {
 
 fn place_row(basin: Basin, place: Int, amount: Str) -> Row {
   feature = basin.feature_at(place) else return Row("Outlet", amount)
-  var row = Row(full_name(feature), amount)
+  var row = Row(feature.full_name(), amount)
   row.kind = feature.kind
   row.lines.push(Line(basin.listed_reach(place).name, :detail))
   row
