@@ -52,3 +52,20 @@ fn features_below(basin: Basin) -> List<Int> {
 
   counts
 }
+
+pub data Headcount { people: i128 = 0, towns_with_no_figure: Int = 0 }
+
+pub fn headcount(basin: Basin, hits: [Hit]) -> Headcount {
+  var total = Headcount {}
+  for hit in hits {
+    if basin.feature_at(hit.place) is some(town) and town.kind == :town {
+      if town.people is some(people) {
+        total.people += people
+      } else {
+        total.towns_with_no_figure += 1
+      }
+    }
+  }
+
+  total
+}

@@ -469,3 +469,48 @@ test "every command refuses a bad or misplaced value for a flood" with scenarios
       == CommandResult { exit_code: 1, stderr: "dams: line 4: {message}\n" }
   })
 }
+
+test "each sheet has its dam's flood, and the total of people" with scenarios {
+  (dam, rows, people) = each(
+    (
+      "high",
+      "Saddle|Beck|240|fails|Main|Alder|240|fails|Nook|Beck|246|no figure|Mill|Beck|256|fails|"
+        + "Meet|Alder|276|4,500 people|Holt|Alder|288|800 people|Low|Alder|324|holds",
+      "5,300|and 1 town with no figure",
+    ),
+    ("main", "Holt|Alder|48|800 people|Meet|Alder|72|4,500 people|Low|Alder|120|holds", "5,300"),
+    (
+      "saddle",
+      "Nook|Beck|6|no figure|Mill|Beck|16|fails|Meet|Alder|36|4,500 people|Low|Alder|84|holds",
+      "4,500|and 1 town with no figure",
+    ),
+    ("mill", "Meet|Alder|20|4,500 people|Low|Alder|68|holds", "4,500"),
+    ("low", "Port|Alder|30|30,000 people|Outlet|60", "30,000"),
+  )
+  with_tool(() => {
+    write_file("list.csv", two_ways)
+    expect run_command("save list.csv out")
+      == CommandResult { stdout: "saved the basin and 5 sheets\n" }
+
+    shown = words(read_file("out/dam-{dam}.svg") else panic("it wasn't saved"))
+    expect shown.contains("|If this dam fails|minutes|{rows}|Total people|{people}|")
+    expect shown.contains("with no figure") == people.contains("with no figure")
+  })
+}
+
+test "a sheet has no flood unless the outlet's reach has a pace" with scenarios {
+  with_tool(() => {
+    write_file("list.csv", two_ways.replace("100,,,6", "100,,,"))
+    result = run_command("sheet list.csv High")
+    expect result.exit_code == 0 and not result.stdout.contains("If this dam fails")
+  })
+}
+
+test "the largest towns that can be listed add up exactly" with scenarios {
+  with_tool(() => {
+    most = "{Int.max_value()}"
+    write_file("list.csv", two_ways.replace("4500", most).replace(",800", ",{most}"))
+    expect words(run_command("sheet list.csv Main").stdout)
+      .contains("|Total people|18,446,744,073,709,551,614|")
+  })
+}

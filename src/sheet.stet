@@ -1,9 +1,10 @@
-// One dam's sheet: the basin with its chain downstream highlighted, beside tables of that chain and
-// of the storage upstream.
+// One dam's sheet: the basin with its chain downstream highlighted, beside tables of that chain,
+// of the storage upstream and, if the list has paces, of the dam's flood.
 import markup
 import ./basin { Basin }
 import ./catchment { drains_to }
 import ./drainage { passes }
+import ./flood { Hit }
 import ./geometry { Point }
 import ./lettering { Line, Style }
 import ./listing { Kind, written }
@@ -11,6 +12,7 @@ import ./page { Page, Panel }
 import ./report { Report, Stop, dam_at, storage_at }
 import ./schematic { Schematic, Tone }
 import ./svg { Color }
+import ./timing
 
 const min_table_width = 270
 const max_name_width = 190
@@ -27,16 +29,21 @@ pub fn dam_sheet(drawing: Schematic, dam: Int) -> Text {
   basin = drawing.basin
   facts = Report(basin, dam)
   feature = dam_at(basin, dam)
+  flooded = timing.paces(basin).map(paces => flood.of(basin, paces, dam))
+  var tables: List<Table> = [
+    storage_table(facts),
+    chain_table(basin, facts.chain(basin)),
+    reservoir_table(basin, facts),
+  ]
+
+  if flooded is some(hits) { tables.push(flood_table(basin, hits)) }
+
   Page {
     title: feature.full_name(),
     subtitle: "{basin.listed_reach(dam).name}, km {written(feature.km)} · {basin.reach_at(0).name} basin",
     tones: tones(facts, basin.drainage.below),
     chosen: dam,
-    panel: panel([
-      storage_table(facts),
-      chain_table(basin, facts.chain(basin)),
-      reservoir_table(basin, facts),
-    ]),
+    panel: panel(tables),
   }.draw(drawing)
 }
 
@@ -70,13 +77,15 @@ fn tone_off_path(is_draining: [Bool], place: Int, next: Int) -> Tone {
 }
 
 data Table { heading: Text, unit: Text, color: Color, rows: List<Row> }
-data Row { kind: Kind?, lines: List<Line>, amount: Line }
+
+// `lines` go on the left, and `amount` on the right, with any note below it.
+data Row { kind: Kind?, lines: List<Line>, amount: List<Line> }
 
 fn Row.new(name: Str, amount: Str, style: Style = :plain) -> Row {
   Row {
     kind: none,
     lines: lettering.wrapped(name, style, max_name_width),
-    amount: Line(amount, style),
+    amount: [Line(amount, style)],
   }
 }
 
@@ -114,11 +123,36 @@ fn reservoir_table(basin: Basin, facts: Report) -> Table {
   Table { heading: "Reservoirs upstream", unit: "hm³", color: :deep_water, rows }
 }
 
+fn flood_table(basin: Basin, hits: [Hit]) -> Table {
+  var rows = hits.map(hit => flood_row(basin, hit))
+  count = flood.headcount(basin, hits)
+  var total = Row("Total people", count.people.text().with_commas(), :strong)
+  if count.towns_with_no_figure > 0 {
+    total.add_note("and {count.towns_with_no_figure.with_noun("town", "towns")} with no figure")
+  }
+
+  rows.push(total)
+  Table { heading: "If this dam fails", unit: "minutes", color: :ink, rows }
+}
+
+fn flood_row(basin: Basin, hit: Hit) -> Row {
+  var row = place_row(basin, hit.place, hit.arrival.whole_minutes().text().with_commas())
+  if hit.outcome is some(outcome) { row.add_note(outcome.word) }
+  if basin.feature_at(hit.place) is some(town) and town.kind == :town {
+    row.add_note(town.people.map(count => count.with_noun("person", "people")) else "no figure")
+  }
+
+  row
+}
+
+fn Row.add_note(edit self, note: Str) { @amount.push(Line(note, :detail)) }
+
 fn panel(tables: [Table]) -> Panel {
   var width = min_table_width
   for shown in tables {
     for row in shown.rows {
-      width = max(width, indent + lettering.width_of(row.lines) + 12 + row.amount.width)
+      width =
+        max(width, indent + lettering.width_of(row.lines) + 12 + lettering.width_of(row.amount))
     }
   }
 
@@ -132,7 +166,7 @@ fn panel(tables: [Table]) -> Panel {
     top += 28
     for row in shown.rows {
       parts.push(row.draw(top, width))
-      top += lettering.height_of(row.lines) + 6
+      top += max(lettering.height_of(row.lines), lettering.height_of(row.amount)) + 6
     }
 
     top += 22
@@ -142,16 +176,21 @@ fn panel(tables: [Table]) -> Panel {
 }
 
 fn Row.draw(self, top: Int, width: Int) -> Html {
-  var parts = List<Html>(), y = top
+  var parts = List<Html>()
   if @kind is some(kind) {
     small: Html = "<g transform='scale(0.7)'>{schematic.symbol(kind)}</g>"
     parts.push(svg.placed(small, Point { x: 8, y: top + 13 }, 270))
   }
 
-  for line in @lines {
-    parts.push(svg.text(line, indent, y, if line.style == :detail { :muted } else { :ink }))
+  "{parts}{cell(@lines, indent, top, :start)}{cell(@amount, width, top, :end)}"
+}
+
+fn cell(lines: [Line], x: Int, top: Int, anchor: svg.Anchor) -> Html {
+  var parts = List<Html>(), y = top
+  for line in lines {
+    parts.push(svg.text(line, x, y, if line.style == :detail { :muted } else { :ink }, anchor))
     y += line.style.leading
   }
 
-  "{parts}{svg.text(@amount, width, top, :ink, :end)}"
+  "{parts}"
 }
