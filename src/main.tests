@@ -514,3 +514,19 @@ test "the largest towns that can be listed add up exactly" with scenarios {
       .contains("|Total people|18,446,744,073,709,551,614|")
   })
 }
+
+test "what's flooded isn't faded, and the chain and totals stay as they are" with scenarios {
+  with_tool(() => {
+    write_file("list.csv", two_ways)
+    write_file("no_pace.csv", two_ways.replace("100,,,6", "100,,,"))
+    with_flood = run_command("sheet list.csv High").stdout
+    without = run_command("sheet no_pace.csv High").stdout
+
+    expect without.count("opacity") == 3 and with_flood.count("opacity") == 0
+    expect words(without).starts_with(words(with_flood).cut_text("If this dam fails").0)
+    expect words(with_flood).contains("|Low|Alder|60|Port|Alder|65|Outlet|70|")
+
+    // Main's own flood doesn't leave by Saddle, so Nook and Mill are still faded.
+    expect run_command("sheet list.csv Main").stdout.count("opacity") == 2
+  })
+}

@@ -31,8 +31,10 @@ pub fn Schematic.new(take basin: Basin, keeps_empty: Bool) -> Schematic {
 
 // How a place is shown, with the line just below it. Later tones are painted over earlier ones.
 // A dam is on the `rim` if its reservoir drains to the chosen dam, and the stream below it doesn't.
+// A feature is `flooded` if it's in the chosen dam's flood, and would otherwise be `elsewhere`.
 pub table Tone | water: Color | ink: Color | extra_width: Int {
   elsewhere    | :pale_water  | :faint     | 0
+  flooded      | :pale_water  | :ink       | 0
   rim          | :pale_water  | :ink       | 0
   ordinary     | :water       | :ink       | 0
   upstream     | :water       | :ink       | 1

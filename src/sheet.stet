@@ -19,37 +19,46 @@ const max_name_width = 190
 const indent = 22  // for a row's symbol
 
 pub fn dam_sheet(drawing: Schematic, dam: Int) -> Text {
-  // Each place is marked by where it lies from this dam.
+  // Each place is marked by where it lies from this dam, and whether it's in the flood.
   claim before Page.draw(shown, _) {
     shown.chosen == dam and every place in 0..drawing.basin.drainage.below.size {
-      shown.tones.get(place) == true_tone(drawing.basin, dam, place)
+      shown.tones.get(place) == true_tone(drawing.basin, dam, place, flood_of(drawing.basin, dam))
     }
   }
 
   basin = drawing.basin
   facts = Report(basin, dam)
   feature = dam_at(basin, dam)
-  flooded = timing.paces(basin).map(paces => flood.of(basin, paces, dam))
   var tables: List<Table> = [
     storage_table(facts),
     chain_table(basin, facts.chain(basin)),
     reservoir_table(basin, facts),
   ]
 
-  if flooded is some(hits) { tables.push(flood_table(basin, hits)) }
+  var shown_tones = tones(facts, basin.drainage.below)
+  if flood_of(basin, dam) is some(hits) {
+    tables.push(flood_table(basin, hits))
+    unfade(edit shown_tones, hits)
+  }
 
   Page {
     title: feature.full_name(),
     subtitle: "{basin.listed_reach(dam).name}, km {written(feature.km)} · {basin.reach_at(0).name} basin",
-    tones: tones(facts, basin.drainage.below),
+    tones: shown_tones,
     chosen: dam,
     panel: panel(tables),
   }.draw(drawing)
 }
 
-spec fn true_tone(basin: Basin, dam: Int, place: Int) -> Tone {
+fn flood_of(basin: Basin, dam: Int) -> List<Hit>? { flood.of(basin, try timing.paces(basin), dam) }
+
+spec fn true_tone(basin: Basin, dam: Int, place: Int, flooded: List<Hit>?) -> Tone {
   if passes(basin.drainage.below, dam, place) { return :downstream }
-  if not drains_to(basin, place, dam) { return :elsewhere }
+  if not drains_to(basin, place, dam) {
+    is_hit = flooded is some(hits) and hits.any(hit => hit.place == place)
+    return if is_hit { :flooded } else { :elsewhere }
+  }
+
   next = basin.drainage.below.get(place) else -1
   if next >= 0 and drains_to(basin, next, dam) { :upstream } else { :rim }
 }
@@ -74,6 +83,18 @@ fn tones(facts: Report, below: [Int]) -> List<Tone> {
 fn tone_off_path(is_draining: [Bool], place: Int, next: Int) -> Tone {
   if not is_draining[place] { return :elsewhere }
   if next >= 0 and is_draining[next] { :upstream } else { :rim }
+}
+
+fn unfade(edit by_place: List<Tone>, hits: [Hit]) {
+  claim by_place.size == old by_place.size
+  claim every place, tone in old by_place {
+    by_place[place]
+      == if tone == :elsewhere and hits.any(hit => hit.place == place) { :flooded } else { tone }
+  }
+
+  for hit in hits {
+    if by_place[hit.place] == :elsewhere { by_place[hit.place] = :flooded }
+  }
 }
 
 data Table { heading: Text, unit: Text, color: Color, rows: List<Row> }

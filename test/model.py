@@ -18,6 +18,9 @@ class Row:
     length: Decimal = None
     storage: Decimal = None
     shares_with: "Row" = None
+    pace: Decimal = None
+    spare: Decimal = None
+    people: int = None
     line: int = 0
 
     def csv(self):
@@ -25,6 +28,7 @@ class Row:
         on = self.on and self.on.name
         holder = self.shares_with and self.shares_with.name.upper()
         cells = [self.kind, self.name, on, km, self.bank, self.length, self.storage, holder]
+        cells += [self.pace, self.spare, self.people]
         return ",".join("" if cell is None else str(cell) for cell in cells)
 
     def holder(self):
@@ -74,6 +78,7 @@ class Basin:
 
     def csv(self):
         header = "kind,name,on,km,bank,length_km,storage_hm3,shares_with"
+        header += ",min_per_km,spare_hm3,people"
         return "\n".join([header] + [row.csv() for row in self.rows])
 
     def lying(self, where, feature):
@@ -155,4 +160,19 @@ def shared_reservoirs(rng):
     count = rng.randint(len(dams) // 4, len(dams) // 2)
     for dam in dams[:count]:
         dam.storage, dam.shares_with = None, rng.choice(dams[count:])
+    return basin
+
+
+def floods(rng):
+    """A basin with shared reservoirs, and with some paces, spare room and people."""
+    basin = shared_reservoirs(rng)
+    for row in basin.rows:
+        if row.on and rng.random() < 0.5:
+            continue
+        if row.kind == "reach":
+            row.pace = Decimal(rng.randint(1, 20_000)) / 1000
+        elif row.kind == "town":
+            row.people = rng.choice([0, 1, rng.randrange(10**7)])
+        elif row.storage is not None:
+            row.spare = Decimal(2 ** rng.randrange(len(basin.dams))) / 32
     return basin

@@ -1,5 +1,6 @@
 #!/usr/bin/env python3
 """Runs the built program on made-up basins, and checks the rules on the SVG files that it saves."""
+import csv
 import itertools
 import os
 import random
@@ -103,7 +104,7 @@ def check_arrows(picture):
     assert sorted(arrows) == sorted(mouths)
 
 
-def check_highlights(basin, dam, sheet):
+def check_highlights(basin, dam, sheet, flood):
     [upstream] = [swatch.get("stroke") for swatch in sheet.key("drains to this dam")]
     [downstream] = [swatch.get("stroke") for swatch in sheet.key("downstream of it")]
     assert downstream == "#c9372c"
@@ -116,14 +117,42 @@ def check_highlights(basin, dam, sheet):
         assert (color == downstream) == (point in chain), (dam.name, point)
         assert (color == upstream) == (drains and point not in chain), (dam.name, point)
 
-    # A town in the flood's path is named in red, and only what's on other streams is faded.
+    # A town in the chain is named in red. Only what's on other streams, and not flooded, is faded.
+    flooded = {sheet.points[hit["name"]] for hit in flood if hit["kind"] != "outlet"}
+    clear = {*chain, *draining, *flooded}
     for name, point in sheet.points.items():
         assert (sheet.inks[name] == downstream) == (point in chain), (dam.name, name)
         is_faded = sheet.symbol(name).find("*[@opacity]") is not None
-        assert is_faded == (point not in chain and point not in draining), (dam.name, name)
+        assert is_faded == (point not in clear), (dam.name, name)
 
 
-def check_tables(basin, dam, sheet):
+def printed_flood(basin, dam):
+    """The rows that `flood` prints, which src/flood.tests compares with a model."""
+    if not any(reach.pace for reach in basin.reaches if reach.on is None):
+        return []
+    command = [os.environ["PROGRAM"], "flood", "list.csv", dam.name]
+    return list(csv.DictReader(subprocess.check_output(command, text=True).splitlines()))
+
+
+def flood_cells(basin, flood):
+    cells, figures = ["If this dam fails", "minutes"], []
+    for hit in flood:
+        cells += ["Outlet"] if hit["kind"] == "outlet" else [hit["name"], hit["reach"]]
+        cells += [written(int(hit["minutes"]))]
+        if hit["outcome"]:
+            cells += [hit["outcome"]]
+        if hit["kind"] == "town":
+            [people] = [town.people for town in basin.features if town.name == hit["name"]]
+            cells += [{None: "no figure", 1: "1 person"}.get(people) or f"{people:,} people"]
+            figures += [people]
+
+    cells += ["Total people", written(sum(filter(None, figures)))]
+    if None in figures:
+        cells += [f"and {counted(figures.count(None), 'town')} with no figure"]
+    return cells
+
+
+def check_tables(basin, dam, sheet, flood):
     reservoirs = {other.holder() for other in basin.draining_to(dam) if other.kind == "dam"}
     above, own = list(reservoirs - {dam.holder()}), dam.holder().storage
     upstream = sum(other.storage for other in above)
@@ -144,13 +173,17 @@ def check_tables(basin, dam, sheet):
         cells += [other.name, other.on.name, written(other.storage)]
     if not above:
         cells += ["None", "0"]
+    if flood:
+        cells += flood_cells(basin, flood)
 
     # They're compared as one text, since a long name is wrapped.
     assert " ".join(words(sheet.tables)) == " ".join(cells), (dam.name, words(sheet.tables), cells)
 
     symbols = sheet.tables.findall("*[@transform]/*")
-    assert len(symbols) == len(chain + above), dam.name
-    assert all(shows(sheet, symbol, row.kind) for symbol, row in zip(symbols, chain + above))
+    flooded = [row for hit in flood for row in basin.features if row.name == hit["name"]]
+    listed = chain + above + flooded
+    assert len(symbols) == len(listed), dam.name
+    assert all(shows(sheet, symbol, row.kind) for symbol, row in zip(symbols, listed))
 
 
 def check(basin, folder, all_streams):
@@ -180,8 +213,9 @@ def check(basin, folder, all_streams):
         check_labels(basin, sheet)
         check_all_is_visible(sheet)
         check_arrows(sheet)
-        check_highlights(basin, dam, sheet)
-        check_tables(basin, dam, sheet)
+        flood = printed_flood(basin, dam)
+        check_highlights(basin, dam, sheet, flood)
+        check_tables(basin, dam, sheet, flood)
 
 
 for make, count in [
@@ -190,6 +224,7 @@ for make, count in [
     (model.long_words, 6),
     (model.short_names, 6),
     (model.shared_reservoirs, 20),
+    (model.floods, 20),
 ]:
     for seed in range(count):
         case = f"{make.__name__}-{seed}"
