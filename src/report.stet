@@ -138,11 +138,11 @@ pub fn Report.chain(self, basin: Basin) -> List<Stop> {
 
 pub fn storage_at(basin: Basin, place: Int) -> Storage { basin.feature_at(place)?.storage else 0 }
 
-spec fn is_dam(basin: Basin, place: Int) -> Bool {
+pub spec fn is_dam(basin: Basin, place: Int) -> Bool {
   basin.places.get(place)?.role is some(:feature(index)) and basin.features.get(index)?.kind == :dam
 }
 
-spec fn cubic_metres(basin: Basin, place: Int) -> Int {
+pub spec fn cubic_metres(basin: Basin, place: Int) -> Int {
   some(:feature(index)) = basin.places.get(place)?.role else return 0
   feature = basin.features.get(index) else return 0
   feature.storage.units
