@@ -89,6 +89,9 @@ pub fn Basin.listed_reach(self, place: Int) -> read Reach {
 
 // The reach that another's own row says that it flows into.
 pub fn Basin.receiver(self, reach: Int) -> Int {
+  claim @reaches[reach].outflow is :bank(on, _, _) | :head(on)
+    and result == reach_called(@reaches, on)
+
   entry = @places[@drainage.below[@mouth_of(reach)]]
   is_across_join = @reaches[reach].outflow is :bank(_, km, _) and km != entry.km
   if is_across_join { @places[@drainage.below[@mouth_of(entry.reach)]].reach } else { entry.reach }

@@ -1,8 +1,11 @@
 // Who is flooded, and how soon, if a dam fails.
 import ./basin { Basin }
+import ./drainage { passes }
 import ./listing { Pace, Storage }
-import ./spill { Spill, is_barrier }
+import ./spill { Spill, is_barrier, is_other_dam, spare_room }
 import ./timing { Arrival }
+
+part proofs/flood
 
 pub table Outcome | word: Str {
   holding         | "holds"
@@ -14,12 +17,39 @@ pub data Hit { place: Int, arrival: Arrival, water: Storage, outcome: Outcome? }
 
 // Returns all that's in the dam's flood, soonest first.
 pub fn of(basin: Basin, paces: [Pace], dam: Int) -> List<Hit> {
+  claim every place in 0..basin.places.size { rows_for(result, place) <= 1 }
+
+  claim every place in 0..basin.places.size { is_listed_unless_held(basin, dam, result, place) }
+  claim every hit in result { is_as_spilled(basin, Spill(basin, dam), hit) }
+
   spilled = Spill(basin, dam)
   arrivals = timing.arrivals(basin, paces, spilled)
+  counts = features_below(basin)
+  hits = hits_by_place(basin, spilled, arrivals).sorted_by(hit => {
+    line = basin.feature_at(hit.place)?.line else 0
+    (hit.arrival.time, hit.place == 0, -counts[hit.place], line)
+  })
+
+  prove every place in 0..basin.places.size { is_listed_unless_held(basin, dam, hits, place) } by {
+    lists_until_held(basin, paces, spilled, arrivals, hits, dam, place)
+  }
+
+  hits
+}
+
+fn hits_by_place(basin: Basin, spilled: Spill, arrivals: [Arrival?]) -> List<Hit> {
+  claim are_rows_of(basin, spilled, arrivals, result)
+
   var hits = List<Hit>()
   for place, found in arrivals {
+    invariant every other in 0..arrivals.size {
+      rows_for(hits, other) == Int(
+        other < place and arrivals[other] is not none and may_have_row(basin, spilled.dam, other)
+      )
+    }
+
     arrival = found else continue
-    if place == 0 or (place != dam and basin.feature_at(place) is not none) {
+    if place == 0 or (place != spilled.dam and basin.feature_at(place) is not none) {
       hits.push(Hit {
         place,
         arrival,
@@ -28,12 +58,6 @@ pub fn of(basin: Basin, paces: [Pace], dam: Int) -> List<Hit> {
       })
     }
   }
-
-  counts = features_below(basin)
-  hits.sort_by(hit => {
-    line = basin.feature_at(hit.place)?.line else 0
-    (hit.arrival.time, hit.place == 0, -counts[hit.place], line)
-  })
 
   hits
 }
@@ -56,6 +80,8 @@ fn features_below(basin: Basin) -> List<Int> {
 pub data Headcount { people: i128 = 0, towns_with_no_figure: Int = 0 }
 
 pub fn headcount(basin: Basin, hits: [Hit]) -> Headcount {
+  claim result.people == hits.sum(hit => people_at(basin, hit.place))
+
   var total = Headcount {}
   for hit in hits {
     if basin.feature_at(hit.place) is some(town) and town.kind == :town {
