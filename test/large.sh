@@ -39,3 +39,22 @@ awk 'BEGIN {
 "$PROGRAM" sheet list.csv d1 > sheet.svg
 grep -q '>9,998 reservoirs upstream<' sheet.svg
 grep -q '>9,999<' sheet.svg
+
+# A flood down 10,000 reaches, in which every dam fails and passes on the water of all above it.
+awk 'BEGIN {
+  print "kind,name,on,km,bank,length_km,storage_hm3,min_per_km\nreach,r0,,,,10,,2\ndam,d0,r0,0,,,1,"
+  for (n = 1; n < 10000; n++) printf "reach,r%d,r%d,5,left,10,,\ndam,d%d,r%d,1,,,1,\n", n, n - 1, n, n
+}' > list.csv
+"$PROGRAM" flood list.csv d9999 > flood.csv
+test "$(grep -c ',fails$' flood.csv)" = 9999
+test "$(tail -n 1 flood.csv)" = 'outlet,Outlet,r0,49996,99992,10000,,'
+
+# Each of 1,000 lakes has a dam on both of two streams, so the number of ways doubles at each.
+awk 'BEGIN {
+  print "kind,name,on,km,bank,length_km,storage_hm3,shares_with,min_per_km"
+  print "reach,slow,,,,2000,,,3\nreach,quick,slow,0,left,2000,,,2\ndam,top,slow,1001,,,1,,"
+  for (n = 1; n <= 1000; n++) printf "dam,d%d,slow,%d,,,1,,\ndam,s%d,quick,%d,,,,d%d,\n", n, n, n, n, n
+}' > list.csv
+"$PROGRAM" flood list.csv top > flood.csv
+test "$(grep -c ',fails$' flood.csv)" = 2000
+test "$(tail -n 1 flood.csv)" = 'outlet,Outlet,slow,1001,2003,1001,,'
