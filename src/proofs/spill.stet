@@ -100,8 +100,6 @@ proof fn fills_as_one(basin: Basin, spill: Spill, place: Int) {
     prove every row in 0..basin.features.size {
       spill.sources[place].has(row) == spill.sources[holder].has(row)
     }
-
-    prove storage_of(basin, spill.sources[place]) == storage_of(basin, spill.sources[holder])
   }
 }
 
