@@ -302,7 +302,7 @@ fn ReachIndex.new(reaches: [Reach]) -> ReachIndex {
 
     :head(on) = upper.outflow else continue
     lower = by_id.get(unicode.name_key(on)) else fail no_such_reach(on, upper.line)
-    prove lower == reach_called(reaches, on)
+    proof finds_reach_called(reaches, by_id, on, lower)
     if heads.put(lower, number) is some(other) {
       fail Problem {
         line: upper.line,

@@ -153,3 +153,13 @@ spec fn are_heads(reaches: [Reach], heads: Map<Int, Int>, count: Int) -> Bool {
     }
   }
 }
+
+// No two reaches have one key, so the one that's found is the first with that id.
+proof fn finds_reach_called(reaches: [Reach], by_id: Map<Text, Int>, id: Str, found: Int) {
+  require every number, reach in reaches {
+    key_of(reach.id) is some(key) and by_id.get(key) == number
+  }
+
+  require 0 <= found < reaches.size, key_of(reaches[found].id) == key_of(id)
+  claim found == reach_called(reaches, id)
+}
