@@ -1,9 +1,9 @@
 # Notes
 
 ## Open questions about the spec
-- **Whose `min_per_km` does a tributary take, if it enters just where a head reach begins?** It's
-  taken to be that of the reach that its `on` names. So where the two reaches differ, it matters
-  which of them the tributary is listed on, though for every other rule they're one km there.
+- **Should a sheet's total count a town once if the flood reaches several of its riverfronts?** Each
+  of those rows shows the town's people, and the total is to take them in, but rule 10 forbids
+  counting them twice. So it counts them once, and may be less than the sum of the rows above it.
 
 ## Rules that must always hold
 1. A tributary enters from its true bank, as seen facing downstream. Of two forks, the one listed as
@@ -19,6 +19,8 @@
    flood's time, water or outcome.
 9. Everything in a dam's chain, down to the first dam that holds, is in its flood exactly once.
 10. No figure counts a reservoir's water or a town's people twice.
+11. A flood that reaches a town on any of its riverfronts shows that town's people.
+12. Adding a riverfront to a town changes no other row's km, minutes, water or outcome.
 
 ## Other rules
 - Upstream size is the total length of the listed reaches above a point, drawn or not. On a tie, the
@@ -30,8 +32,8 @@
 - At one km, going downstream, tributaries come first, then the dam, then gauges, then towns. Among
   those of one kind, the earlier row is downstream. Two dams at one km are refused.
 - The top of a reach and km 0 of its head reach are one km, though labels and tables give each row's
-  own reach and km, and a blank `min_per_km` goes by the row's own `on`. A side tributary's km 0 is
-  above its confluence.
+  own reach and km, and a blank `min_per_km` goes by the row's own `on`, even for a tributary that
+  enters just there. A side tributary's km 0 is above its confluence.
 - A row at the top of a reach is drawn above the tick that starts the head reach if it belongs
   above something that's listed at that km 0.
 - Tributaries at one km are separate confluences, in the order of their rows, even where that picks
@@ -43,10 +45,15 @@
   of one kind with the same id are refused, so that a repeated row can't count a reservoir twice.
   Turkish is the exception for case: Ilısu and ILISU are two names.
 - A dam needs either a storage, even if it's 0, or a `shares_with`. A cell that doesn't apply to its
-  row has to be blank. A `shares_with` is refused if it names no dam, or one that itself shares.
+  row has to be blank. A dam's `shares_with` always means a dam, and a town's a town. It's refused
+  if it names none, or one that itself shares, or if a town has `people` beside it.
 - A dam that lies between two dams of one reservoir is upstream of both, and that reservoir is
   upstream of it.
-- A sharing dam's label says "shares with" and the other's name, in place of a storage.
+- A sharing dam's label says "shares with" and the other's name, in place of a storage. A town's
+  further riverfront says so too.
+- A town's riverfronts are one town in a sheet's "towns with no figure", and in the basin's heading.
+- No water passes between a town's riverfronts, so each is upstream, downstream, flooded or faded by
+  its own place alone. They may be on one reach, and even at one km.
 - A stretch that's both downstream and draining shows as downstream. The stream below another dam
   of a reservoir isn't marked as draining unless it too leads to a dam that drains to this one.
 - Numbers are exact, with up to 3 decimals for km and 6 for storage. More are refused, not rounded.
@@ -68,5 +75,6 @@
   use up its spare room. Water that only its own failure would set free can't make it fail.
 - A flood can cross a reservoir to a dam further up and come down again, even through the named dam.
   Whatever it sets free on the way counts as reaching that reservoir, and goes on below all its dams.
-- In a tie of times, all the dams, gauges and towns down the streams count, flooded or not.
+- In a tie of times, all the dams, gauges and towns down the streams count, flooded or not. Each
+  riverfront counts, so adding one can change the order of rows that tie.
 - A sheet's total of people is 0 if its flood reaches no town that has a figure.
