@@ -27,12 +27,15 @@ pub type Basin {
   pub readonly places: List<Place>,
   pub readonly drainage: Drainage,
   pub readonly mouths: Map<Int, Int>,  // from a reach to its first place
-  // For each place, that of the dam whose row has its storage. It's itself, unless it shares.
+  // For each feature, the one whose row has its storage or people. It's itself, unless it shares.
+  pub readonly main_rows: List<Int>,
+  // For each place, that of the dam whose row has its storage. It's itself, unless it's a dam that
+  // shares. Water crosses between places with one holder, so no two towns may have the same.
   pub readonly holders: List<Int>,
 }
   claim @places.size > 0 and is_joined_up(@reaches, @features, @places, @drainage.below, @mouths)
   claim are_distinct(@features) and have_own_sites(@reaches, @features) and have_own_banks(@reaches)
-  claim are_holders(@features, @places, @holders)
+  claim are_main_rows(@features, @main_rows) and are_holders(@features, @places, @holders)
   // No row is left out.
   claim every number in 0..@features.size { has_role(@places, :feature(number)) }
   claim every number in 0..@reaches.size { @mouths.has(number) }
@@ -65,10 +68,11 @@ pub fn Basin.new(take rows: Listing) -> Basin {
     stop_is_placed(network, stops, :feature(number))
   }
 
-  holders = find_holders(rows.features, network.places)
+  main_rows = find_main_rows(rows.features)
+  holders = find_holders(rows.features, main_rows, network.places)
   Listing { reaches, features } = take rows
   Network { places, drainage, mouths } = take network
-  Basin { reaches, features, places, drainage, mouths, holders }
+  Basin { reaches, features, places, drainage, mouths, main_rows, holders }
 }
 
 pub fn Basin.mouth_of(self, reach: Int) -> Int {
@@ -100,6 +104,12 @@ pub fn Basin.receiver(self, reach: Int) -> Int {
 pub fn Basin.feature_at(self, place: Int) -> read Feature? {
   :feature(index) = @places[place].role else return none
   @features[index]
+}
+
+// The feature whose row has the storage or the people of the one at this place.
+pub fn Basin.main_feature_at(self, place: Int) -> read Feature? {
+  :feature(index) = @places[place].role else return none
+  @features[@main_rows[index]]
 }
 
 // The part of a basin that has been joined to its outlet.

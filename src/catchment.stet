@@ -86,7 +86,8 @@ pub proof fn follows_the_streams(basin: Basin, source: Int, target: Int) {
   require 0 <= source < basin.places.size, 0 <= target < basin.places.size
   decreases source
   claim if passes(basin.drainage.below, source, target) { drains_to(basin, source, target) }
-  claim if basin.features.all(dam => dam.shares_with is none) and drains_to(basin, source, target) {
+  claim if basin.features.all(row => row.kind != :dam or row.shares_with is none)
+      and drains_to(basin, source, target) {
     passes(basin.drainage.below, source, target)
   } by {
     above =

@@ -128,8 +128,8 @@ fn Planner.describe(self, place: Int, feature: Feature) -> List<Line> {
   is_dam = feature.kind == :dam
   var detail = "km {written(feature.km)}"
   if feature.shares_with is not none {
-    holder = @basin.feature_at(@basin.holders[place]) else panic("a dam shares with a dam")
-    detail += " · shares with {holder.name}"
+    other = @basin.main_feature_at(place) else panic("a label's place has a feature")
+    detail += " · shares with {other.name}"
   } else if is_dam {
     detail += " · {written(feature.storage)} hm³"
   }

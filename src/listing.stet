@@ -38,12 +38,12 @@ pub data Feature {
   on: Text,
   km: Km,
   storage: Storage,
-  shares_with: Text? = none,  // the id of the dam whose row has this dam's storage
+  shares_with: Text? = none,  // the id of the row that has this dam's storage or this town's people
   spare: Storage = 0,         // how much more a dam's reservoir can take
   people: Int? = none,
 }
   where km >= 0 and if kind == :dam and shares_with is none { storage >= 0 } else { storage == 0 },
-    kind == :dam or shares_with is none
+    if shares_with is not none { kind != :gauge and people is none }
 
 pub fn Feature.full_name(self) -> Text {
   if @id == @name { @name } else { "{@name} ({@id})" }
@@ -102,7 +102,7 @@ type Column =
   | people
 
 const needed_columns: List<Column> = [:kind, :name, :length_km]
-const dam_columns: List<Column> = [:shares_with, :storage_hm3, :spare_hm3]
+const dam_columns: List<Column> = [:storage_hm3, :spare_hm3]
 const separators: List<csv.Separator> = [',', ';', '\t', '|']
 
 // The office's own columns may hold any punctuation, so this goes by the headings that are needed.
@@ -140,6 +140,7 @@ type Row { line: Int, cells: [Text], columns: [Column?], separator: csv.Separato
 
 fn Row.reach(self) -> Reach {
   name = @required(:name)
+  @refuse(:shares_with, "a reach")
   for column in dam_columns { @refuse(column, "a reach") }
   @refuse(:people, "a reach")
   length = @above_zero<Km>(:length_km)
@@ -169,6 +170,7 @@ fn Row.outflow(self) -> Outflow {
 fn Row.feature(self, kind: Kind) -> Feature {
   name = @required(:name)
   for column in [Column.bank, :length_km, :min_per_km] { @refuse(column, "a {kind.name}") }
+  if kind == :gauge { @refuse(:shares_with, "a gauge") }
   if kind != :dam {
     for column in dam_columns { @refuse(column, "a {kind.name}") }
   }
@@ -177,8 +179,8 @@ fn Row.feature(self, kind: Kind) -> Feature {
 
   is_sharing = not @is_blank(:shares_with)
   if is_sharing {
-    for column in [Column.storage_hm3, :spare_hm3] {
-      @refuse(column, "a dam that has a shares_with")
+    for column in [Column.storage_hm3, :spare_hm3, :people] {
+      @refuse(column, "a {kind.name} that has a shares_with")
     }
   }
 

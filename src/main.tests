@@ -246,7 +246,7 @@ test "a wrong shares_with is refused with its line" with scenarios {
   (row, message) = each(
     ("reach,Beck,,Alder,5,left,3,,D17,", "shares_with has to be blank for a reach"),
     ("gauge,Staff,,Alder,5,,,,D17,", "shares_with has to be blank for a gauge"),
-    ("town,Ely,,Alder,5,,,9,D17,", "shares_with has to be blank for a town"),
+    ("town,Ely,,Alder,5,,,9,D17,", "storage_hm3 has to be blank for a town"),
     (
       "dam,Saddle,,Alder,31,,,900,D17,",
       "storage_hm3 has to be blank for a dam that has a shares_with",
@@ -528,5 +528,97 @@ test "what's flooded isn't faded, and the chain and totals stay as they are" wit
 
     // Main's own flood doesn't leave by Saddle, so Nook and Mill are still faded.
     expect run_command("sheet list.csv Main").stdout.count("opacity") == 2
+  })
+}
+
+const feather = flood_header + """
+  reach,Feather,,,,117,,,9,,
+  reach,Yuba,Feather,44,left,64,,,5,,
+  dam,Oroville,Feather,115,,,4364,,,,
+  dam,Englebright,Yuba,38,,,86,,,,
+  town,Marysville,Yuba,1,,,,,,,12800
+  town,Marysville West,Feather,45,,,,Marysville,,,
+  town,Nicolaus,Feather,15,,,,,,,200
+  """
+
+fn saved_words(name: Str) -> Text {
+  words(read_file("out/{name}.svg") else panic("it wasn't saved"))
+}
+
+test "a town's further riverfront is on every picture, and in its own river's chain"
+    with scenarios {
+  with_tool(() => {
+    write_file("list.csv", feather)
+    expect run_command("save list.csv out")
+      == CommandResult { stdout: "saved the basin and 2 sheets\n" }
+    for name in ["basin", "dam-oroville", "dam-englebright"] {
+      expect saved_words(name).contains("|Marysville West|km 45 · shares with Marysville|")
+    }
+
+    expect saved_words("dam-oroville")
+      .contains("from the dam|Marysville West|Feather|70|Nicolaus|Feather|100|Outlet|115|")
+    expect saved_words("dam-englebright")
+      .contains("from the dam|Marysville|Yuba|37|Nicolaus|Feather|67|Outlet|82|")
+  })
+}
+
+test "no water crosses between a town's riverfronts" with scenarios {
+  with_tool(() => {
+    write_file("list.csv", "{feather}\ndam,Weir,Yuba,0.5,,,3,,,,")
+    expect words(run_command("sheet list.csv Weir").stdout)
+      .contains(storage_words("1 reservoir", 86, 3, 89))
+    expect not run_command("flood list.csv Oroville").stdout.contains("Yuba")
+    expect not run_command("flood list.csv Englebright").stdout.contains("West")
+  })
+}
+
+test "a town shares with a town and a dam with a dam, even if the two have one id" with scenarios {
+  with_tool(() => {
+    write_file(
+      "list.csv",
+      """
+        kind,name,id,on,km,length_km,storage_hm3,shares_with
+        reach,Alder,,,,100,,
+        town,Quay,,Alder,5,,,h
+        town,Holt,H,Alder,6,,,
+        dam,Holt Dam,H,Alder,30,,900,
+        dam,Dike,,Alder,31,,,h
+        town,Wharf,,Alder,7,,,H
+        """,
+    )
+
+    shown = words(run_command("basin list.csv").stdout)
+    expect shown.contains("|Quay|km 5 · shares with Holt|")
+    expect shown.contains("|Wharf|km 7 · shares with Holt|")
+    expect shown.contains("|Dike|km 31 · shares with Holt Dam|")
+  })
+}
+
+test "every command refuses a wrong shares_with on a town" with scenarios {
+  command = each(
+    "basin list.csv",
+    "sheet list.csv Oroville",
+    "save list.csv out",
+    "flood list.csv Oroville",
+  )
+  has_people = "people has to be blank for a town that has a shares_with"
+  is_missing = "but there is no such town. If it has an id, give that"
+  is_sharing = "which itself shares. Give the town with the people"
+  (row, message) = each(
+    ("town,Marysville North,Feather,47,,,,Marysville,,,12800", has_people),
+    ("town,Marysville North,Feather,47,,,,Marysville,,,0", has_people),
+    ("town,Thermalito,Feather,105,,,,Oroville,,,", "shares_with names \"Oroville\", {is_missing}"),
+    (
+      "town,Marysville North,Feather,47,,,,Marysville West,,,",
+      "shares_with names \"Marysville West\", {is_sharing}",
+    ),
+    ("town,Linda,Yuba,2,,,,Linda,,,", "shares_with names \"Linda\", {is_sharing}"),
+    ("gauge,Staff,Yuba,2,,,,Marysville,,,", "shares_with has to be blank for a gauge"),
+    ("reach,Bear,Feather,20,left,9,,Marysville,,,", "shares_with has to be blank for a reach"),
+  )
+  with_tool(() => {
+    write_file("list.csv", "{feather}\n{row}")
+    expect run_command(command)
+      == CommandResult { exit_code: 1, stderr: "dams: line 9: {message}\n" }
   })
 }
