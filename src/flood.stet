@@ -1,5 +1,5 @@
 // Who is flooded, and how soon, if a dam fails.
-import ./basin { Basin }
+import ./basin { Basin, feature_called }
 import ./drainage { passes }
 import ./listing { Pace, Storage }
 import ./spill { Spill, is_barrier, is_other_dam, spare_room }
@@ -13,7 +13,7 @@ pub table Outcome | word: Str {
 }
 
 // A dam, a gauge, a town or the outlet that's in a flood.
-pub data Hit { place: Int, arrival: Arrival, water: Storage, outcome: Outcome? }
+pub data Hit { place: Int, arrival: Arrival, water: Storage, people: Int?, outcome: Outcome? }
 
 // Returns all that's in the dam's flood, soonest first.
 pub fn of(basin: Basin, paces: [Pace], dam: Int) -> List<Hit> {
@@ -21,6 +21,9 @@ pub fn of(basin: Basin, paces: [Pace], dam: Int) -> List<Hit> {
 
   claim every place in 0..basin.places.size { is_listed_unless_held(basin, dam, result, place) }
   claim every hit in result { is_as_spilled(basin, Spill(basin, dam), hit) }
+
+  // Any riverfront of a town has that town's people.
+  claim every hit in result { hit.people == people_at(basin, hit.place) }
 
   spilled = Spill(basin, dam)
   arrivals = timing.arrivals(basin, paces, spilled)
@@ -39,6 +42,7 @@ pub fn of(basin: Basin, paces: [Pace], dam: Int) -> List<Hit> {
 
 fn hits_by_place(basin: Basin, spilled: Spill, arrivals: [Arrival?]) -> List<Hit> {
   claim are_rows_of(basin, spilled, arrivals, result)
+  claim every hit in result { hit.people == people_at(basin, hit.place) }
 
   var hits = List<Hit>()
   for place, found in arrivals {
@@ -54,6 +58,7 @@ fn hits_by_place(basin: Basin, spilled: Spill, arrivals: [Arrival?]) -> List<Hit
         place,
         arrival,
         water: spilled.water(basin, place),
+        people: basin.main_feature_at(place)?.people,
         outcome: outcome_at(basin, spilled, place),
       })
     }
@@ -79,19 +84,42 @@ fn features_below(basin: Basin) -> List<Int> {
 
 pub data Headcount { people: i128 = 0, towns_with_no_figure: Int = 0 }
 
+// A town counts once, however many of its riverfronts are flooded.
 pub fn headcount(basin: Basin, hits: [Hit]) -> Headcount {
-  claim result.people == hits.sum(hit => people_at(basin, hit.place))
+  claim result.people == range_list(0, basin.features.size).sum(row => {
+    if is_town_flooded(basin, hits, row) { basin.features[row].people else 0 } else { 0 }
+  })
 
+  claim result.towns_with_no_figure == range_list(0, basin.features.size).count(row => {
+    is_town_flooded(basin, hits, row) and basin.features[row].people is none
+  })
+
+  is_flooded = flooded_towns(basin, hits)
   var total = Headcount {}
-  for hit in hits {
-    if basin.feature_at(hit.place) is some(town) and town.kind == :town {
-      if town.people is some(people) {
-        total.people += people
-      } else {
-        total.towns_with_no_figure += 1
-      }
+  for row, town in basin.features {
+    if not is_flooded[row] { continue }
+    if town.people is some(people) {
+      total.people += people
+    } else {
+      total.towns_with_no_figure += 1
     }
   }
 
   total
+}
+
+// Returns, for each feature, whether it's the main row of a town that has a riverfront in the
+// flood.
+fn flooded_towns(basin: Basin, hits: [Hit]) -> List<Bool> {
+  claim result.size == basin.features.size
+  claim every row in 0..result.size { result[row] == is_town_flooded(basin, hits, row) }
+
+  var is_flooded = List.filled(basin.features.size, false)
+  for hit in hits {
+    if basin.places[hit.place].role is :feature(row) and basin.features[row].kind == :town {
+      is_flooded[basin.main_rows[row]] = true
+    }
+  }
+
+  is_flooded
 }

@@ -11,13 +11,12 @@ pub fn text(basin: Basin, hits: [Hit]) -> Text {
   var writer = csv.Writer.for_programs(',', line_ending: :lf)
   writer.write_row(header)
   for hit in hits {
-    people = basin.feature_at(hit.place)?.people
     writer.write_row(
       place_cells(basin, hit.place) + [
         hit.arrival.distance.text().without_trailing_zeros(),
         hit.arrival.whole_minutes().text(),
         hit.water.text().without_trailing_zeros(),
-        people.map(count => "{count}") else "",
+        hit.people.map(count => "{count}") else "",
         hit.outcome?.word else "",
       ]
     )

@@ -43,7 +43,8 @@ pub data Feature {
   people: Int? = none,
 }
   where km >= 0 and if kind == :dam and shares_with is none { storage >= 0 } else { storage == 0 },
-    if shares_with is not none { kind != :gauge and people is none }
+    kind != :gauge or shares_with is none,
+    people is none or (kind == :town and shares_with is none)
 
 pub fn Feature.full_name(self) -> Text {
   if @id == @name { @name } else { "{@name} ({@id})" }

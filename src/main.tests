@@ -622,3 +622,84 @@ test "every command refuses a wrong shares_with on a town" with scenarios {
       == CommandResult { exit_code: 1, stderr: "dams: line 9: {message}\n" }
   })
 }
+
+test "a flood shows a town's people on whichever riverfront it reaches" with scenarios {
+  (dam, rows) = each(
+    (
+      "Oroville",
+      """
+        town,Marysville West,Feather,70,630,4364,12800,
+        town,Nicolaus,Feather,100,900,4364,200,
+        outlet,Outlet,Feather,115,1035,4364,,
+        """,
+    ),
+    (
+      "Englebright",
+      """
+        town,Marysville,Yuba,37,185,86,12800,
+        town,Nicolaus,Feather,67,451,86,200,
+        outlet,Outlet,Feather,82,586,86,,
+        """,
+    ),
+  )
+  expect_flood(feather, dam, rows)
+}
+
+test "a riverfront may come before its town, and has no figure if that has none" with scenarios {
+  expect_flood(
+    """
+      kind,name,id,on,km,bank,length_km,storage_hm3,shares_with,min_per_km,spare_hm3,people
+      reach,Alder,,,,,100,,,2,,
+      reach,Beck,,Alder,20,left,15,,,,,
+      town,Holt,H2,Alder,22.5,,,,holt,,,
+      town,Nook,N2,Alder,21,,,,n1,,,
+      dam,Holt,,Alder,30,,,900,,,,
+      town,Holt,,Beck,1,,,,,,,800
+      town,Nook,N1,Beck,2,,,,,,,
+      """,
+    "Holt",
+    """
+      town,Holt (H2),Alder,7.5,15,900,800,
+      town,Nook (N2),Alder,9,18,900,,
+      outlet,Outlet,Alder,30,60,900,,
+      """,
+  )
+}
+
+test "a sheet's total takes in a town's people from either riverfront" with scenarios {
+  (dam, rows) = each(
+    (
+      "oroville",
+      "Marysville West|Feather|630|12,800 people|Nicolaus|Feather|900|200 people|Outlet|1,035",
+    ),
+    ("englebright", "Marysville|Yuba|185|12,800 people|Nicolaus|Feather|451|200 people|Outlet|586"),
+  )
+  with_tool(() => {
+    write_file("list.csv", feather)
+    _ = run_command("save list.csv out")
+    shown = saved_words("dam-{dam}")
+    expect shown.contains("|If this dam fails|minutes|{rows}|Total people|13,000|")
+    expect not shown.contains("no figure")
+  })
+}
+
+test "a town that's flooded on two riverfronts is shown on both, and counts once" with scenarios {
+  // Oroville's flood misses the row that has the people, and Englebright's reaches it.
+  (dam, first) =
+    each(("Oroville", "|Marysville West|Feather|630"), ("Englebright", "|Marysville|Yuba|185"))
+  (people, note, total) =
+    each(("12800", "12,800 people", "13,000"), ("", "no figure", "200|and 1 town with no figure"))
+  with_tool(() => {
+    write_file(
+      "list.csv",
+      "{feather.replace("12800", people)}\ntown,Quay,Feather,43,,,,Marysville,,,",
+    )
+    shown = words(run_command("sheet list.csv {dam}").stdout)
+    expect shown.contains("{first}|{note}|Quay|") and shown.count("|{note}|") == 2
+    expect shown.contains("|Total people|{total}|")
+
+    towns =
+      run_command("flood list.csv {dam}").stdout.lines().filter(line => line.starts_with("town,"))
+    expect towns.map(line => line.split(',').get(6)) == [people, people, "200"]
+  })
+}

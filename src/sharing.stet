@@ -3,7 +3,7 @@
 part of basin
 
 // The first feature of this kind with this id, in any case, or -1.
-spec fn feature_called(features: [Feature], kind: Kind, id: Str) -> Int {
+pub spec fn feature_called(features: [Feature], kind: Kind, id: Str) -> Int {
   opaque
   features.find_where(other => other.kind == kind and key_of(other.id) == key_of(id)) else -1
 }

@@ -159,8 +159,8 @@ fn flood_table(basin: Basin, hits: [Hit]) -> Table {
 fn flood_row(basin: Basin, hit: Hit) -> Row {
   var row = place_row(basin, hit.place, hit.arrival.whole_minutes().text().with_commas())
   if hit.outcome is some(outcome) { row.add_note(outcome.word) }
-  if basin.feature_at(hit.place) is some(town) and town.kind == :town {
-    row.add_note(town.people.map(count => count.with_noun("person", "people")) else "no figure")
+  if basin.feature_at(hit.place)?.kind == :town {
+    row.add_note(hit.people.map(count => count.with_noun("person", "people")) else "no figure")
   }
 
   row

@@ -16,9 +16,21 @@ spec fn is_as_spilled(basin: Basin, spilled: Spill, hit: Hit) -> Bool {
     }
 }
 
-spec fn people_at(basin: Basin, place: Int) -> Int {
-  some(:feature(row)) = basin.places.get(place)?.role else return 0
-  if basin.features.get(row) is some(town) and town.kind == :town { town.people else 0 } else { 0 }
+// The row of the town that has a riverfront here: the one that its `shares_with` names, or its own.
+spec fn town_at(basin: Basin, place: Int) -> Int? {
+  some(:feature(row)) = basin.places.get(place)?.role else return none
+  riverfront = basin.features.get(row) else return none
+  if riverfront.kind != :town { return none }
+  if riverfront.shares_with is some(id) { feature_called(basin.features, :town, id) } else { row }
+}
+
+spec fn people_at(basin: Basin, place: Int) -> Int? {
+  row = town_at(basin, place) else return none
+  basin.features.get(row)?.people
+}
+
+spec fn is_town_flooded(basin: Basin, hits: [Hit], row: Int) -> Bool {
+  any hit in hits { town_at(basin, hit.place) == row }
 }
 
 // Whether there's one row for each feature or outlet that has an arrival, apart from the named dam.
