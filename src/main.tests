@@ -703,3 +703,10 @@ test "a town that's flooded on two riverfronts is shown on both, and counts once
     expect towns.map(line => line.split(',').get(6)) == [people, people, "200"]
   })
 }
+
+test "the basin's heading counts a town once" with scenarios {
+  with_tool(() => {
+    write_file("list.csv", "{feather}\ndam,Dike,Feather,114,,,,Oroville,,,")
+    expect words(run_command("basin list.csv").stdout).contains("|3 dams · 0 gauges · 2 towns · ")
+  })
+}

@@ -22,8 +22,11 @@ pub data Panel { content: Html, width: Int, height: Int }
 
 pub fn basin_page(schematic: Schematic) -> Text {
   features = schematic.basin.features
+
+  // A dam that shares is another dam, but a town that shares is the same town.
   counts = Kind.all.reversed().map(kind => {
-    features.count(feature => feature.kind == kind).with_noun(kind.name, "{kind.name}s")
+    count = features.count(row => row.kind == kind and (kind != :town or row.shares_with is none))
+    count.with_noun(kind.name, "{kind.name}s")
   })
 
   storage = written(features.sum(feature => feature.storage))
