@@ -2,7 +2,7 @@
 import ./helpers { Model }
 
 // The outlet has no feature.
-pub data ModelHit { feature: Int?, minutes: Int, km: Int, water: Int, outcome: Text }
+pub data ModelHit { feature: Int?, minutes: Int, km: Int, water: Int, people: Int?, outcome: Text }
 
 // Its stops are the features, by their numbers, and then the outlet.
 data ModelFlood {
@@ -43,8 +43,21 @@ pub fn flood_of(model: Model, dam: Int) -> List<ModelHit> {
     minutes: flood.firsts[stop].0,
     km: flood.firsts[stop].1,
     water: flood.volume(stop),
+    people: town_of(model, stop).map(town => model.features[town].people) else none,
     outcome: flood.outcome(stop),
   })
+}
+
+// The town that a stop is a riverfront of.
+fn town_of(model: Model, stop: Int) -> Int? {
+  if model.features.get(stop)?.kind != "town" { return none }
+  model.features[stop].shares_with else stop
+}
+
+// The people of each town in a flood.
+pub fn figures(model: Model, hits: [ModelHit]) -> List<Int?> {
+  towns = Set.of(hits.filter_map(hit => town_of(model, try hit.feature)))
+  towns.keys().map(town => model.features[town].people)
 }
 
 fn ModelFlood.go_on(edit self, stop: Int, next: Int) {

@@ -24,6 +24,7 @@ pub data ModelFeature {
   storage: Int,
   shares_with: Int? = none,
   spare: Int = 0,
+  people: Int? = none,
 }
 
 const kinds: List<Text> = ["town", "gauge", "dam"]
@@ -73,7 +74,8 @@ pub fn Model.random(seed: u64) -> Model {
   Model { reaches, features }
 }
 
-// This has more dams, more of which share. Amounts are small, so reservoirs are often just filled.
+// This has more dams, more of which share, and towns with several riverfronts. Amounts are small,
+// so reservoirs are often just filled.
 pub fn Model.random_with_floods(seed: u64) -> Model {
   var model = Model.random(seed), rng = random.new(~seed)
   for number, edit reach in model.reaches {
@@ -102,7 +104,24 @@ pub fn Model.random_with_floods(seed: u64) -> Model {
     dam.spare = rng.below(3) * rng.below(9)
   }
 
+  for edit town in model.features {
+    if town.kind == "town" and rng.below(3) > 0 { town.people = rng.below(1000) }
+  }
+
+  model.add_riverfronts(edit rng)
   model
+}
+
+pub fn Model.add_riverfronts(edit self, edit rng: random.Rng) {
+  for town in 0..@features.size {
+    if @features[town].kind != "town" or @features[town].shares_with is not none { continue }
+    for _ in 0..rng.below(3) {
+      on = rng.below(@reaches.size)
+      km = rng.below(@reaches[on].length + 1)
+      name: Text = "{@features.size}"
+      @features.push(ModelFeature { name, kind: "town", on, km, storage: 0, shares_with: town })
+    }
+  }
 }
 
 // Km 0 of a head reach is another name for the top of the reach below.
@@ -136,23 +155,25 @@ pub fn Model.cut(edit self, reach: Int, km: Int, edit rng: random.Rng) {
 }
 
 pub fn Model.basin(self) -> Basin {
-  var rows = "kind,name,on,km,bank,length_km,storage_hm3,shares_with,min_per_km,spare_hm3\n"
+  var rows = ""
   paces = @reaches.map(reach => reach.pace.map(pace => "{pace}") else "")
-  rows += "reach,R0,,,,{@reaches[0].length},,,{paces[0]},\n"
+  rows += "reach,R0,,,,{@reaches[0].length},,,{paces[0]},,\n"
   for number in 1..@reaches.size {
     reach = @reaches[number]
     km = if reach.bank == "head" { "" } else { "{reach.km}" }
-    rows += "reach,R{number},R{reach.on},{km},{reach.bank},{reach.length},,,{paces[number]},\n"
+    rows += "reach,R{number},R{reach.on},{km},{reach.bank},{reach.length},,,{paces[number]},,\n"
   }
 
   for feature in @features {
     holder = feature.shares_with.map(number => copy @features[number].name) else ""
     storage = if feature.kind == "dam" and holder == "" { "{feature.storage}" } else { "" }
     spare = if feature.spare > 0 { "{feature.spare}" } else { "" }
-    rows += "{feature.kind},{feature.name},R{feature.on},{feature.km},,,{storage},{holder},,{spare}\n"
+    people = feature.people.map(count => "{count}") else ""
+    rows += "{feature.kind},{feature.name},R{feature.on},{feature.km},,,"
+    rows += "{storage},{holder},,{spare},{people}\n"
   }
 
-  Basin(listing.parse(rows))
+  flood_basin_of(rows)
 }
 
 // A reservoir goes by the dam whose row has its storage.

@@ -19,7 +19,8 @@ test "a cascade's top reservoir is counted once, and a stream that joins below i
 }
 
 test "each dam's report agrees with the rows" (seed: u64) {
-  model = Model.random(seed)
+  var model = Model.random(seed), rng = random.new(~seed)
+  model.add_riverfronts(edit rng)
   basin = model.basin()
   for dam, row in model.features {
     if row.kind != "dam" { continue }
