@@ -58,3 +58,16 @@ awk 'BEGIN {
 "$PROGRAM" flood list.csv top > flood.csv
 test "$(grep -c ',fails$' flood.csv)" = 2000
 test "$(tail -n 1 flood.csv)" = 'outlet,Outlet,slow,1001,2003,1001,,'
+
+# One town has 10,000 riverfronts, all in one flood and all listed before the row with its people.
+awk 'BEGIN {
+  print "kind,name,on,km,length_km,storage_hm3,shares_with,min_per_km,people"
+  print "reach,r,,,10000,,,1,\ndam,top,r,10000,,1,,,"
+  for (n = 1; n < 10000; n++) printf "town,t%d,r,%d,,,t0,,\n", n, n
+  print "town,t0,r,0,,,,,700"
+}' > list.csv
+"$PROGRAM" flood list.csv top > flood.csv
+test "$(grep -c ',700,$' flood.csv)" = 10000
+"$PROGRAM" sheet list.csv top > sheet.svg
+test "$(grep -o '>700 people<' sheet.svg | wc -l)" = 10000
+grep -A 3 '>Total people<' sheet.svg | grep -q '>700<'

@@ -176,3 +176,14 @@ def floods(rng):
         elif row.storage is not None:
             row.spare = Decimal(2 ** rng.randrange(len(basin.dams))) / 32
     return basin
+
+
+def riverfronts(rng):
+    """A basin with floods, in which up to two thirds of the towns' rows share with the others."""
+    basin = floods(rng)
+    towns = [row for row in basin.features if row.kind == "town"]
+    rng.shuffle(towns)
+    count = rng.randint(len(towns) // 2, len(towns) * 2 // 3)
+    for town in towns[:count]:
+        town.people, town.shares_with = None, rng.choice(towns[count:])
+    return basin

@@ -25,11 +25,11 @@ def check_banks_and_order(basin, picture):
 
 def check_labels(basin, picture):
     details = {feature.name: f"km {written(feature.km)}" for feature in basin.features}
-    for dam in basin.dams:
-        if dam.shares_with:
-            details[dam.name] += f" · shares with {dam.shares_with.name}"
-        else:
-            details[dam.name] += f" · {written(dam.storage)} hm³"
+    for feature in basin.features:
+        if feature.shares_with:
+            details[feature.name] += f" · shares with {feature.shares_with.name}"
+        elif feature.kind == "dam":
+            details[feature.name] += f" · {written(feature.storage)} hm³"
     assert picture.details == details
 
 
@@ -135,17 +135,19 @@ def printed_flood(basin, dam):
 
 
 def flood_cells(basin, flood):
-    cells, figures = ["If this dam fails", "minutes"], []
+    cells, towns = ["If this dam fails", "minutes"], set()
     for hit in flood:
         cells += ["Outlet"] if hit["kind"] == "outlet" else [hit["name"], hit["reach"]]
         cells += [written(int(hit["minutes"]))]
         if hit["outcome"]:
             cells += [hit["outcome"]]
         if hit["kind"] == "town":
-            [people] = [town.people for town in basin.features if town.name == hit["name"]]
+            [town] = [row.holder() for row in basin.features if row.name == hit["name"]]
+            people = town.people
             cells += [{None: "no figure", 1: "1 person"}.get(people) or f"{people:,} people"]
-            figures += [people]
+            towns.add(town)
 
+    figures = [town.people for town in towns]
     cells += ["Total people", written(sum(filter(None, figures)))]
     if None in figures:
         cells += [f"and {counted(figures.count(None), 'town')} with no figure"]
@@ -195,7 +197,7 @@ def check(basin, folder, all_streams):
 
     whole = Picture(f"{folder}/basin.svg")
     [basin_name] = [f"{reach.name} basin" for reach in basin.reaches if reach.on is None]
-    kinds = [feature.kind for feature in basin.features]
+    kinds = [row.kind for row in basin.features if row.kind != "town" or not row.shares_with]
     counts = [counted(kinds.count(kind), kind) for kind in ["dam", "gauge", "town"]]
     storage = written(sum(dam.storage for dam in basin.dams if not dam.shares_with))
     check_title(whole, basin_name, *counts, f"{storage} hm³ of storage")
@@ -225,6 +227,7 @@ for make, count in [
     (model.short_names, 6),
     (model.shared_reservoirs, 20),
     (model.floods, 20),
+    (model.riverfronts, 12),
 ]:
     for seed in range(count):
         case = f"{make.__name__}-{seed}"
