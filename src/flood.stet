@@ -108,8 +108,7 @@ pub fn headcount(basin: Basin, hits: [Hit]) -> Headcount {
   total
 }
 
-// Returns, for each feature, whether it's the main row of a town that has a riverfront in the
-// flood.
+// Returns, for each feature, whether it's the main row of a town that's flooded on any riverfront.
 fn flooded_towns(basin: Basin, hits: [Hit]) -> List<Bool> {
   claim result.size == basin.features.size
   claim every row in 0..result.size { result[row] == is_town_flooded(basin, hits, row) }
