@@ -40,7 +40,7 @@ order of the rows settles ties at one km, as NOTES.md says.
 | `bank` | Where a reach enters: `left` or `right`, facing downstream, or `head`, with no km, if it carries on from the other's top end. |
 | `length_km` | A reach's length. |
 | `storage_hm3` | A dam's storage, in millions of cubic metres. |
-| `shares_with` | Optional. For a dam that holds back another's reservoir, the dam whose row has the storage. Leave `storage_hm3` blank. |
+| `shares_with` | Optional. For a dam that holds back another's reservoir, the dam whose row has the storage. Leave `storage_hm3` blank. For a town's further riverfront, the town whose row has the people. Leave `people` blank. |
 | `min_per_km` | Optional. The minutes that a flood takes per km of a reach: above 0, with up to 3 decimals. A blank takes the value of the reach that it's `on`. |
 | `spare_hm3` | Optional. For a dam that has a storage, how much more its reservoir can take. A blank is 0. |
 | `people` | Optional. How many live in a town, in digits only. A blank is unknown. |
@@ -49,6 +49,18 @@ The dams of one reservoir may be on any reaches, and each shows its storage as i
 drains to one of them counts as draining to all, so it and that reservoir are upstream of every dam
 below any of them. The reservoir has one row on such a sheet, that of the dam with the storage. A
 chain follows the streams down from its own dam alone.
+
+A town that lies on more than one river needs a row for each riverfront, with its own name or id.
+One row has the people, and the others name it in `shares_with`, as in examples/feather.csv:
+
+    kind,name,on,km,bank,length_km,shares_with,people
+    reach,Feather,,,,117,,
+    reach,Yuba,Feather,44,left,64,,
+    town,Marysville,Yuba,1,,,,12800
+    town,Marysville West,Feather,45,,,Marysville,
+
+Each row is drawn, and has its own place in chains and floods. A flood that reaches any of them
+shows the town's people there, and a sheet's total counts them once, however many it reaches.
 
 ## If a dam fails
 **This is a rough screening, and no hydraulic study.** It knows nothing of depth, terrain or the
@@ -96,6 +108,8 @@ the flood stops early or leaves it.
 - Every sheet shows the whole basin, so 500 dams on 2,000 reaches take about 4 seconds and 850 MB.
 - A flood's work grows with the square of the dams that fail. 10,000 in a row take about 4 seconds.
 - `flood` prints names as they're listed, so a spreadsheet may take one such as =A1 for a formula.
+- Adding up `flood`'s `people` column counts a town once for each riverfront that's reached, and the
+  CSV doesn't say which rows are one town. Use the sheet's total.
 
 ## What's proved, and what's tested
 The proofs begin once the CSV has been read into rows, and end before the SVG is written. They're
@@ -115,11 +129,14 @@ Proved:
   that the water flows, at the distances that the rows' kms give. Its sheet marks just the places on
   that path as downstream, and of the rest, just those that drain to it as draining.
 - **Floods.** Everything in a dam's chain, down to the first dam that holds, has exactly one row in
-  its flood, and nothing has two. A row's water counts no reservoir twice, and the total of people
-  adds up each row's town once. The named dam's storage, and all water at a place that doesn't hold,
-  gets to the next place down. All the dams of any other reservoir have the same water, and their
-  rows say that they fail just if it's more than the spare room. A sheet marks nothing in its flood
-  as faded.
+  its flood, and nothing has two. A row's water counts no reservoir twice. The named dam's storage,
+  and all water at a place that doesn't hold, gets to the next place down. All the dams of any other
+  reservoir have the same water, and their rows say that they fail just if it's more than the spare
+  room. A sheet marks nothing in its flood as faded.
+- **People.** A town that shares is tied to the town that its row names, which doesn't itself share.
+  Each riverfront's row in a flood has that town's people, or no figure if it has none. The total of
+  people, and the count of towns with no figure, take in each town that has a row in the flood
+  exactly once, and no other.
 - **Streams.** Each stream takes its places in order. At every confluence the larger arm runs
   straight, or the river does on a tie, and the arm that's on the left stays on the left. Of two
   forks at the top of a reach with no head reach, the one that turns off does so on its listed bank.
@@ -132,16 +149,18 @@ Proved:
   and doesn't swap its own banks. The angle that's worked out for a line's symbols points upstream.
   A label whose room is to the left or right of its symbol is written away from it.
 
-Checked on every run: no km or storage is negative, only a dam that doesn't share has storage, and
-each point of a stream's line is further up it than the one before.
+Checked on every run: no km or storage is negative, only a dam that doesn't share has storage,
+only a town that doesn't share has people, and each point of a stream's line is further up it than
+the one before.
 
 Only tested: reading the CSV; that a sound list is accepted; that cutting a river into head reaches
-changes no chain, total or flood; a flood's minutes, kms and order, its rows off the chain, and that
-it has no row or water that it shouldn't; that the empty side streams are left out, and counted in
-the footnote; that the layout asks for each stream's true bank, and its lines meet as the streams
-do; that each feature and river gets a label; that lines, symbols and text keep to their room; what
-the labels and tables say; that `sheet` and `flood` find the right dam; and writing and saving the
-SVG and CSV. Random basins are compared with a plain model. test/read_back.py checks the saved files
-themselves, for banks, order, symbols, arrows, highlights and every cell of the tables, and that all
-is on the page and no text covers anything. Its basins have head reaches, several things at one km,
-things at both ends of a reach, shared reservoirs, floods, and very long names.
+changes no chain, total or flood; that adding a riverfront changes no other row's km, minutes, water
+or outcome; a flood's minutes, kms and order, its rows off the chain, and that it has no row or
+water that it shouldn't; that the empty side streams are left out, and counted in the footnote; that
+the layout asks for each stream's true bank, and its lines meet as the streams do; that each feature
+and river gets a label; that lines, symbols and text keep to their room; what the labels and tables
+say; that `sheet` and `flood` find the right dam; and writing and saving the SVG and CSV. Random
+basins are compared with a plain model. test/read_back.py checks the saved files themselves, for
+banks, order, symbols, arrows, highlights and every cell of the tables, and that all is on the page
+and no text covers anything. Its basins have head reaches, several things at one km, things at both
+ends of a reach, shared reservoirs, floods, towns with several riverfronts, and very long names.
