@@ -112,55 +112,53 @@ the flood stops early or leaves it.
   CSV doesn't say which rows are one town. Use the sheet's total.
 
 ## What's proved, and what's tested
-The proofs begin once the CSV has been read into rows, and end before the SVG is written. They're
-about lists that are accepted, and runs that finish.
+The proofs are about what the program works out from a list that it accepts, on a run that finishes.
+Reading the list, and turning the answers into SVG or CSV, are only tested.
 
 Proved:
-- **Places.** Each dam, gauge and town has exactly one place, at the spot that its row gives. The
-  top of a reach and km 0 of its head reach are one spot. Each tributary enters at its row's spot
-  and bank. No two dams share an id or a spot.
-- **Order.** On its own reach, water passes just what's at a lower km, with ties at one spot settled
-  as NOTES.md says, on whichever side of a join they're listed. It gets to another reach only
-  through the place where its own enters.
-- **Totals.** A dam that shares is tied to the dam that its row names. A dam's total adds up its own
-  reservoir and each one that drains to it exactly once, and nothing else, through any number of
-  shared reservoirs. Each of those but its own is in its list of reservoirs once.
-- **Chains.** A dam's chain has just the features that its water passes and the outlet, in the order
-  that the water flows, at the distances that the rows' kms give. Its sheet marks just the places on
-  that path as downstream, and of the rest, just those that drain to it as draining.
-- **Floods.** Everything in a dam's chain, down to the first dam that holds, has exactly one row in
-  its flood, and nothing has two. A row's water counts no reservoir twice. The named dam's storage,
-  and all water at a place that doesn't hold, gets to the next place down. All the dams of any other
-  reservoir have the same water, and their rows say that they fail just if it's more than the spare
-  room. A sheet marks nothing in its flood as faded.
-- **People.** A town that shares is tied to the town that its row names, which doesn't itself share.
-  Each riverfront's row in a flood has that town's people, or no figure if it has none. The total of
-  people, and the count of towns with no figure, take in each town that has a row in the flood
-  exactly once, and no other.
-- **Streams.** Each stream takes its places in order. At every confluence the larger arm runs
-  straight, or the river does on a tie, and the arm that's on the left stays on the left. Of two
-  forks at the top of a reach with no head reach, the one that turns off does so on its listed bank.
-- **Nothing is left out.** A place with anything listed at or above it is on exactly one stream, and
-  each dam, gauge and town has exactly one point on the schematic's lines.
-- **Room.** The rectangles that are set aside for labels and streams never overlap. The labels' are
-  within the drawing's bounds, and the position that's worked out for the drawing puts those bounds
-  inside the margins, clear of the room for a sheet's tables.
-- **Directions.** Joining a tributary puts it on the bank that was asked for, with all of its room,
-  and doesn't swap its own banks. The angle that's worked out for a line's symbols points upstream.
-  A label whose room is to the left or right of its symbol is written away from it.
+- **Positions.** Each dam, gauge and town is placed once, where its row says. Each tributary enters
+  at its row's km and bank. The top of a reach and km 0 of its head reach are one spot. No two dams
+  have the same id or spot.
+- **Order.** Water passes what's on a reach in order of km, and leaves only where that reach enters
+  the next. Ties at one spot are settled as NOTES.md says.
+- **Sharing.** A dam or town with a `shares_with` gets its storage or people from the row it names.
+- **Storage.** A dam's total counts its own reservoir and each one that drains to it exactly once,
+  and no other, however many dams hold each back. Each one upstream is listed once.
+- **Chains.** A dam's chain has just what its water passes, and then the outlet, in order and at the
+  right distances.
+- **Highlights.** A sheet marks just the water's path from its dam as downstream. Of the rest, it
+  marks just what drains to the dam as draining. It fades nothing that has a row in the flood.
+- **Who is flooded.** Everything in a dam's chain, down to the first dam that holds, has a row in
+  its flood, and nothing has two. The rows off the chain, such as a town below a saddle dam that
+  fails too, are only tested.
+- **Flood water.** None is lost on the way down until a dam holds it, and no row counts a reservoir
+  twice. Any other reservoir has the same water at all its dams, and is said to fail just when that's
+  more than its spare room.
+- **People.** Each riverfront in a flood shows its town's people, or no figure if the town has none.
+  The total, and the count of towns with no figure, take in just the towns that have a row in the
+  flood, once each.
+- **Nothing is left out.** Every stream with something listed on or above it is kept, and each dam,
+  gauge and town has exactly one point on the drawing.
+- **Banks.** At each confluence the larger arm is picked to run straight, or the receiving river on
+  a tie. The other is given the bank that keeps the left arm on the left. That the finished drawing
+  follows those choices is only tested.
+- **Room.** The spaces set aside for labels and streams never overlap. The labels' spaces are on the
+  page, and clear of the space for a sheet's tables. That text, lines and symbols stay in their
+  spaces is only tested.
 
-Checked on every run: no km or storage is negative, only a dam that doesn't share has storage,
-only a town that doesn't share has people, and each point of a stream's line is further up it than
-the one before.
+Checked on every run: no km or storage is negative, only a dam that doesn't share has storage, and
+only a town that doesn't share has people.
 
-Only tested: reading the CSV; that a sound list is accepted; that cutting a river into head reaches
-changes no chain, total or flood; that adding a riverfront changes no other row's km, minutes, water
-or outcome; a flood's minutes, kms and order, its rows off the chain, and that it has no row or
-water that it shouldn't; that the empty side streams are left out, and counted in the footnote; that
-the layout asks for each stream's true bank, and its lines meet as the streams do; that each feature
-and river gets a label; that lines, symbols and text keep to their room; what the labels and tables
-say; that `sheet` and `flood` find the right dam; and writing and saving the SVG and CSV. Random
-basins are compared with a plain model. test/read_back.py checks the saved files themselves, for
-banks, order, symbols, arrows, highlights and every cell of the tables, and that all is on the page
-and no text covers anything. Its basins have head reaches, several things at one km, things at both
-ends of a reach, shared reservoirs, floods, towns with several riverfronts, and very long names.
+Also only tested:
+- A flood's minutes, kms and order, and that it has no row or water that it shouldn't.
+- Cutting a river into head reaches changes no chain, total or flood.
+- Adding a riverfront changes no other row's km, minutes, water or outcome.
+- A sound list is accepted, and `sheet` and `flood` find the right dam.
+- Empty side streams are left out, and counted in the footnote.
+- The lines meet as the streams do, everything gets a label, and the labels and tables say the right
+  things.
+
+The tests compare random basins with a plain model. test/read_back.py checks the saved pictures
+themselves: banks, order, symbols, arrows, highlights and every cell of the tables, and that all is
+on the page and no text covers anything. Its basins have head reaches, ties at one km, shared
+reservoirs, floods, towns with several riverfronts, and very long names.
