@@ -710,3 +710,43 @@ test "the basin's heading counts a town once" with scenarios {
     expect words(run_command("basin list.csv").stdout).contains("|3 dams · 0 gauges · 2 towns · ")
   })
 }
+
+fn expect_every_command_refuses(list: Str, dam: Str, message: Str) {
+  command =
+    each("basin list.csv", "sheet list.csv {dam}", "save list.csv out", "flood list.csv {dam}")
+  with_tool(() => {
+    write_file("list.csv", list)
+    expect run_command(command) == CommandResult { exit_code: 1, stderr: "dams: {message}\n" }
+  })
+}
+
+test "every command refuses an on that gives the name of two reaches" with scenarios {
+  expect_every_command_refuses(
+    """
+      kind,name,id,on,km,bank,length_km,storage_hm3,min_per_km,people
+      reach,Alder,,,,,100,,5,
+      reach,Mill Creek,,Alder,10,left,20,,,
+      reach,Mill Creek,MC2,Alder,80,right,20,,,
+      dam,Top,,Mill Creek,5,,,40,,
+      town,Holt,,Alder,50,,,,,800
+      """,
+    "Top",
+    `line 5: several reaches are called "Mill Creek". Give each an id, and use it in on`,
+  )
+}
+
+test "on may give the name of two reaches if it's in one's id cell" with scenarios {
+  expect_flood(
+    """
+      kind,name,id,on,km,bank,length_km,storage_hm3,min_per_km,people
+      reach,Alder,,,,,100,,5,
+      reach,Mill Creek,Mill Creek,Alder,10,left,20,,,
+      reach,Mill Creek,MC2,Alder,80,right,20,,,
+      dam,Top,,mc2,5,,,40,,
+      town,Nook,,mill creek,2,,,,,60
+      town,Holt,,Alder,50,,,,,800
+      """,
+    "Top",
+    "town,Holt,Alder,35,175,40,800,\noutlet,Outlet,Alder,85,425,40,,",
+  )
+}
