@@ -35,6 +35,7 @@ pub type Basin {
 }
   claim @places.size > 0 and is_joined_up(@reaches, @features, @places, @drainage.below, @mouths)
   claim are_distinct(@features) and have_own_sites(@reaches, @features) and have_own_banks(@reaches)
+  claim are_ons_clear(@reaches, @features)
   claim are_main_rows(@features, @main_rows) and are_holders(@features, @places, @holders)
   // No row is left out.
   claim every number in 0..@features.size { has_role(@places, :feature(number)) }

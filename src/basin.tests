@@ -1,4 +1,4 @@
-import ./helpers { basin_of }
+import ./helpers { basin_of, place_of }
 
 // The features that water from the named one passes.
 fn route(basin: Basin, name: Str) -> Text {
@@ -109,4 +109,46 @@ test "a dam at the top of a reach and another at km 0 of its head reach are refu
     """
 
   expect complaint(rows) == "5: line 4 already has a dam at this join of two reaches"
+}
+
+// There are few words, so names and ids often clash.
+type Word = ash | elm | oak
+data Naming { name: Word, id: Word? }
+
+test "a row goes on the one reach that its on can mean, or is refused" (
+  first: Naming,
+  second: Naming,
+  third: Naming,
+  on: Word,
+) {
+  namings = [first, second, third]
+  if Set.of(namings.map(naming => naming.id else naming.name)).size < namings.size { return }
+
+  // The row comes before the reaches that it may be on, and spells its `on` in another case.
+  row = each("town,X,,#,1,,,", "dam,X,,#,1,,,5", "reach,X,,#,1,left,3,", "reach,X,,#,,head,3,")
+  var text = "kind,name,id,on,km,bank,length_km,storage_hm3\n"
+  text += "{row.replace("#", on.name.upper_ascii())}\nreach,Main,,,,,9,\n"
+  for naming in namings {
+    text += "reach,{naming.name},{naming.id?.name else ""},Main,1,left,9,\n"
+  }
+
+  outcome = {
+    basin = Basin(listing.parse(text))
+    place = if basin.features.is_empty() { none } else { place_of(basin, 0) }
+    reach = if place is some(at) { basin.places[at].reach } else { basin.receiver(0) }
+    "on line {basin.reaches[reach].line}"
+  } catch problem {
+    "{problem.line}: {problem.message}"
+  }
+
+  called = "\"{on.name.upper_ascii()}\""
+  if namings.find_where(naming => naming.id == on) is some(number) {
+    expect outcome == "on line {4 + number}"
+  } else if namings.count(naming => naming.name == on) > 1 {
+    expect outcome == "2: several reaches are called {called}. Give each an id, and use it in on"
+  } else if namings.find(Naming { name: on, id: none }) is some(number) {
+    expect outcome == "on line {4 + number}"
+  } else {
+    expect outcome == "2: there is no reach {called}"
+  }
 }

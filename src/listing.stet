@@ -25,9 +25,18 @@ pub type Kind = town | gauge | dam
 pub type Outflow = outlet | bank(on: Text, km: Km, bank: Bank) | head(on: Text)
 
 // A row's id is its name, unless it gives another.
-pub data Reach { line: Int, id: Text, name: Text, length: Km, outflow: Outflow, pace: Pace? = none }
+pub data Reach {
+  line: Int,
+  id: Text,
+  has_id: Bool,  // whether its id cell is filled in, even if that only repeats its name
+  name: Text,
+  length: Km,
+  outflow: Outflow,
+  pace: Pace? = none,
+}
   where length > 0 and if outflow is :bank(_, km, _) { km >= 0 },
-    if pace is some(given) { given > 0 }
+    if pace is some(given) { given > 0 },
+    has_id or id == name
 
 // `km` is measured up from the downstream end of the reach that it's `on`.
 pub data Feature {
@@ -147,7 +156,15 @@ fn Row.reach(self) -> Reach {
   length = @above_zero<Km>(:length_km)
   pace: Pace? = if @is_blank(:min_per_km) { none } else { @above_zero<Pace>(:min_per_km) }
 
-  Reach { line: @line, id: @id(), name, length, outflow: @outflow(), pace }
+  Reach {
+    line: @line,
+    id: @id(),
+    has_id: not @is_blank(:id),
+    name,
+    length,
+    outflow: @outflow(),
+    pace,
+  }
 }
 
 fn Row.outflow(self) -> Outflow {

@@ -30,7 +30,7 @@ test "a spreadsheet's export is read, with its own columns and empty rows" {
   listing =
     parse("\u{feff}Name; Kind ;ID;Owner;Length_km\r\n;;;;\r\n\" Mill\n Creek\";Reach;M1;us;3\r\n")
   expect listing.reaches
-    == [Reach { line: 3, id: "M1", name: "Mill Creek", length: 3, outflow: :outlet }]
+    == [Reach { line: 3, id: "M1", has_id: true, name: "Mill Creek", length: 3, outflow: :outlet }]
 }
 
 test "two other columns may have one heading" {

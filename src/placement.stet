@@ -7,6 +7,21 @@ pub spec fn reach_called(reaches: [Reach], id: Str) -> Int {
   reaches.find_where(reach => key_of(reach.id) == key_of(id)) else -1
 }
 
+// Whether `on` can mean just one reach: it's in that one's id cell, or no other has it as a name.
+spec fn is_clear(reaches: [Reach], on: Str) -> Bool {
+  reaches.get(reach_called(reaches, on)) is some(found)
+    and (found.has_id or every number, other in reaches {
+      number == reach_called(reaches, on) or key_of(other.name) != key_of(on)
+    })
+}
+
+// Whether no row is put on a reach by a name alone that another reach also has.
+spec fn are_ons_clear(reaches: [Reach], features: [Feature]) -> Bool {
+  every feature in features { is_clear(reaches, feature.on) } and every reach in reaches {
+    if reach.outflow is :bank(on, _, _) | :head(on) { is_clear(reaches, on) }
+  }
+}
+
 // It's optional so that a proof needn't show that `name_key` returns.
 fn key_of(id: Str) -> Text? { unicode.name_key(id) }
 

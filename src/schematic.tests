@@ -3,7 +3,7 @@ import ./listing { Listing, Reach }
 
 // The reaches keep their ids.
 fn with_one_name(basin: Basin) -> Basin {
-  reaches = basin.reaches.map(reach => Reach { ..reach, name: "Alder" })
+  reaches = basin.reaches.map(reach => Reach { ..reach, has_id: true, name: "Alder" })
   Basin(Listing { reaches, features: basin.features })
 }
 
