@@ -21,6 +21,7 @@
 10. No figure counts a reservoir's water or a town's people twice.
 11. A flood that reaches a town on any of its riverfronts shows that town's people.
 12. Adding a riverfront to a town changes no other row's km, minutes, water or outcome.
+13. No row is put on a reach by a name alone that another reach also has.
 
 ## Other rules
 - Upstream size is the total length of the listed reaches above a point, drawn or not. On a tie, the

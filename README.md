@@ -45,6 +45,9 @@ order of the rows settles ties at one km, as NOTES.md says.
 | `spare_hm3` | Optional. For a dam that has a storage, how much more its reservoir can take. A blank is 0. |
 | `people` | Optional. How many live in a town, in digits only. A blank is unknown. |
 
+If several reaches have one name, give each an `id`, and use that in `on`. An `on` that gives such a
+name is refused, unless a reach has just that in its `id` cell.
+
 The dams of one reservoir may be on any reaches, and each shows its storage as its own. Whatever
 drains to one of them counts as draining to all, so it and that reservoir are upstream of every dam
 below any of them. The reservoir has one row on such a sheet, that of the dam with the storage. A
@@ -100,6 +103,9 @@ the flood stops early or leaves it.
 - Of two tributaries at one km, the earlier row is downstream. That can make the smaller one the
   main stem, and swapping the rows changes it.
 - A sheet's total includes the dam's own storage. It gives that and the storage upstream as well.
+- Only `on` refuses a name that several rows have. In `shares_with`, and after `sheet` or `flood`,
+  it means the dam or town that has it as its id, or has no id. An `on` that gives the wrong reach's
+  id is accepted, even if that id is also the name of several.
 - Rivers don't split, so a list can't have a delta, a bypass or a second outlet.
 - Numbers have a decimal point and no mark for thousands. 96,5 is refused, and 1.240 is 1.24, except
   between semicolons, where it's refused as unclear.
@@ -118,7 +124,7 @@ Reading the list, and turning the answers into SVG or CSV, are only tested.
 Proved:
 - **Positions.** Each dam, gauge and town is placed once, where its row says. Each tributary enters
   at its row's km and bank. The top of a reach and km 0 of its head reach are one spot. No two dams
-  have the same id or spot.
+  have the same id or spot. No row is put on a reach by a name alone that another reach also has.
 - **Order.** Water passes what's on a reach in order of km, and leaves only where that reach enters
   the next. Ties at one spot are settled as NOTES.md says.
 - **Sharing.** A dam or town with a `shares_with` gets its storage or people from the row it names.

@@ -218,13 +218,17 @@ fn stops_by_reach(rows: Listing, index: ReachIndex) -> List<List<Place>> {
     every n in 0..rows.features.size { has_stop(result, :feature(n)) }
   }
 
+  claim if succeeds { are_ons_clear(rows.reaches, rows.features) }
+
   var stops = List.filled(rows.reaches.size, List<Place>())
 
   // The sort below is stable, so at one km, places stay in the order that they're added here.
   for kind_rank, kind in Kind.all {
     invariant are_gathered(rows, stops, kind_rank, 0)
     invariant every n in 0..rows.features.size {
-      if Int(rows.features[n].kind) < kind_rank { has_stop(stops, :feature(n)) }
+      if Int(rows.features[n].kind) < kind_rank {
+        has_stop(stops, :feature(n)) and is_clear(rows.reaches, rows.features[n].on)
+      }
     }
 
     for number, feature in rows.features {
@@ -232,7 +236,7 @@ fn stops_by_reach(rows: Listing, index: ReachIndex) -> List<List<Place>> {
       invariant every n in 0..rows.features.size {
         if Int(rows.features[n].kind) < kind_rank
             or (rows.features[n].kind == kind and n < number) {
-          has_stop(stops, :feature(n))
+          has_stop(stops, :feature(n)) and is_clear(rows.reaches, rows.features[n].on)
         }
       }
 
@@ -245,6 +249,9 @@ fn stops_by_reach(rows: Listing, index: ReachIndex) -> List<List<Place>> {
   for number, upper in rows.reaches {
     invariant are_gathered(rows, stops, 3, number)
     invariant every n in 0..rows.features.size { has_stop(stops, :feature(n)) }
+    invariant every seen in 0..number {
+      if rows.reaches[seen].outflow is :bank(on, _, _) { is_clear(rows.reaches, on) }
+    }
 
     :bank(on, km, bank) = upper.outflow else continue
     reach = index.locate(on, km, upper.line)
@@ -287,17 +294,17 @@ fn add_stop(edit stops: List<List<Place>>, rows: Listing, index: ReachIndex, sto
   }
 }
 
-// `heads` leads from a reach to the one that carries on from its top.
-type ReachIndex { reaches: [Reach], by_id: Map<Text, Int>, heads: Map<Int, Int> }
+// Finds the reach that an `on` means. `shared_names` are those that several reaches have.
+type ReachNames { reaches: [Reach], by_id: Map<Text, Int>, shared_names: Set<Text> }
   claim every key, number in @by_id {
     0 <= number < @reaches.size and key_of(@reaches[number].id) == key
   }
   claim every number, reach in @reaches {
     key_of(reach.id) is some(key) and @by_id.get(key) == number
   }
-  claim are_heads(@reaches, @heads, @reaches.size)
+  claim has_shared_names(@reaches, @shared_names, @reaches.size)
 
-fn ReachIndex.new(reaches: [Reach]) -> ReachIndex {
+fn ReachNames.new(reaches: [Reach]) -> ReachNames {
   claim if succeeds { result.reaches == reaches }
 
   var by_id = Map<Text, Int>()
@@ -307,13 +314,64 @@ fn ReachIndex.new(reaches: [Reach]) -> ReachIndex {
     }
   }
 
+  ReachNames { reaches, by_id, shared_names: find_shared_names(reaches) }
+}
+
+fn find_shared_names(reaches: [Reach]) -> Set<Text> {
+  claim has_shared_names(reaches, result, reaches.size)
+
+  var names = Set<Text>(), shared_names = Set<Text>()
+  for done, reach in reaches {
+    invariant every seen in 0..done { key_of(reaches[seen].name) is some(key) and names.has(key) }
+    invariant has_shared_names(reaches, shared_names, done)
+
+    key = unicode.name_key(reach.name)
+    if not names.add(key) { shared_names.add(key) }
+  }
+
+  shared_names
+}
+
+fn ReachNames.find(self, on: Str, line: Int) -> Int {
+  claim if succeeds {
+    0 <= result < @reaches.size and result == reach_called(@reaches, on)
+  }
+
+  claim if succeeds { is_clear(@reaches, on) }
+
+  key = unicode.name_key(on)
+  found = @by_id.get(key)
+  is_in_id_cell = found is some(number) and @reaches[number].has_id
+  if @shared_names.has(key) and not is_in_id_cell {
+    fail Problem {
+      line,
+      message: "several reaches are called \"{on}\". Give each an id, and use it in on",
+    }
+  }
+
+  reach = found else fail Problem { line, message: "there is no reach \"{on}\"" }
+  proof finds_reach_called(@reaches, @by_id, on, reach)
+  reach
+}
+
+// `heads` leads from a reach to the one that carries on from its top.
+type ReachIndex { reaches: [Reach], names: ReachNames, heads: Map<Int, Int> }
+  claim @names.reaches == @reaches
+  claim are_heads(@reaches, @heads, @reaches.size)
+  claim every reach in @reaches {
+    if reach.outflow is :head(on) { is_clear(@reaches, on) }
+  }
+
+fn ReachIndex.new(reaches: [Reach]) -> ReachIndex {
+  claim if succeeds { result.reaches == reaches }
+
+  names = ReachNames(reaches)
   var heads = Map<Int, Int>()
   for number, upper in reaches {
     invariant are_heads(reaches, heads, number)
 
     :head(on) = upper.outflow else continue
-    lower = by_id.get(unicode.name_key(on)) else fail no_such_reach(on, upper.line)
-    proof finds_reach_called(reaches, by_id, on, lower)
+    lower = names.find(on, upper.line)
     if heads.put(lower, number) is some(other) {
       fail Problem {
         line: upper.line,
@@ -323,21 +381,20 @@ fn ReachIndex.new(reaches: [Reach]) -> ReachIndex {
     }
   }
 
-  ReachIndex { reaches, by_id, heads }
-}
-
-fn no_such_reach(id: Str, line: Int) -> Problem {
-  Problem { line, message: "there is no reach \"{id}\"" }
+  ReachIndex { reaches, names, heads }
 }
 
 // Finds the reach that the row at `line` names, and checks that it's at least `km` long.
 fn ReachIndex.locate(self, id: Str, km: Km, line: Int) -> Int {
-  claim if succeeds { result == reach_called(@reaches, id) }
+  claim if succeeds {
+    result == reach_called(@reaches, id) and is_clear(@reaches, id)
+  }
+
   claim if succeeds {
     0 <= result < @reaches.size and km <= @reaches[result].length
   }
 
-  reach = @by_id.get(unicode.name_key(id)) else fail no_such_reach(id, line)
+  reach = @names.find(id, line)
   length = @reaches[reach].length
   if km > length {
     fail Problem {

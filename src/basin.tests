@@ -112,7 +112,7 @@ test "a dam at the top of a reach and another at km 0 of its head reach are refu
 }
 
 // There are few words, so names and ids often clash.
-type Word = ash | elm | oak
+type Word = ash | elm | fir | oak
 data Naming { name: Word, id: Word? }
 
 test "a row goes on the one reach that its on can mean, or is refused" (

@@ -9,6 +9,7 @@ pub spec fn reach_called(reaches: [Reach], id: Str) -> Int {
 
 // Whether `on` can mean just one reach: it's in that one's id cell, or no other has it as a name.
 spec fn is_clear(reaches: [Reach], on: Str) -> Bool {
+  opaque
   reaches.get(reach_called(reaches, on)) is some(found)
     and (found.has_id or every number, other in reaches {
       number == reach_called(reaches, on) or key_of(other.name) != key_of(on)

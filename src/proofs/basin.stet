@@ -154,6 +154,17 @@ spec fn are_heads(reaches: [Reach], heads: Map<Int, Int>, count: Int) -> Bool {
   }
 }
 
+// Whether `names` has each name that two of the first `count` reaches have.
+spec fn has_shared_names(reaches: [Reach], names: Set<Text>, count: Int) -> Bool {
+  every j, reach in reaches {
+    every i in 0..j {
+      if j < count and key_of(reaches[i].name) == key_of(reach.name) {
+        key_of(reach.name) is some(key) and names.has(key)
+      }
+    }
+  }
+}
+
 // No two reaches have one key, so the one that's found is the first with that id.
 proof fn finds_reach_called(reaches: [Reach], by_id: Map<Text, Int>, id: Str, found: Int) {
   require every number, reach in reaches {
