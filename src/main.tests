@@ -750,3 +750,33 @@ test "on may give the name of two reaches if it's in one's id cell" with scenari
     "town,Holt,Alder,35,175,40,800,\noutlet,Outlet,Alder,85,425,40,,",
   )
 }
+
+test "every command refuses shares with as a heading" with scenarios {
+  expect_every_command_refuses(
+    feather.replace("shares_with", "shares with"),
+    "Oroville",
+    `line 1: the heading "shares with" has to be shares_with`,
+  )
+}
+
+test "every command refuses Spare (hm³) as a heading" with scenarios {
+  expect_every_command_refuses(
+    two_ways.replace("spare_hm3", "Spare (hm³)"),
+    "High",
+    `line 1: the heading "Spare (hm³)" has to be spare_hm3`,
+  )
+}
+
+test "the office's own headings, and a note of two lines, are ignored" with scenarios {
+  expect_flood(
+    """
+      kind,name,Name_,on,km,km²,length_km,storage_hm3,min_per_km,People,population,notes
+      reach,Alder,R1,,,950,100,,5,,,
+      dam,Top,D1,Alder,80,120,,40,,,,"Spillway is left of the
+      dam, and 12"" pipe on the right"
+      town,Holt,T1,Alder,50,,,,,800,790,
+      """,
+    "Top",
+    "town,Holt,Alder,30,150,40,800,\noutlet,Outlet,Alder,80,400,40,,",
+  )
+}
