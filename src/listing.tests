@@ -211,3 +211,93 @@ test "a pace or a spare room of 1.240 is unclear between semicolons too" {
   expect complaint((flood_header + row).replace(",", ";"))
     == "2: {column} \"1.240\" is unclear between semicolons, so write 1240 or 1.2400"
 }
+
+// This has a value in every column.
+const full_list = """
+  kind,name,id,on,km,bank,length_km,storage_hm3,shares_with,min_per_km,spare_hm3,people
+  reach,A,A1,,,,9,,,2,,
+  reach,B,,A1,2,left,3,,,,,
+  dam,D,,B,1,,,4,,,7,
+  dam,E,,B,2,,,,D,,,
+  town,T,,A1,1,,,,,,,50
+  """
+
+type Slip = capital(at: u8) | mark(at: u8, which: u8) | no_underscores | raised_three
+
+const marks: List<Text> = [
+  " ",
+  "\u{a0}",
+  "\n",
+  "_",
+  "-",
+  "\u{2010}",
+  "\u{2011}",
+  "(",
+  ")",
+  "[",
+  "]",
+]
+
+fn mistyped(column: Column, slips: [Slip]) -> Text {
+  var letters = column.name.char_list().map(c => "{c}")
+  for slip in slips {
+    match slip {
+      :capital(at) => {
+        position = Int(at) % letters.size
+        letters[position] = letters[position].upper_ascii()
+      }
+      :mark(at, which) =>
+        letters.insert(Int(at) % (letters.size + 1), marks[Int(which) % marks.size])
+      :no_underscores => letters.retain(letter => letter != "_")
+      :raised_three => letters = letters.map(letter => letter.replace("3", "³"))
+    }
+  }
+
+  letters.join("")
+}
+
+fn add_column(edit rows: List<List<Text>>, position: Int, heading: Str) {
+  for index, edit row in rows {
+    row.insert(position, if index == 0 { heading } else { "x" })
+  }
+}
+
+test "a column with slips in its heading is read or refused, and never dropped" (
+  column: Column,
+  slips: List<Slip>,
+) {
+  heading = mistyped(column, slips)
+  var rows = csv.rows(full_list, ',')
+  rows[0][Int(column)] = heading
+
+  // This makes the separator hard to guess.
+  for edit row in rows { row.push("a,b;c|d".repeat(20)) }
+
+  text = saved(rows, each(",", ";", "\t", "|"))
+  if tidied(heading).lower_ascii() == column.name {
+    expect without_lines(parse(text)) == without_lines(parse(full_list))
+  } else {
+    expect complaint(text) == "1: the heading \"{tidied(heading)}\" has to be {column}"
+  }
+}
+
+test "a near heading is the office's own if the list has the right one too" (
+  column: Column,
+  slips: List<Slip>,
+) {
+  var rows = csv.rows(full_list, ',')
+  add_column(edit rows, each(0, rows[0].size), "({mistyped(column, slips).replace("\n", " ")})")
+  expect parse(saved(rows, ",")) == parse(full_list)
+}
+
+test "a heading that's off in any other way is the office's own" (
+  column: Column,
+  slips: List<Slip>,
+) {
+  plain = "kind,name,length_km\nreach,A,9"
+  var rows = csv.rows(plain, ',')
+  add_column(edit rows, 3, mistyped(column, slips) + each("²", "³", "2", "s", ".", "?", "/", "}"))
+  expect without_lines(parse(saved(rows, ","))) == without_lines(parse(plain))
+}
+
+expect complaint("\n\nkind,name,Length (km)") == `3: the heading "Length (km)" has to be length_km`
