@@ -45,6 +45,9 @@ order of the rows settles ties at one km, as NOTES.md says.
 | `spare_hm3` | Optional. For a dam that has a storage, how much more its reservoir can take. A blank is 0. |
 | `people` | Optional. How many live in a town, in digits only. A blank is unknown. |
 
+A heading that's nearly one of these, such as `shares with` or `Spare (hm³)`, is refused, unless the
+list has the right one too.
+
 If several reaches have one name, give each an `id`, and use that in `on`. An `on` that gives such a
 name is refused, unless a reach has just that in its `id` cell.
 
@@ -106,6 +109,9 @@ the flood stops early or leaves it.
 - Only `on` refuses a name that several rows have. In `shares_with`, and after `sheet` or `flood`,
   it means the dam or town that has it as its id, or has no id. An `on` that gives the wrong reach's
   id is accepted, even if that id is also the name of several.
+- A heading is nearly right only if it matches a column's once ³ is read as 3, and case, spaces,
+  underscores, hyphens and round or square brackets are ignored. Any other, such as `population`,
+  `spare` or `poeple`, is taken for the office's own, and its column is ignored with no warning.
 - Rivers don't split, so a list can't have a delta, a bypass or a second outlet.
 - Numbers have a decimal point and no mark for thousands. 96,5 is refused, and 1.240 is 1.24, except
   between semicolons, where it's refused as unclear.

@@ -73,7 +73,9 @@ pub fn parse(text: Str) -> Listing {
 fn read_rows(text: Str) -> Listing {
   separator = separator_of(text)
   var reader = csv.reader(text, separator), listing = Listing {}
-  columns = read_header(edit reader)
+  headings = read_headings(edit reader)
+  columns = headings.map(heading => column_called(heading))
+  check_near_headings(headings, columns, reader.line)
   check_header(columns)
 
   while reader.next() {
@@ -120,17 +122,43 @@ const separators: List<csv.Separator> = [',', ';', '\t', '|']
 fn separator_of(text: Str) -> csv.Separator {
   for separator in separators {
     var reader = csv.reader(text, separator)
-    columns = read_header(edit reader) catch csv.ParseError(_) { continue }
+    headings = read_headings(edit reader) catch csv.ParseError(_) { continue }
+    columns = headings.filter_map(heading => column_near(heading))
     if needed_columns.all(column => columns.has(column)) { return separator }
   }
 
   csv.guess_separator(text)
 }
 
-// A column is none if it's one of the office's own, which are ignored.
-fn read_header(edit reader: csv.Reader) -> List<Column?> {
+fn read_headings(edit reader: csv.Reader) -> List<Text> {
   if not reader.next() { return [] }
-  reader.row.map(heading => Column.from_name(tidied(heading).lower_ascii()))
+  reader.row.map(heading => tidied(heading))
+}
+
+// A column is none if it's one of the office's own, which are ignored.
+fn column_called(heading: Str) -> Column? { Column.from_name(heading.lower_ascii()) }
+
+// The column that a heading is for, if its slips are overlooked.
+fn column_near(heading: Str) -> Column? {
+  letters = without_slips(heading)
+  Column.all.first_where(column => without_slips(column.name) == letters)
+}
+
+fn without_slips(heading: Str) -> Text {
+  parts = unicode.split_where(heading, c => {
+    c is ' ' | '_' | '-' | '\u{2010}' | '\u{2011}' | '(' | ')' | '[' | ']'
+  })
+
+  unicode.lower(parts.join("")).replace("³", "3")
+}
+
+// A column with a slip in its heading would be ignored, as one of the office's own.
+fn check_near_headings(headings: [Text], columns: [Column?], line: Int) {
+  for heading in headings {
+    if column_near(heading) is some(meant) and not columns.has(meant) {
+      fail Problem { line, message: "the heading \"{heading}\" has to be {meant}" }
+    }
+  }
 }
 
 fn check_header(columns: [Column?]) {
