@@ -780,3 +780,18 @@ test "the office's own headings, and a note of two lines, are ignored" with scen
     "town,Holt,Alder,30,150,40,800,\noutlet,Outlet,Alder,80,400,40,,",
   )
 }
+
+test "every command refuses a row that's between two ditto marks" with scenarios {
+  expect_every_command_refuses(
+    """
+      kind,name,on,km,notes,length_km,storage_hm3,min_per_km,people
+      reach,Alder,,,,100,,5,
+      dam,Top,Alder,80,surveyed 2019,,40,,
+      town,Ford,Alder,60,",,,,300
+      town,Holt,Alder,50,",,,,5000
+      """,
+    "Top",
+    "line 5: this looks like a row, but a quote joins it to line 4. "
+      + "Replace any ditto marks, or put the cell on one line",
+  )
+}
