@@ -301,3 +301,52 @@ test "a heading that's off in any other way is the office's own" (
 }
 
 expect complaint("\n\nkind,name,Length (km)") == `3: the heading "Length (km)" has to be length_km`
+
+// Which of the office's two columns has a ditto mark.
+type Ditto = first | second
+
+test "ditto marks never lose a row, wherever they are" (dittos: [Ditto?; 5], at: [u8; 2]) {
+  var rows = csv.rows(full_list, ',')
+  for index, edit row in rows {
+    for column in Ditto.all {
+      is_ditto = index > 0 and dittos[index - 1] == column
+      row.insert(Int(at[Int(column)]) % (row.size + 1), if is_ditto { `"` } else { "" })
+    }
+  }
+
+  separator = each(",", ";", "\t", "|")
+  text = rows.map(row => row.join(separator)).join(each("\n", "\r\n"))
+  if text.contains(`"`) {
+    expect complaint(text).contains("quote")
+  } else {
+    expect parse(text) == parse(full_list)
+  }
+}
+
+fn swallowed(line: Int, first_line: Int) -> Text {
+  "{line}: this looks like a row, but a quote joins it to line {first_line}. "
+    + "Replace any ditto marks, or put the cell on one line"
+}
+
+test "a line inside a cell is refused just if it has enough cells, and a kind under kind" {
+  separator = each(",", ";", "\t", "|")
+  (line, is_row) = each(
+    ("B,reach,1,x", true),
+    ("B,dam,,", true),
+    (", Gauge\u{a0},,,,,", true),
+    (`""B"",TOWN,"",`, true),
+    ("B,town,1", false),
+    ("town,B,1,x", false),
+    ("B,towns,1,x", false),
+    (`""B,C"",town,1,x`, false),
+    ("", false),
+  )
+  text = "name,kind,length_km,notes\n\nA,reach,9,\"first\n\n{line}\nlast\"\n"
+    .replace(",", separator)
+    .replace("\n", each("\n", "\r\n"))
+  expect complaint(text) == if is_row { swallowed(5, 3) } else { "accepted" }
+}
+
+test "the header can't swallow a row either" {
+  expect complaint("kind,name,length_km,\"\nreach,A,9,\"\nreach,B,9,") == swallowed(2, 1)
+}
