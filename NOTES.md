@@ -4,6 +4,9 @@
 - **Should a sheet's total count a town once if the flood reaches several of its riverfronts?** Each
   of those rows shows the town's people, and the total is to take them in, but rule 10 forbids
   counting them twice. So it counts them once, and may be less than the sum of the rows above it.
+- **Should a sound cell of several lines be accepted in a list's first column?** Its last line goes
+  on with the rest of its own row, so it looks like a row inside a quoted cell, just as the second
+  of two ditto marks there does. The ticket's rule refuses both, and so does the program.
 
 ## Rules that must always hold
 1. A tributary enters from its true bank, as seen facing downstream. Of two forks, the one listed as

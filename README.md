@@ -48,6 +48,9 @@ order of the rows settles ties at one km, as NOTES.md says.
 A heading that's nearly one of these, such as `shares with` or `Spare (hm³)`, is refused, unless the
 list has the right one too.
 
+A quoted cell may have several lines. But two ditto marks (`"`) would make one cell of the rows
+between them, so a line that begins inside a quoted cell is refused if it looks like a row.
+
 If several reaches have one name, give each an `id`, and use that in `on`. An `on` that gives such a
 name is refused, unless a reach has just that in its `id` cell.
 
@@ -112,6 +115,10 @@ the flood stops early or leaves it.
 - A heading is nearly right only if it matches a column's once ³ is read as 3, and case, spaces,
   underscores, hyphens and round or square brackets are ignored. Any other, such as `population`,
   `spare` or `poeple`, is taken for the office's own, and its column is ignored with no warning.
+- A line inside a quoted cell looks like a row if, split at every separator, it has at least as many
+  cells as the header, and one of the four kinds under `kind`. So ditto marks can still hide a row
+  that's short or has its kind misspelled. And a sound cell of several lines can be refused, as one
+  in the first column is: put it on one line.
 - Rivers don't split, so a list can't have a delta, a bypass or a second outlet.
 - Numbers have a decimal point and no mark for thousands. 96,5 is refused, and 1.240 is 1.24, except
   between semicolons, where it's refused as unclear.

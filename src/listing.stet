@@ -75,11 +75,14 @@ fn read_rows(text: Str) -> Listing {
   var reader = csv.reader(text, separator), listing = Listing {}
   headings = read_headings(edit reader)
   columns = headings.map(heading => column_called(heading))
+  lines = text.lines()
+  Row { line: reader.line, cells: reader.row, columns, separator }.check_hides_no_row(lines)
   check_near_headings(headings, columns, reader.line)
   check_header(columns)
 
   while reader.next() {
     row = Row { line: reader.line, cells: reader.row, columns, separator }
+    row.check_hides_no_row(lines)
     if row.cells.size != columns.size {
       fail row.problem("a row has a different number of cells than the header")
     }
@@ -175,6 +178,27 @@ fn check_header(columns: [Column?]) {
 }
 
 type Row { line: Int, cells: [Text], columns: [Column?], separator: csv.Separator }
+
+// Two ditto marks make one quoted cell of all that's between them. `lines` are the whole file's.
+fn Row.check_hides_no_row(self, lines: [Str]) {
+  breaks = @cells.sum(cell => cell.count("\n"))
+  for line in @line + 1..=@line + breaks {
+    cells = lines[line - 1].split(@separator).map(cell => copy cell)
+    inner = Row { ..self, line, cells }
+    if inner.looks_like_row() {
+      fail inner.problem(
+        "this looks like a row, but a quote joins it to line {@line}. "
+          + "Replace any ditto marks, or put the cell on one line"
+      )
+    }
+  }
+}
+
+fn Row.looks_like_row(self) -> Bool {
+  if @cells.size < @columns.size { return false }
+  word = @cell(:kind).lower_ascii()
+  word == "reach" or Kind.from_name(word) is not none
+}
 
 fn Row.reach(self) -> Reach {
   name = @required(:name)

@@ -28,7 +28,7 @@ test "each kind of row is read" {
 
 test "a spreadsheet's export is read, with its own columns and empty rows" {
   listing =
-    parse("\u{feff}Name; Kind ;ID;Owner;Length_km\r\n;;;;\r\n\" Mill\n Creek\";Reach;M1;us;3\r\n")
+    parse("\u{feff}ID; Kind ;Name;Owner;Length_km\r\n;;;;\r\nM1;Reach;\" Mill\n Creek\";us;3\r\n")
   expect listing.reaches
     == [Reach { line: 3, id: "M1", has_id: true, name: "Mill Creek", length: 3, outflow: :outlet }]
 }
@@ -55,21 +55,50 @@ fn saved(rows: [List<Text>], separator: Str) -> Text {
   lines.join("\n")
 }
 
-data OtherColumn { position: u8, heading: Text, cell: Text }
+data OtherColumn { position: u8, heading: Text, cell: Text, has_break: Bool }
 
-test "other columns make no difference, whatever is in them" (others: List<OtherColumn>) {
+test "other columns make no difference, unless a line in one looks like a row" (
+  others: List<OtherColumn>,
+) {
   separator = each(",", ";", "\t", "|")
   punctuation = each("", ",", ";", "\t", "|").repeat(30)
   plain = header + "reach,A,,,,9,\nreach,B,A,2,left,3,\ndam,D,B,1,,,4.5"
   var rows = csv.rows(plain, ',')
   for other in others {
     for index, edit row in rows {
-      cell = if index == 0 { "#{other.heading}{punctuation}" } else { copy other.cell }
+      cell = if index == 0 {
+        "#{other.heading}{punctuation}"
+      } else {
+        other.cell + "\n".repeat(Int(other.has_break))
+      }
+
       row.insert(Int(other.position) % (row.size + 1), cell)
     }
   }
 
-  expect without_lines(parse(saved(rows, separator))) == without_lines(parse(plain))
+  text = saved(rows, separator)
+  if line_like_row(text, separator, rows[0]) is some(line) {
+    expect complaint(text).starts_with("{line}: this looks like a row, but a quote")
+  } else {
+    expect without_lines(parse(text)) == without_lines(parse(plain))
+  }
+}
+
+// A line begins inside a quoted cell if an odd number of quotes come before it.
+fn line_like_row(text: Str, separator: Str, headings: [Text]) -> Int? {
+  kind_at = headings.find("kind") else panic("there is a kind")
+  var quotes = 0
+  for index, line in text.lines() {
+    cells = line.split_text(separator)
+    if quotes % 2 == 1 and cells.size >= headings.size {
+      word = unicode.trim(cells[kind_at]).lower_ascii()
+      if ["reach", "dam", "gauge", "town"].any(kind => kind == word) { return index + 1 }
+    }
+
+    quotes += line.count(`"`)
+  }
+
+  none
 }
 
 // A line break in any cell moves the rows after it down.
@@ -349,4 +378,8 @@ test "a line inside a cell is refused just if it has enough cells, and a kind un
 
 test "the header can't swallow a row either" {
   expect complaint("kind,name,length_km,\"\nreach,A,9,\"\nreach,B,9,") == swallowed(2, 1)
+}
+
+test "a first cell of several lines can't be told from ditto marks" {
+  expect complaint("name,kind,length_km\n\"Mill\nCreek\",reach,3") == swallowed(3, 2)
 }
