@@ -795,3 +795,57 @@ test "every command refuses a row that's between two ditto marks" with scenarios
       + "Replace any ditto marks, or put the cell on one line",
   )
 }
+
+const levees = flood_header + """
+  reach,Feather,,,,117,,,9,,
+  reach,Yuba,Feather,44,left,64,,,5,,
+  dam,Oroville,Feather,115,,,4364,,,,
+  dam,Englebright,Yuba,38,,,86,,,,
+  town,Marysville,Yuba,1,,,,,,,12800
+  town,West Levee,Feather,45,,,,Marysville,,,
+  town,Nicolaus,Feather,15,,,,,,,200
+  town,South Levee,Feather,43,,,,marysville,,,
+  """
+
+test "a flood names the town that a riverfront is part of" with scenarios {
+  expect_flood(
+    levees,
+    "Oroville",
+    """
+      town,"West Levee, part of Marysville",Feather,70,630,4364,12800,
+      town,"South Levee, part of Marysville",Feather,72,648,4364,12800,
+      town,Nicolaus,Feather,100,900,4364,200,
+      outlet,Outlet,Feather,115,1035,4364,,
+      """,
+  )
+}
+
+test "a sheet's tables name a riverfront's town, and say that it's counted once" with scenarios {
+  (dam, chain, rows) = each(
+    (
+      "oroville",
+      "West Levee, part of Marysville|Feather|70|South Levee, part of Marysville|Feather|72",
+      "West Levee, part of Marysville|Feather|630|12,800 people|"
+        + "South Levee, part of Marysville|Feather|648|12,800 people|"
+        + "Nicolaus|Feather|900|200 people|Outlet|1,035",
+    ),
+    (
+      "englebright",
+      "Marysville|Yuba|37|South Levee, part of Marysville|Feather|39",
+      "Marysville|Yuba|185|12,800 people|"
+        + "South Levee, part of Marysville|Feather|199|12,800 people|"
+        + "Nicolaus|Feather|451|200 people|Outlet|586",
+    ),
+  )
+  with_tool(() => {
+    write_file("list.csv", levees)
+    expect run_command("save list.csv out")
+      == CommandResult { stdout: "saved the basin and 2 sheets\n" }
+
+    shown = saved_words("dam-{dam}")
+    expect shown.contains("from the dam|{chain}|Nicolaus|")
+    expect shown.contains("|minutes|{rows}|Total people|13,000|each town counted once|")
+    expect shown.contains("|West Levee|km 45 · shares with Marysville|")
+    expect not saved_words("basin").contains("part of")
+  })
+}
