@@ -1,6 +1,8 @@
 // These run the real main on a simulated machine.
+import csv
 import server/scenarios { CommandResult, read_file, run_command, write_file }
-import ./helpers { flood_header }
+import ./flood_model
+import ./helpers { Model, flood_header, place_of }
 
 const rivers = """
   kind,name,on,km,bank,length_km,storage_hm3
@@ -848,4 +850,25 @@ test "a sheet's tables name a riverfront's town, and say that it's counted once"
     expect shown.contains("|West Levee|km 45 · shares with Marysville|")
     expect not saved_words("basin").contains("part of")
   })
+}
+
+test "every flood names each town that it reaches, and shows its people" (seed: u64) {
+  model = Model.random_with_floods(seed)
+  rivers_basin = model.basin()
+  paces = timing.paces(rivers_basin) else panic("the outlet's reach has a pace")
+  for number, dam in model.features {
+    if dam.kind != "dam" { continue }
+    hits = flood.of(rivers_basin, paces, place_of(rivers_basin, number))
+    rows = csv.rows(flood_csv.text(rivers_basin, hits), ',')[1..]
+    for index, hit in flood_model.flood_of(model, number) {
+      feature = model.features[hit.feature else continue]
+      if feature.kind == "town" and feature.shares_with is some(town) {
+        expect rows[index][1] == "{feature.name}, part of {model.features[town].name}"
+      } else {
+        expect rows[index][1] == feature.name
+      }
+
+      expect rows[index][6] == (hit.people.map(count => "{count}") else "")
+    }
+  }
 }

@@ -34,6 +34,10 @@ class Row:
     def holder(self):
         return self.shares_with or self
 
+    def table_name(self):
+        is_riverfront = self.kind == "town" and self.shares_with
+        return f"{self.name}, part of {self.shares_with.name}" if is_riverfront else self.name
+
     def site(self):
         """Km 0 of a head reach is another name for the top of the reach below."""
         is_at_join = self.km == 0 and self.on.bank == "head"

@@ -118,7 +118,7 @@ def check_highlights(basin, dam, sheet, flood):
         assert (color == upstream) == (drains and point not in chain), (dam.name, point)
 
     # A town in the chain is named in red. Only what's on other streams, and not flooded, is faded.
-    flooded = {sheet.points[hit["name"]] for hit in flood if hit["kind"] != "outlet"}
+    flooded = {sheet.points[row.name] for row in flooded_rows(basin, flood)}
     clear = {*chain, *draining, *flooded}
     for name, point in sheet.points.items():
         assert (sheet.inks[name] == downstream) == (point in chain), (dam.name, name)
@@ -134,23 +134,30 @@ def printed_flood(basin, dam):
     return list(csv.DictReader(subprocess.check_output(command, text=True).splitlines()))
 
 
+def flooded_rows(basin, flood):
+    rows = {row.table_name(): row for row in basin.features}
+    return [rows[hit["name"]] for hit in flood if hit["kind"] != "outlet"]
+
+
 def flood_cells(basin, flood):
-    cells, towns = ["If this dam fails", "minutes"], set()
+    cells, towns = ["If this dam fails", "minutes"], []
     for hit in flood:
         cells += ["Outlet"] if hit["kind"] == "outlet" else [hit["name"], hit["reach"]]
         cells += [written(int(hit["minutes"]))]
         if hit["outcome"]:
             cells += [hit["outcome"]]
         if hit["kind"] == "town":
-            [town] = [row.holder() for row in basin.features if row.name == hit["name"]]
+            [town] = [row.holder() for row in basin.features if row.table_name() == hit["name"]]
             people = town.people
             cells += [{None: "no figure", 1: "1 person"}.get(people) or f"{people:,} people"]
-            towns.add(town)
+            towns.append(town)
 
-    figures = [town.people for town in towns]
+    figures = [town.people for town in set(towns)]
     cells += ["Total people", written(sum(filter(None, figures)))]
     if None in figures:
         cells += [f"and {counted(figures.count(None), 'town')} with no figure"]
+    if len(set(towns)) < len(towns):
+        cells += ["each town counted once"]
     return cells
 
 
@@ -166,7 +173,8 @@ def check_tables(basin, dam, sheet, flood):
     chain = sorted(basin.lying("below", dam), key=lambda stop: -len(basin.lying("below", stop)))
     cells += ["Chain downstream", "km from the dam"]
     for stop in chain:
-        cells += [stop.name, stop.on.name, written(dam.km_to_outlet() - stop.km_to_outlet())]
+        distance = dam.km_to_outlet() - stop.km_to_outlet()
+        cells += [stop.table_name(), stop.on.name, written(distance)]
     cells += ["Outlet", written(dam.km_to_outlet())]
 
     cells += ["Reservoirs upstream", "hm³"]
@@ -182,8 +190,7 @@ def check_tables(basin, dam, sheet, flood):
     assert " ".join(words(sheet.tables)) == " ".join(cells), (dam.name, words(sheet.tables), cells)
 
     symbols = sheet.tables.findall("*[@transform]/*")
-    flooded = [row for hit in flood for row in basin.features if row.name == hit["name"]]
-    listed = chain + above + flooded
+    listed = chain + above + flooded_rows(basin, flood)
     assert len(symbols) == len(listed), dam.name
     assert all(shows(sheet, symbol, row.kind) for symbol, row in zip(symbols, listed))
 
