@@ -1,9 +1,6 @@
 # Notes
 
 ## Open questions about the spec
-- **Should a sheet's total count a town once if the flood reaches several of its riverfronts?** Each
-  of those rows shows the town's people, and the total is to take them in, but rule 10 forbids
-  counting them twice. So it counts them once, and may be less than the sum of the rows above it.
 - **Should a sound cell of several lines be accepted in a list's first column?** Its last line goes
   on with the rest of its own row, so it looks like a row inside a quoted cell, just as the second
   of two ditto marks there does. The ticket's rule refuses both, and so does the program.
@@ -22,7 +19,7 @@
    flood's time, water or outcome.
 9. Everything in a dam's chain, down to the first dam that holds, is in its flood exactly once.
 10. No figure counts a reservoir's water or a town's people twice.
-11. A flood that reaches a town on any of its riverfronts shows that town's people.
+11. A flood that reaches a town on any of its riverfronts names that town, and shows its people.
 12. Adding a riverfront to a town changes no other row's km, minutes, water or outcome.
 13. No row is put on a reach by a name alone that another reach also has.
 
@@ -56,6 +53,7 @@
 - A sharing dam's label says "shares with" and the other's name, in place of a storage. A town's
   further riverfront says so too.
 - A town's riverfronts are one town in a sheet's "towns with no figure", and in the basin's heading.
+- "each town counted once" comes last under a sheet's total, and even if that town has no figure.
 - No water passes between a town's riverfronts, so each is upstream, downstream, flooded or faded by
   its own place alone. They may be on one reach, and even at one km.
 - A stretch that's both downstream and draining shows as downstream. The stream below another dam

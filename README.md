@@ -68,8 +68,9 @@ One row has the people, and the others name it in `shares_with`, as in examples/
     town,Marysville,Yuba,1,,,,12800
     town,Marysville West,Feather,45,,,Marysville,
 
-Each row is drawn, and has its own place in chains and floods. A flood that reaches any of them
-shows the town's people there, and a sheet's total counts them once, however many it reaches.
+Each row is drawn, and has its own place in chains and floods, where a further riverfront is called
+"Marysville West, part of Marysville". A flood that reaches any of them shows the town's people
+there. A sheet's total counts them once, and says "each town counted once" if it reaches several.
 
 ## If a dam fails
 **This is a rough screening, and no hydraulic study.** It knows nothing of depth, terrain or the
@@ -127,8 +128,8 @@ the flood stops early or leaves it.
 - Every sheet shows the whole basin, so 500 dams on 2,000 reaches take about 4 seconds and 850 MB.
 - A flood's work grows with the square of the dams that fail. 10,000 in a row take about 4 seconds.
 - `flood` prints names as they're listed, so a spreadsheet may take one such as =A1 for a formula.
-- Adding up `flood`'s `people` column counts a town once for each riverfront that's reached, and the
-  CSV doesn't say which rows are one town. Use the sheet's total.
+- Adding up `flood`'s `people` column counts a town once for each riverfront that's reached. Use the
+  sheet's total.
 
 ## What's proved, and what's tested
 The proofs are about what the program works out from a list that it accepts, on a run that finishes.
@@ -171,6 +172,7 @@ only a town that doesn't share has people.
 Also only tested:
 - A flood's minutes, kms and order, and that it has no row or water that it shouldn't.
 - Cutting a river into head reaches changes no chain, total or flood.
+- A flood names each town that it reaches, and a sheet says when two of its rows are one town.
 - Adding a riverfront changes no other row's km, minutes, water or outcome.
 - A sound list is accepted, and `sheet` and `flood` find the right dam.
 - Empty side streams are left out, and counted in the footnote.

@@ -113,6 +113,14 @@ pub fn Basin.main_feature_at(self, place: Int) -> read Feature? {
   @features[@main_rows[index]]
 }
 
+// What a table's row calls the feature at this place. A further riverfront names its town too.
+pub fn Basin.table_name(self, place: Int) -> Text {
+  :feature(index) = @places[place].role else panic("only a feature has a name")
+  (feature, main) = (@features[index], @features[@main_rows[index]])
+  if feature.kind != :town or feature.shares_with is none { return feature.full_name() }
+  "{feature.full_name()}, part of {main.full_name()}"
+}
+
 // The part of a basin that has been joined to its outlet.
 data Network { places: List<Place>, drainage: Drainage, mouths: Map<Int, Int> }
 

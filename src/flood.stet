@@ -122,3 +122,9 @@ fn flooded_towns(basin: Basin, hits: [Hit]) -> List<Bool> {
 
   is_flooded
 }
+
+// Whether two rows are one town, so that the total is not just the sum of the rows.
+pub fn repeats_a_town(basin: Basin, hits: [Hit]) -> Bool {
+  town_rows = hits.count(hit => basin.feature_at(hit.place)?.kind == :town)
+  town_rows > flooded_towns(basin, hits).count(is_flooded => is_flooded)
+}

@@ -27,5 +27,5 @@ pub fn text(basin: Basin, hits: [Hit]) -> Text {
 
 fn place_cells(basin: Basin, place: Int) -> List<Text> {
   feature = basin.feature_at(place) else return ["outlet", "Outlet", basin.reach_at(place).name]
-  [feature.kind.name, feature.full_name(), basin.listed_reach(place).name]
+  [feature.kind.name, basin.table_name(place), basin.listed_reach(place).name]
 }

@@ -543,6 +543,8 @@ const feather = flood_header + """
   town,Nicolaus,Feather,15,,,,,,,200
   """
 
+const west = "Marysville West, part of Marysville"
+
 fn saved_words(name: Str) -> Text {
   words(read_file("out/{name}.svg") else panic("it wasn't saved"))
 }
@@ -558,7 +560,7 @@ test "a town's further riverfront is on every picture, and in its own river's ch
     }
 
     expect saved_words("dam-oroville")
-      .contains("from the dam|Marysville West|Feather|70|Nicolaus|Feather|100|Outlet|115|")
+      .contains("from the dam|{west}|Feather|70|Nicolaus|Feather|100|Outlet|115|")
     expect saved_words("dam-englebright")
       .contains("from the dam|Marysville|Yuba|37|Nicolaus|Feather|67|Outlet|82|")
   })
@@ -630,7 +632,7 @@ test "a flood shows a town's people on whichever riverfront it reaches" with sce
     (
       "Oroville",
       """
-        town,Marysville West,Feather,70,630,4364,12800,
+        town,"Marysville West, part of Marysville",Feather,70,630,4364,12800,
         town,Nicolaus,Feather,100,900,4364,200,
         outlet,Outlet,Feather,115,1035,4364,,
         """,
@@ -661,8 +663,8 @@ test "a riverfront may come before its town, and has no figure if that has none"
       """,
     "Holt",
     """
-      town,Holt (H2),Alder,7.5,15,900,800,
-      town,Nook (N2),Alder,9,18,900,,
+      town,"Holt (H2), part of Holt",Alder,7.5,15,900,800,
+      town,"Nook (N2), part of Nook (N1)",Alder,9,18,900,,
       outlet,Outlet,Alder,30,60,900,,
       """,
   )
@@ -670,10 +672,7 @@ test "a riverfront may come before its town, and has no figure if that has none"
 
 test "a sheet's total takes in a town's people from either riverfront" with scenarios {
   (dam, rows) = each(
-    (
-      "oroville",
-      "Marysville West|Feather|630|12,800 people|Nicolaus|Feather|900|200 people|Outlet|1,035",
-    ),
+    ("oroville", "{west}|Feather|630|12,800 people|Nicolaus|Feather|900|200 people|Outlet|1,035"),
     ("englebright", "Marysville|Yuba|185|12,800 people|Nicolaus|Feather|451|200 people|Outlet|586"),
   )
   with_tool(() => {
@@ -681,14 +680,13 @@ test "a sheet's total takes in a town's people from either riverfront" with scen
     _ = run_command("save list.csv out")
     shown = saved_words("dam-{dam}")
     expect shown.contains("|If this dam fails|minutes|{rows}|Total people|13,000|")
-    expect not shown.contains("no figure")
+    expect not shown.contains("no figure") and not shown.contains("counted once")
   })
 }
 
 test "a town that's flooded on two riverfronts is shown on both, and counts once" with scenarios {
   // Oroville's flood misses the row that has the people, and Englebright's reaches it.
-  (dam, first) =
-    each(("Oroville", "|Marysville West|Feather|630"), ("Englebright", "|Marysville|Yuba|185"))
+  (dam, first) = each(("Oroville", "|{west}|Feather|630"), ("Englebright", "|Marysville|Yuba|185"))
   (people, note, total) =
     each(("12800", "12,800 people", "13,000"), ("", "no figure", "200|and 1 town with no figure"))
   with_tool(() => {
@@ -697,12 +695,12 @@ test "a town that's flooded on two riverfronts is shown on both, and counts once
       "{feather.replace("12800", people)}\ntown,Quay,Feather,43,,,,Marysville,,,",
     )
     shown = words(run_command("sheet list.csv {dam}").stdout)
-    expect shown.contains("{first}|{note}|Quay|") and shown.count("|{note}|") == 2
-    expect shown.contains("|Total people|{total}|")
+    expect shown.contains("{first}|{note}|Quay, part of Marysville|")
+      and shown.count("|{note}|") == 2
+    expect shown.contains("|Total people|{total}|each town counted once|")
 
-    towns =
-      run_command("flood list.csv {dam}").stdout.lines().filter(line => line.starts_with("town,"))
-    expect towns.map(line => line.split(',').get(6)) == [people, people, "200"]
+    rows = csv.rows(run_command("flood list.csv {dam}").stdout, ',')
+    expect rows.filter(row => row[0] == "town").map(row => copy row[6]) == [people, people, "200"]
   })
 }
 

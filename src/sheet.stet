@@ -112,7 +112,7 @@ fn Row.new(name: Str, amount: Str, style: Style = :plain) -> Row {
 
 fn place_row(basin: Basin, place: Int, amount: Str) -> Row {
   feature = basin.feature_at(place) else return Row("Outlet", amount)
-  var row = Row(feature.full_name(), amount)
+  var row = Row(basin.table_name(place), amount)
   row.kind = feature.kind
   row.lines.push(Line(basin.listed_reach(place).name, :detail))
   row
@@ -151,6 +151,8 @@ fn flood_table(basin: Basin, hits: [Hit]) -> Table {
   if count.towns_with_no_figure > 0 {
     total.add_note("and {count.towns_with_no_figure.with_noun("town", "towns")} with no figure")
   }
+
+  if flood.repeats_a_town(basin, hits) { total.add_note("each town counted once") }
 
   rows.push(total)
   Table { heading: "If this dam fails", unit: "minutes", color: :ink, rows }
