@@ -870,3 +870,16 @@ test "every flood names each town that it reaches, and shows its people" (seed: 
     }
   }
 }
+
+const caution = "The flood is a rough screening, and no hydraulic study. "
+  + "A dam shown as holding may still fail, and other places may be flooded."
+
+test "a sheet says that its flood is a rough screening" with scenarios {
+  (list, dam) = each((two_ways, "high"), (levees, "oroville"), (levees, "englebright"))
+  with_tool(() => {
+    write_file("list.csv", list)
+    _ = run_command("save list.csv out")
+    expect saved_words("dam-{dam}").contains("|{caution}")
+    expect not saved_words("basin").contains("screening")
+  })
+}
