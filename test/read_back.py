@@ -62,6 +62,16 @@ def check_title(picture, title, *facts):
     assert words(picture.root)[:2] == [title, " · ".join(facts)]
 
 
+def check_caution(picture):
+    """Just the pictures that show a flood have the footnote on it."""
+    caution = (
+        "The flood is a rough screening, and no hydraulic study. "
+        "A dam shown as holding may still fail, and other places may be flooded."
+    )
+    footnotes = [text.text for text in picture.root.findall("{*}text")]
+    assert footnotes.count(caution) == ("If this dam fails" in words(picture.root)), footnotes
+
+
 def check_all_is_visible(picture):
     left, top, width, height = numbers(picture.root.get("viewBox"))
     boxes = {shape: picture.box(shape) for shape in picture.foreground()}
@@ -211,6 +221,7 @@ def check(basin, folder, all_streams):
     check_labels(basin, whole)
     check_rivers(basin, whole, all_streams)
     check_river_names(whole)
+    check_caution(whole)
     check_all_is_visible(whole)
     check_banks_and_order(basin, whole)
     check_symbols(basin, whole)
@@ -220,6 +231,7 @@ def check(basin, folder, all_streams):
         assert (sheet.points, sheet.below) == (whole.points, whole.below), dam.name
         check_title(sheet, dam.name, f"{dam.on.name}, km {written(dam.km)}", basin_name)
         check_labels(basin, sheet)
+        check_caution(sheet)
         check_all_is_visible(sheet)
         check_arrows(sheet)
         flood = printed_flood(basin, dam)
