@@ -99,8 +99,8 @@ town that's reached or fails, and for the outlet if that's reached, soonest firs
   it's all that passes.
 
 With that `min_per_km`, each sheet has the same rows in a table, "If this dam fails", with the total
-of people. Nothing in it is faded on the drawing. The red highlight is still the chain, even where
-the flood stops early or leaves it.
+of people, and a footnote that it's a rough screening. Nothing in the table is faded on the drawing.
+The red highlight is still the chain, even where the flood stops early or leaves it.
 
 ## Limits
 - A river's size is the length of its listed channels, not its flow or its area. A tributary that's

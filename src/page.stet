@@ -15,6 +15,7 @@ pub data Page {
   tones: List<Tone>,
   chosen: Int? = none,
   panel: Panel = Panel { content: "", width: 0, height: 0 },
+  notes: List<Text> = [],  // these follow the footnotes that every page has
 }
 
 // This goes to the left of the schematic.
@@ -39,7 +40,7 @@ pub fn basin_page(schematic: Schematic) -> Text {
 
 pub fn Page.draw(self, schematic: Schematic) -> Text {
   (title, subtitle) = (Line(@title, :title), Line(@subtitle, :plain))
-  notes = footnotes(schematic)
+  notes = (footnotes(schematic) + @notes).map(note => Line(note, :detail))
   (key, key_width) = key_row(has_tones: @chosen is not none)
 
   Body { origin, width, bottom } = @body(
@@ -122,7 +123,7 @@ fn swatch(tone: Tone) -> Html {
   svg.line(Point { x: -8, y: 0 }, Point { x: 8, y: 0 }, 5, tone.water)
 }
 
-fn footnotes(schematic: Schematic) -> List<Line> {
+fn footnotes(schematic: Schematic) -> List<Text> {
   var notes: List<Text> = [
     "Not to scale. Banks are as seen facing downstream, and the larger arm of each confluence runs straight.",
     "Each km is measured up from the downstream end of its own reach. 1 hm³ is a million cubic metres.",
@@ -135,5 +136,5 @@ fn footnotes(schematic: Schematic) -> List<Line> {
     )
   }
 
-  notes.map(note => Line(note, :detail))
+  notes
 }

@@ -18,6 +18,9 @@ const min_table_width = 270
 const max_name_width = 190
 const indent = 22  // for a row's symbol
 
+const flood_caution = "The flood is a rough screening, and no hydraulic study. "
+  + "A dam shown as holding may still fail, and other places may be flooded."
+
 pub fn dam_sheet(drawing: Schematic, dam: Int) -> Text {
   // Each place is marked by where it lies from this dam, and whether it's in the flood.
   claim before Page.draw(shown, _) {
@@ -35,9 +38,10 @@ pub fn dam_sheet(drawing: Schematic, dam: Int) -> Text {
     reservoir_table(basin, facts),
   ]
 
-  var shown_tones = tones(facts, basin.drainage.below)
+  var shown_tones = tones(facts, basin.drainage.below), notes = List<Text>()
   if flood_of(basin, dam) is some(hits) {
     tables.push(flood_table(basin, hits))
+    notes.push(flood_caution)
     unfade(edit shown_tones, hits)
   }
 
@@ -47,6 +51,7 @@ pub fn dam_sheet(drawing: Schematic, dam: Int) -> Text {
     tones: shown_tones,
     chosen: dam,
     panel: panel(tables),
+    notes,
   }.draw(drawing)
 }
 
