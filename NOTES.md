@@ -59,6 +59,8 @@
 - A stretch that's both downstream and draining shows as downstream. The stream below another dam
   of a reservoir isn't marked as draining unless it too leads to a dam that drains to this one.
 - Numbers are exact, with up to 3 decimals for km and 6 for storage. More are refused, not rounded.
+- A row inside a quoted cell is refused with its own line, and the message gives the line that it's
+  joined to. Only the list's own separator splits it.
 - Cells may be separated by commas, semicolons, tabs or bars. A number has a decimal point and no
   mark for thousands, so 96,5 is refused. Between semicolons, so is one such as 1.240, since it
   often means 1240. Elsewhere that's 1.24.

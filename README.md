@@ -120,11 +120,16 @@ The red highlight is still the chain, even where the flood stops early or leaves
   cells as the header, and one of the four kinds under `kind`. So ditto marks can still hide a row
   that's short or has its kind misspelled. And a sound cell of several lines can be refused, as one
   in the first column is: put it on one line.
+- A list that's cut short may still be accepted, with rows missing or its last number shortened.
 - Rivers don't split, so a list can't have a delta, a bypass or a second outlet.
 - Numbers have a decimal point and no mark for thousands. 96,5 is refused, and 1.240 is 1.24, except
   between semicolons, where it's refused as unclear.
 - The drawing shows no ids, so dams with one name look alike there. A river in several reaches
   starts its kms again at each, with no mark.
+- A sheet's file name is cut at 120 bytes, not counting `dam-`, `.svg` or a number such as `_2`.
+  That's 40 characters of Thai or Hindi, and dams that are alike that far are told apart by number.
+- A dam of 0 storage floods with no water, so the next dam holds. List a saddle dam with
+  `shares_with`, and not with 0, or it will look safe.
 - Every sheet shows the whole basin, so 500 dams on 2,000 reaches take about 4 seconds and 850 MB.
 - A flood's work grows with the square of the dams that fail. 10,000 in a row take about 4 seconds.
 - `flood` prints names as they're listed, so a spreadsheet may take one such as =A1 for a formula.
@@ -175,7 +180,9 @@ Also only tested:
 - A flood names each town that it reaches, and a sheet says when two of its rows are one town.
 - Adding a riverfront changes no other row's km, minutes, water or outcome.
 - A sound list is accepted, and `sheet` and `flood` find the right dam.
+- Headings that are nearly right, and rows inside quoted cells, are refused.
 - Empty side streams are left out, and counted in the footnote.
+- Each sheet with a flood says that it's a rough screening.
 - The lines meet as the streams do, everything gets a label, and the labels and tables say the right
   things.
 
