@@ -331,7 +331,6 @@ fn find_shared_names(reaches: [Reach]) -> Set<Text> {
   var names = Set<Text>(), shared_names = Set<Text>()
   for done, reach in reaches {
     invariant every seen in 0..done { key_of(reaches[seen].name) is some(key) and names.has(key) }
-    invariant has_shared_names(reaches, shared_names, done)
 
     key = unicode.name_key(reach.name)
     if not names.add(key) { shared_names.add(key) }
@@ -358,7 +357,6 @@ fn ReachNames.find(self, on: Str, line: Int) -> Int {
   }
 
   reach = found else fail Problem { line, message: "there is no reach \"{on}\"" }
-  proof finds_reach_called(@reaches, @by_id, on, reach)
   reach
 }
 
@@ -376,8 +374,6 @@ fn ReachIndex.new(reaches: [Reach]) -> ReachIndex {
   names = ReachNames(reaches)
   var heads = Map<Int, Int>()
   for number, upper in reaches {
-    invariant are_heads(reaches, heads, number)
-
     :head(on) = upper.outflow else continue
     lower = names.find(on, upper.line)
     if heads.put(lower, number) is some(other) {

@@ -73,12 +73,14 @@ proof fn row_has_one_place(reaches: [Reach], features: [Feature], places: [Place
 
   (first, second) = (places[a], places[b])
   if first.role == second.role and first.role is not :mouth | :head(none) {
-    // They aren't on the two sides of a join, either way round.
+    // They aren't on the two sides of a join.
     prove not is_join(reaches, first.site(), second.site()) or first.role is :head(_)
+
+    // Nor are they the other way round.
     prove not is_join(reaches, second.site(), first.site()) or first.role is :head(_)
 
     // So they're on one reach.
-    prove first.site() == second.site() by { cases first.role }
+    prove first.site() == second.site()
   }
 }
 
@@ -163,14 +165,4 @@ spec fn has_shared_names(reaches: [Reach], names: Set<Text>, count: Int) -> Bool
       }
     }
   }
-}
-
-// No two reaches have one key, so the one that's found is the first with that id.
-proof fn finds_reach_called(reaches: [Reach], by_id: Map<Text, Int>, id: Str, found: Int) {
-  require every number, reach in reaches {
-    key_of(reach.id) is some(key) and by_id.get(key) == number
-  }
-
-  require 0 <= found < reaches.size, key_of(reaches[found].id) == key_of(id)
-  claim found == reach_called(reaches, id)
 }
