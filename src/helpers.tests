@@ -1,10 +1,12 @@
+import csv
 import random
+import unicode
 import ./basin { Basin }
 import ./listing
 
-pub fn basin_of(rows: Str) -> Basin {
-  Basin(listing.parse("kind,name,on,km,bank,length_km,storage_hm3\n{rows}"))
-}
+pub const plain_header = "kind,name,on,km,bank,length_km,storage_hm3\n"
+
+pub fn basin_of(rows: Str) -> Basin { Basin(listing.parse(plain_header + rows)) }
 
 pub const flood_header =
   "kind,name,on,km,bank,length_km,storage_hm3,shares_with,min_per_km,spare_hm3,people\n"
@@ -262,4 +264,23 @@ fn rank(kind: Str) -> Int {
 
 pub fn place_of(basin: Basin, feature: Int) -> Int {
   basin.places.find_where(place => place.role == :feature(feature)) else panic("it has no place")
+}
+
+// The first line that begins inside a quoted cell, after an odd number of quotes, and looks like a
+// row.
+pub fn line_like_row(text: Str, separator: Str) -> Int? {
+  headings = csv.rows(text, csv.Separator(separator[0]))[0]
+  kind_at = headings.find("kind") else panic("there is a kind")
+  var quotes = 0
+  for index, line in text.lines() {
+    cells = line.split_text(separator)
+    if quotes % 2 == 1 and cells.size >= headings.size {
+      word = unicode.trim(cells[kind_at]).lower_ascii()
+      if ["reach", "dam", "gauge", "town"].any(kind => kind == word) { return index + 1 }
+    }
+
+    quotes += line.count(`"`)
+  }
+
+  none
 }

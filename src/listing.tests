@@ -1,3 +1,5 @@
+import ./helpers { line_like_row }
+
 const header = "kind,name,on,km,bank,length_km,storage_hm3\n"
 
 test "each kind of row is read" {
@@ -77,28 +79,11 @@ test "other columns make no difference, unless a line in one looks like a row" (
   }
 
   text = saved(rows, separator)
-  if line_like_row(text, separator, rows[0]) is some(line) {
+  if line_like_row(text, separator) is some(line) {
     expect complaint(text).starts_with("{line}: this looks like a row, but a quote")
   } else {
     expect without_lines(parse(text)) == without_lines(parse(plain))
   }
-}
-
-// A line begins inside a quoted cell if an odd number of quotes come before it.
-fn line_like_row(text: Str, separator: Str, headings: [Text]) -> Int? {
-  kind_at = headings.find("kind") else panic("there is a kind")
-  var quotes = 0
-  for index, line in text.lines() {
-    cells = line.split_text(separator)
-    if quotes % 2 == 1 and cells.size >= headings.size {
-      word = unicode.trim(cells[kind_at]).lower_ascii()
-      if ["reach", "dam", "gauge", "town"].any(kind => kind == word) { return index + 1 }
-    }
-
-    quotes += line.count(`"`)
-  }
-
-  none
 }
 
 // A line break in any cell moves the rows after it down.
@@ -382,4 +367,8 @@ test "the header can't swallow a row either" {
 
 test "a first cell of several lines can't be told from ditto marks" {
   expect complaint("name,kind,length_km\n\"Mill\nCreek\",reach,3") == swallowed(3, 2)
+}
+
+test "a name is refused if its second line looks like a row" {
+  expect complaint(header + "dam,\"D\nreach,1\",A,0,,,1") == swallowed(3, 2)
 }

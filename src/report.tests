@@ -1,5 +1,6 @@
 import random
-import ./helpers { Model, basin_of, place_of }
+import ./helpers { Model, basin_of, line_like_row, place_of, plain_header }
+import ./listing { Problem }
 
 test "a cascade's top reservoir is counted once, and a stream that joins below isn't" {
   basin = basin_of("""
@@ -76,6 +77,11 @@ test "each dam is found by its name, just as the list has it" (first: Text, seco
   var rows = "reach,A,,,,9,\n"
   for km, name in names { rows += "dam,\"{name.replace(`"`, `""`)}\",A,{km},,,1\n" }
 
-  basin = basin_of(rows)
+  basin = basin_of(rows) catch Problem(problem) {
+    expect problem.line == line_like_row(plain_header + rows, ",")
+    expect problem.message.starts_with("this looks like a row")
+    return
+  }
+
   for number, name in names { expect find_dam(basin, name) == place_of(basin, number) }
 }
