@@ -79,8 +79,8 @@ proof fn row_has_one_place(reaches: [Reach], features: [Feature], places: [Place
     // Nor are they the other way round.
     prove not is_join(reaches, second.site(), first.site()) or first.role is :head(_)
 
-    // So they're on one reach.
-    prove first.site() == second.site()
+    // So they're on one reach. The search is slow unless it takes one role at a time.
+    prove first.site() == second.site() by { cases first.role }
   }
 }
 
