@@ -30,12 +30,7 @@ test "each dam's flood agrees with the rows" (seed: u64) {
 test "cutting rivers into head reaches changes no flood" (seed: u64, cuts: u64) {
   var model = Model.random_with_floods(seed), rng = random.new(cuts)
   whole = floods(model)
-  for reach in 0..model.reaches.size {
-    for km in reverse 1..model.reaches[reach].length {
-      if rng.below(3) > 0 { model.cut(reach, km, edit rng) }
-    }
-  }
-
+  model.cut_rivers(edit rng)
   expect floods(model) == whole
 }
 

@@ -135,8 +135,17 @@ fn Model.entry(self, reach: Int) -> (Int, Int) {
   site(@reaches, @reaches[reach].on, @reaches[reach].km)
 }
 
+// Cuts each reach into head reaches, at about two thirds of its kms.
+pub fn Model.cut_rivers(edit self, edit rng: random.Rng) {
+  for reach in 0..@reaches.size {
+    for km in reverse 1..@reaches[reach].length {
+      if rng.below(3) > 0 { @cut(reach, km, edit rng) }
+    }
+  }
+}
+
 // Makes a reach's upper part into a head reach. What's at the cut may be listed on either.
-pub fn Model.cut(edit self, reach: Int, km: Int, edit rng: random.Rng) {
+fn Model.cut(edit self, reach: Int, km: Int, edit rng: random.Rng) {
   upper = @reaches.size
   for edit other in @reaches {
     if other.on == reach and other.km >= km + rng.below(2) {

@@ -1,10 +1,8 @@
-import ./helpers { line_like_row }
-
-const header = "kind,name,on,km,bank,length_km,storage_hm3\n"
+import ./helpers { flood_header, line_like_row, plain_header }
 
 test "each kind of row is read" {
   listing = parse(
-    header + """
+    plain_header + """
       reach,Alder,,,,80,
       reach,Wren Beck,Alder,12.5,left,9,
       reach,Upper Alder,Alder,,head,20,
@@ -64,7 +62,7 @@ test "other columns make no difference, unless a line in one looks like a row" (
 ) {
   separator = each(",", ";", "\t", "|")
   punctuation = each("", ",", ";", "\t", "|").repeat(30)
-  plain = header + "reach,A,,,,9,\nreach,B,A,2,left,3,\ndam,D,B,1,,,4.5"
+  plain = plain_header + "reach,A,,,,9,\nreach,B,A,2,left,3,\ndam,D,B,1,,,4.5"
   var rows = csv.rows(plain, ',')
   for other in others {
     for index, edit row in rows {
@@ -118,7 +116,7 @@ test "a mistake is reported with its line" {
     ("town,T,A,1", "a row has a different number of cells than the header"),
     ("reach,\"A,,,,1,", "a quote isn't closed"),
   )
-  expect complaint(header + row) == "2: {message}"
+  expect complaint(plain_header + row) == "2: {message}"
 }
 
 expect complaint("") == "1: the header has no column called kind"
@@ -127,13 +125,13 @@ expect complaint("kind,name,km,length_km, KM") == "1: two columns are called km"
 expect written(Km(1200)) == "1,200" and written(Storage.units(12_500)) == "0.0125"
 
 test "1.240 between semicolons is refused, since it may well mean 1240" {
-  expect complaint((header + "dam,D,A,1,,,1.240").replace(",", ";"))
+  expect complaint((plain_header + "dam,D,A,1,,,1.240").replace(",", ";"))
     == `2: storage_hm3 "1.240" is unclear between semicolons, so write 1240 or 1.2400`
 }
 
 test "a point that can't mark thousands is read between semicolons" {
   number = each("1240", "1.24", "1.2400", "0.125", "1240.125", "1.2e3")
-  text = header + "town,T,A,{number},,,"
+  text = plain_header + "town,T,A,{number},,,"
   expect parse(text.replace(",", ";")) == parse(text)
 }
 
@@ -157,7 +155,7 @@ test "a number is read as its spreadsheet meant it, or else refused" (
   meant = Km.units(whole * 1000 + (fraction else 0))
   cell = written(meant).split('.').map(part => part.replace(",", thousands_mark)).join(decimal_mark)
   row = each("reach,A,,,,#,", "reach,B,A,#,left,1,", "town,T,A,#,,,", "dam,D,A,1,,,#")
-  text = (header + row).replace(",", separator).replace("#", "\"{cell}\"")
+  text = (plain_header + row).replace(",", separator).replace("#", "\"{cell}\"")
 
   listing = parse(text) catch _ {
     is_plain = cell.parse_digits(10) is not none or (separator != ";" and thousands_mark == "")
@@ -165,22 +163,19 @@ test "a number is read as its spreadsheet meant it, or else refused" (
     return
   }
 
-  expect listing == parse(header + row.replace("#", meant.text()))
+  expect listing == parse(plain_header + row.replace("#", meant.text()))
 }
-
-const flood_header =
-  "kind,name,on,km,length_km,storage_hm3,shares_with,min_per_km,spare_hm3,people\n"
 
 test "a flood's columns are read, and may be blank" {
   listing = parse(
     flood_header + """
-      reach,A,,,9,,,0.001,,
-      reach,B,,,9,,,,,
-      dam,D,A,1,,0,,,6.999999,
-      dam,E,A,2,,5,,,,
-      town,T,A,1,,,,,,01200
-      town,U,A,1,,,,,,0
-      town,V,A,1,,,,,,
+      reach,A,,,,9,,,0.001,,
+      reach,B,,,,9,,,,,
+      dam,D,A,1,,,0,,,6.999999,
+      dam,E,A,2,,,5,,,,
+      town,T,A,1,,,,,,,01200
+      town,U,A,1,,,,,,,0
+      town,V,A,1,,,,,,,
       """
   )
 
@@ -191,37 +186,37 @@ test "a flood's columns are read, and may be blank" {
 
 test "a bad or misplaced value for a flood is refused, with its line and column" {
   (row, message) = each(
-    ("reach,A,,,9,,,0,,", "min_per_km has to be more than 0"),
-    ("reach,A,,,9,,,-1,,", `can't read min_per_km "-1" as 0 or more, with at most 3 decimals`),
+    ("reach,A,,,,9,,,0,,", "min_per_km has to be more than 0"),
+    ("reach,A,,,,9,,,-1,,", `can't read min_per_km "-1" as 0 or more, with at most 3 decimals`),
     (
-      "reach,A,,,9,,,1.0001,,",
+      "reach,A,,,,9,,,1.0001,,",
       `can't read min_per_km "1.0001" as 0 or more, with at most 3 decimals`,
     ),
-    ("dam,D,A,1,,5,,6,,", "min_per_km has to be blank for a dam"),
-    ("gauge,G,A,1,,,,6,,", "min_per_km has to be blank for a gauge"),
-    ("town,T,A,1,,,,6,,", "min_per_km has to be blank for a town"),
-    ("dam,D,A,1,,5,,,-1,", `can't read spare_hm3 "-1" as 0 or more, with at most 6 decimals`),
-    ("dam,D,A,1,,,E,,0,", "spare_hm3 has to be blank for a dam that has a shares_with"),
-    ("reach,A,,,9,,,,1,", "spare_hm3 has to be blank for a reach"),
-    ("gauge,G,A,1,,,,,1,", "spare_hm3 has to be blank for a gauge"),
-    ("town,T,A,1,,,,,1,", "spare_hm3 has to be blank for a town"),
-    ("reach,A,,,9,,,,,1", "people has to be blank for a reach"),
-    ("dam,D,A,1,,5,,,,1", "people has to be blank for a dam"),
-    ("gauge,G,A,1,,,,,,0", "people has to be blank for a gauge"),
-    ("town,T,A,1,,,,,,9223372036854775808", `people "9223372036854775808" is too large`),
+    ("dam,D,A,1,,,5,,6,,", "min_per_km has to be blank for a dam"),
+    ("gauge,G,A,1,,,,,6,,", "min_per_km has to be blank for a gauge"),
+    ("town,T,A,1,,,,,6,,", "min_per_km has to be blank for a town"),
+    ("dam,D,A,1,,,5,,,-1,", `can't read spare_hm3 "-1" as 0 or more, with at most 6 decimals`),
+    ("dam,D,A,1,,,,E,,0,", "spare_hm3 has to be blank for a dam that has a shares_with"),
+    ("reach,A,,,,9,,,,1,", "spare_hm3 has to be blank for a reach"),
+    ("gauge,G,A,1,,,,,,1,", "spare_hm3 has to be blank for a gauge"),
+    ("town,T,A,1,,,,,,1,", "spare_hm3 has to be blank for a town"),
+    ("reach,A,,,,9,,,,,1", "people has to be blank for a reach"),
+    ("dam,D,A,1,,,5,,,,1", "people has to be blank for a dam"),
+    ("gauge,G,A,1,,,,,,,0", "people has to be blank for a gauge"),
+    ("town,T,A,1,,,,,,,9223372036854775808", `people "9223372036854775808" is too large`),
   )
   expect complaint(flood_header + row) == "2: {message}"
 }
 
 test "people are digits only" {
   cell = each("1.200", "1,200", "1 200", "1_200", "12.0", "+5", "-0", "1e3", "many", "١٢")
-  expect complaint(flood_header + "town,T,A,1,,,,,,\"{cell}\"")
+  expect complaint(flood_header + "town,T,A,1,,,,,,,\"{cell}\"")
     == "2: people has to be digits only, not \"{cell}\""
 }
 
 test "a pace or a spare room of 1.240 is unclear between semicolons too" {
   (row, column) =
-    each(("reach,A,,,9,,,1.240,,", "min_per_km"), ("dam,D,A,1,,5,,,1.240,", "spare_hm3"))
+    each(("reach,A,,,,9,,,1.240,,", "min_per_km"), ("dam,D,A,1,,,5,,,1.240,", "spare_hm3"))
   expect complaint((flood_header + row).replace(",", ";"))
     == "2: {column} \"1.240\" is unclear between semicolons, so write 1240 or 1.2400"
 }
@@ -370,5 +365,5 @@ test "a first cell of several lines can't be told from ditto marks" {
 }
 
 test "a name is refused if its second line looks like a row" {
-  expect complaint(header + "dam,\"D\nreach,1\",A,0,,,1") == swallowed(3, 2)
+  expect complaint(plain_header + "dam,\"D\nreach,1\",A,0,,,1") == swallowed(3, 2)
 }

@@ -62,12 +62,7 @@ fn totals_and_chains(basin: Basin) -> Map<Text, (Storage, List<(Text?, Km)>)> {
 test "cutting rivers into head reaches changes no chain and no total" (seed: u64, cuts: u64) {
   var model = Model.random(seed), rng = random.new(cuts)
   whole = totals_and_chains(model.basin())
-  for reach in 0..model.reaches.size {
-    for km in reverse 1..model.reaches[reach].length {
-      if rng.below(3) > 0 { model.cut(reach, km, edit rng) }
-    }
-  }
-
+  model.cut_rivers(edit rng)
   expect totals_and_chains(model.basin()) == whole
 }
 
