@@ -52,6 +52,10 @@ fn words(picture: Str) -> Text {
   picture.split_text("</text>").filter_map(part => part.cut_last('>').1).join("|")
 }
 
+fn saved_words(name: Str) -> Text {
+  words(read_file("out/{name}.svg") else panic("it wasn't saved"))
+}
+
 test "a sheet lists the chain downstream and totals the storage upstream" with scenarios {
   with_tool(() => {
     low = words(run_command("sheet rivers.csv low").stdout)
@@ -237,7 +241,7 @@ test "dams of one reservoir on one river aren't upstream of each other" with sce
     expect run_command("save list.csv out")
       == CommandResult { stdout: "saved the basin and 3 sheets\n" }
     for dam in ["d17", "north-dike", "south-dike"] {
-      shown = words(read_file("out/dam-{dam}.svg") else panic("it wasn't saved"))
+      shown = saved_words("dam-{dam}")
       expect shown.contains(storage_words("0 reservoirs", 0, 900, 900))
       expect shown.contains("|North Dike|km 30.5 · shares with Main|")
     }
@@ -258,13 +262,14 @@ test "a wrong shares_with is refused with its line" with scenarios {
       "storage_hm3 has to be blank for a dam that has a shares_with",
     ),
   )
-  expect_refusal("{dikes}\n{row}", "line 6: {message}")
+  expect_refusal("{dikes}\n{row}", "D17", "line 6: {message}")
 }
 
 test "shares_with has to name a dam, just as sheet would" with scenarios {
   name = each("Main", "Alder", "Ely", "Long Water")
   expect_refusal(
     "{dikes}\ndam,Saddle,,Alder,31,,,,{name},\ntown,Ely,,Alder,5,,,,,",
+    "D17",
     "line 6: shares_with names \"{name}\", but there is no such dam. If it has an id, give that",
   )
 }
@@ -273,16 +278,9 @@ test "shares_with can't name a dam that shares" with scenarios {
   name = each("North Dike", "Saddle")
   expect_refusal(
     "{dikes}\ndam,Saddle,,Alder,31,,,,{name},",
+    "D17",
     "line 6: shares_with names \"{name}\", which itself shares. Give the dam with the storage",
   )
-}
-
-fn expect_refusal(list: Str, message: Str) {
-  with_tool(() => {
-    write_file("list.csv", list)
-    expect run_command("save list.csv out")
-      == CommandResult { exit_code: 1, stderr: "dams: {message}\n" }
-  })
 }
 
 test "a damaged list is either refused or drawn" (position: u16, insertion: Text) {
@@ -453,8 +451,6 @@ test "only a dam has a flood" with scenarios {
 }
 
 test "every command refuses a bad or misplaced value for a flood" with scenarios {
-  command =
-    each("basin list.csv", "sheet list.csv Main", "save list.csv out", "flood list.csv Main")
   (row, message) = each(
     (
       "dam,Saddle,Alder,30.5,,,,Main,,50,",
@@ -462,14 +458,11 @@ test "every command refuses a bad or misplaced value for a flood" with scenarios
     ),
     ("town,Port,Alder,5,,,,,,,1.200", `people has to be digits only, not "1.200"`),
   )
-  with_tool(() => {
-    write_file(
-      "list.csv",
-      flood_header + "reach,Alder,,,,100,,,6,,\ndam,Main,Alder,30,,,900,,,,\n{row}",
-    )
-    expect run_command(command)
-      == CommandResult { exit_code: 1, stderr: "dams: line 4: {message}\n" }
-  })
+  expect_refusal(
+    flood_header + "reach,Alder,,,,100,,,6,,\ndam,Main,Alder,30,,,900,,,,\n{row}",
+    "Main",
+    "line 4: {message}",
+  )
 }
 
 test "each sheet has its dam's flood, and the total of people" with scenarios {
@@ -494,7 +487,7 @@ test "each sheet has its dam's flood, and the total of people" with scenarios {
     expect run_command("save list.csv out")
       == CommandResult { stdout: "saved the basin and 5 sheets\n" }
 
-    shown = words(read_file("out/dam-{dam}.svg") else panic("it wasn't saved"))
+    shown = saved_words("dam-{dam}")
     expect shown.contains("|If this dam fails|minutes|{rows}|Total people|{people}|")
     expect shown.contains("with no figure") == people.contains("with no figure")
   })
@@ -544,10 +537,6 @@ const feather = flood_header + """
   """
 
 const west = "Marysville West, part of Marysville"
-
-fn saved_words(name: Str) -> Text {
-  words(read_file("out/{name}.svg") else panic("it wasn't saved"))
-}
 
 test "a town's further riverfront is on every picture, and in its own river's chain"
     with scenarios {
@@ -599,12 +588,6 @@ test "a town shares with a town and a dam with a dam, even if the two have one i
 }
 
 test "every command refuses a wrong shares_with on a town" with scenarios {
-  command = each(
-    "basin list.csv",
-    "sheet list.csv Oroville",
-    "save list.csv out",
-    "flood list.csv Oroville",
-  )
   has_people = "people has to be blank for a town that has a shares_with"
   is_missing = "but there is no such town. If it has an id, give that"
   is_sharing = "which itself shares. Give the town with the people"
@@ -620,11 +603,7 @@ test "every command refuses a wrong shares_with on a town" with scenarios {
     ("gauge,Staff,Yuba,2,,,,Marysville,,,", "shares_with has to be blank for a gauge"),
     ("reach,Bear,Feather,20,left,9,,Marysville,,,", "shares_with has to be blank for a reach"),
   )
-  with_tool(() => {
-    write_file("list.csv", "{feather}\n{row}")
-    expect run_command(command)
-      == CommandResult { exit_code: 1, stderr: "dams: line 9: {message}\n" }
-  })
+  expect_refusal("{feather}\n{row}", "Oroville", "line 9: {message}")
 }
 
 test "a flood shows a town's people on whichever riverfront it reaches" with scenarios {
@@ -711,7 +690,8 @@ test "the basin's heading counts a town once" with scenarios {
   })
 }
 
-fn expect_every_command_refuses(list: Str, dam: Str, message: Str) {
+// Every command has to refuse the list, though `sheet` and `flood` are given one of its dams.
+fn expect_refusal(list: Str, dam: Str, message: Str) {
   command =
     each("basin list.csv", "sheet list.csv {dam}", "save list.csv out", "flood list.csv {dam}")
   with_tool(() => {
@@ -721,7 +701,7 @@ fn expect_every_command_refuses(list: Str, dam: Str, message: Str) {
 }
 
 test "every command refuses an on that gives the name of two reaches" with scenarios {
-  expect_every_command_refuses(
+  expect_refusal(
     """
       kind,name,id,on,km,bank,length_km,storage_hm3,min_per_km,people
       reach,Alder,,,,,100,,5,
@@ -752,7 +732,7 @@ test "on may give the name of two reaches if it's in one's id cell" with scenari
 }
 
 test "every command refuses shares with as a heading" with scenarios {
-  expect_every_command_refuses(
+  expect_refusal(
     feather.replace("shares_with", "shares with"),
     "Oroville",
     `line 1: the heading "shares with" has to be shares_with`,
@@ -760,7 +740,7 @@ test "every command refuses shares with as a heading" with scenarios {
 }
 
 test "every command refuses Spare (hm³) as a heading" with scenarios {
-  expect_every_command_refuses(
+  expect_refusal(
     two_ways.replace("spare_hm3", "Spare (hm³)"),
     "High",
     `line 1: the heading "Spare (hm³)" has to be spare_hm3`,
@@ -782,7 +762,7 @@ test "the office's own headings, and a note of two lines, are ignored" with scen
 }
 
 test "every command refuses a row that's between two ditto marks" with scenarios {
-  expect_every_command_refuses(
+  expect_refusal(
     """
       kind,name,on,km,notes,length_km,storage_hm3,min_per_km,people
       reach,Alder,,,,100,,5,
@@ -796,16 +776,9 @@ test "every command refuses a row that's between two ditto marks" with scenarios
   )
 }
 
-const levees = flood_header + """
-  reach,Feather,,,,117,,,9,,
-  reach,Yuba,Feather,44,left,64,,,5,,
-  dam,Oroville,Feather,115,,,4364,,,,
-  dam,Englebright,Yuba,38,,,86,,,,
-  town,Marysville,Yuba,1,,,,,,,12800
-  town,West Levee,Feather,45,,,,Marysville,,,
-  town,Nicolaus,Feather,15,,,,,,,200
-  town,South Levee,Feather,43,,,,marysville,,,
-  """
+// Here Marysville has two further riverfronts, and neither's name gives the town away.
+const levees = feather.replace("Marysville West", "West Levee")
+  + "\ntown,South Levee,Feather,43,,,,marysville,,,"
 
 test "a flood names the town that a riverfront is part of" with scenarios {
   expect_flood(
