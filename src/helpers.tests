@@ -8,6 +8,16 @@ pub const plain_header = "kind,name,on,km,bank,length_km,storage_hm3\n"
 
 pub fn basin_of(rows: Str) -> Basin { Basin(listing.parse(plain_header + rows)) }
 
+pub const rivers = """
+  kind,name,on,km,bank,length_km,storage_hm3
+  reach,Alder,,,,80,
+  reach,Wren,Alder,30,left,9,
+  reach,Dry Gill,Alder,35,right,2,
+  town,Ely & <Soham>,Alder,5,,,
+  dam,Low,Alder,20,,,100
+  dam,High,Wren,4,,,2.5
+  """
+
 pub const flood_header =
   "kind,name,on,km,bank,length_km,storage_hm3,shares_with,min_per_km,spare_hm3,people\n"
 

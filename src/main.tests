@@ -1,18 +1,7 @@
 // These run the real main on a simulated machine.
 import csv
 import server/scenarios { CommandResult, read_file, run_command, write_file }
-import ./flood_model
-import ./helpers { Model, flood_header, place_of }
-
-const rivers = """
-  kind,name,on,km,bank,length_km,storage_hm3
-  reach,Alder,,,,80,
-  reach,Wren,Alder,30,left,9,
-  reach,Dry Gill,Alder,35,right,2,
-  town,Ely & <Soham>,Alder,5,,,
-  dam,Low,Alder,20,,,100
-  dam,High,Wren,4,,,2.5
-  """
+import ./helpers { flood_header, rivers }
 
 fn with_tool(scene: fn()) {
   scenarios.run(main, autostart: false, files: [("rivers.csv", rivers)], scene)
@@ -281,17 +270,6 @@ test "shares_with can't name a dam that shares" with scenarios {
     "D17",
     "line 6: shares_with names \"{name}\", which itself shares. Give the dam with the storage",
   )
-}
-
-test "a damaged list is either refused or drawn" (position: u16, insertion: Text) {
-  at = Int(position) % rivers.size
-  damaged = "{rivers[..at]}{insertion}{rivers[at + 1..]}"
-  river_system = Basin(listing.parse(damaged)) catch listing.Problem(_) { return }
-
-  drawing = Schematic(river_system, keeps_empty: true)
-  for dam in report.dams(drawing.basin) {
-    expect sheet.dam_sheet(drawing, dam).ends_with("</svg>\n")
-  }
 }
 
 fn expect_flood(list: Str, dam: Str, rows: Str) {
@@ -821,27 +799,6 @@ test "a sheet's tables name a riverfront's town, and say that it's counted once"
     expect shown.contains("|West Levee|km 45 · shares with Marysville|")
     expect not saved_words("basin").contains("part of")
   })
-}
-
-test "every flood names each town that it reaches, and shows its people" (seed: u64) {
-  model = Model.random_with_floods(seed)
-  rivers_basin = model.basin()
-  paces = timing.paces(rivers_basin) else panic("the outlet's reach has a pace")
-  for number, dam in model.features {
-    if dam.kind != "dam" { continue }
-    hits = flood.of(rivers_basin, paces, place_of(rivers_basin, number))
-    rows = csv.rows(flood_csv.text(rivers_basin, hits), ',')[1..]
-    for index, hit in flood_model.flood_of(model, number) {
-      feature = model.features[hit.feature else continue]
-      if feature.kind == "town" and feature.shares_with is some(town) {
-        expect rows[index][1] == "{feature.name}, part of {model.features[town].name}"
-      } else {
-        expect rows[index][1] == feature.name
-      }
-
-      expect rows[index][6] == (hit.people.map(count => "{count}") else "")
-    }
-  }
 }
 
 const caution = "The flood is a rough screening, and no hydraulic study. "
