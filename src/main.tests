@@ -1,7 +1,7 @@
 // These run the real main on a simulated machine.
 import csv
 import server/scenarios { CommandResult, read_file, run_command, write_file }
-import ./helpers { flood_header, rivers }
+import ./helpers { flood_header, plain_header, rivers }
 
 // ---- Helpers ----
 
@@ -109,6 +109,25 @@ test "a mistake in the list exits with 1, and a missing file with 2" with scenar
   })
 }
 
+test "a missing list is reported before its dam is looked for" with scenarios {
+  with_tool(() => {
+    expect run_command("sheet missing.csv Main")
+      == CommandResult { exit_code: 2, stderr: "dams: \"missing.csv\": no such file or folder\n" }
+  })
+}
+
+test "a spreadsheet's export is read, whatever its order, case and spacing" with scenarios {
+  expect_flood(
+    "\u{feff}Name;Kind;Owner;On;km;Length_km;Storage_hm3;min_per_km;People\r\n"
+      + "Port;Town;;alder;2.5;;;;1200\r\n"
+      + ";;;;;;;;\r\n"
+      + "Top  Dam;DAM;County, east;Alder;40;;96.5;;\r\n"
+      + "Alder;reach;;;;50;;2.5;\r\n",
+    "'top dam'",
+    "town,Port,Alder,37.5,93,96.5,1200,\noutlet,Outlet,Alder,40,100,96.5,,",
+  )
+}
+
 test "every command refuses shares with as a heading" with scenarios {
   expect_refusal(
     feather.replace("shares_with", "shares with"),
@@ -166,6 +185,36 @@ test "every command refuses a bad or misplaced value for a flood" with scenarios
     flood_header + "reach,Alder,,,,100,,,6,,\ndam,Main,Alder,30,,,900,,,,\n{row}",
     "Main",
     "line 4: {message}",
+  )
+}
+
+test "every command refuses a cell of several lines in the first column" with scenarios {
+  expect_refusal(
+    "name,kind,on,km,length_km,storage_hm3\nAlder,reach,,,100,\n\"Top\nDam\",dam,Alder,5,,4\n",
+    "'Top Dam'",
+    "line 4: this looks like a row, but a quote joins it to line 3. "
+      + "Replace any ditto marks, or put the cell on one line",
+  )
+}
+
+test "every command refuses 1.240 between semicolons" with scenarios {
+  expect_refusal(
+    "kind;name;on;km;length_km;storage_hm3\nreach;Alder;;;50;\ndam;Main;Alder;30;;1.240\n",
+    "Main",
+    `line 3: storage_hm3 "1.240" is unclear between semicolons, so write 1240 or 1.2400`,
+  )
+}
+
+test "every command refuses reaches that flow round in a circle" with scenarios {
+  expect_refusal(
+    plain_header + """
+      reach,Alder,,,,100,
+      reach,Beck,Wren,2,left,10,
+      reach,Wren,Beck,,head,10,
+      dam,Top,Beck,5,,,4
+      """,
+    "Top",
+    `line 3: water from "Beck" goes round in a circle and never reaches the outlet`,
   )
 }
 
@@ -334,6 +383,20 @@ test "a dam that stores nothing has a flood, which the next dam holds" with scen
   )
 }
 
+test "a flood of no water still lists the towns above the next dam" with scenarios {
+  expect_flood(
+    flood_header + """
+      reach,Alder,,,,100,,,4,,
+      dam,Weir,Alder,60,,,0,,,,
+      town,Ford,Alder,55,,,,,,,300
+      dam,Low,Alder,40,,,90,,,,
+      town,Port,Alder,5,,,,,,,30000
+      """,
+    "Weir",
+    "town,Ford,Alder,5,20,0,300,\ndam,Low,Alder,20,80,0,,holds",
+  )
+}
+
 // ---- The join between a reach and its head reach ----
 
 test "a town at km 0 of a head reach is below a dam at the top of the next" with scenarios {
@@ -384,6 +447,29 @@ test "a flood keeps the order at a join, and its times are exact until printed" 
       town,Ford,Upper,3,4,97,300,
       town,Port,Lower,48,117,97,30000,
       outlet,Outlet,Lower,53,129,97,,
+      """,
+  )
+}
+
+test "rows at a join keep their own reach, and a tributary there takes its pace" with scenarios {
+  expect_flood(
+    flood_header + """
+      reach,Lower,,,,50,,,6,,
+      reach,Upper,Lower,,head,20,,,2,,
+      reach,Beck,Lower,50,left,8,,,,,
+      town,Ford,Lower,50,,,,,,,300
+      town,Quay,Upper,0,,,,,,,40
+      gauge,Staff,Lower,50,,,,,,,
+      dam,Top,Upper,0,,,90,,,,
+      dam,Side,Beck,3,,,7,,,,
+      """,
+    "Side",
+    """
+      dam,Top,Upper,3,18,7,,fails
+      gauge,Staff,Lower,3,18,97,,
+      town,Quay,Upper,3,18,97,40,
+      town,Ford,Lower,3,18,97,300,
+      outlet,Outlet,Lower,53,318,97,,
       """,
   )
 }
@@ -553,6 +639,29 @@ test "a flood passes another dam of its own reservoir as it would a gauge" with 
       dam,Main (D17),Alder,0.5,2,1205,,
       town,"Port, East",Alder,30.5,152,1205,0,
       outlet,Outlet,Alder,30.5,152,1205,,
+      """,
+  )
+}
+
+test "a flood crosses a reservoir to a dam further up, and comes down again" with scenarios {
+  expect_flood(
+    flood_header + """
+      reach,Alder,,,,100,,,2,,
+      dam,Between,Alder,50,,,1,,,,
+      dam,Top,Alder,70,,,,Main,,,
+      dam,Weir,Alder,60,,,20,,,,
+      town,Ford,Alder,40,,,,,,,300
+      dam,Main,Alder,30,,,300,,,0.5,
+      town,Port,Alder,5,,,,,,,1000
+      """,
+    "Between",
+    """
+      town,Ford,Alder,10,20,321,300,
+      dam,Top,Alder,20,40,21,,fails
+      dam,Main,Alder,20,40,21,,fails
+      dam,Weir,Alder,30,60,301,,fails
+      town,Port,Alder,45,90,321,1000,
+      outlet,Outlet,Alder,50,100,321,,
       """,
   )
 }
