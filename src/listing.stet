@@ -1,5 +1,5 @@
 // Reads the office's list, a CSV file with a row for each reach, dam, gauge and town. This checks
-// each row by itself. How the rows fit together is checked in basin.stet.
+// each row by itself. How the rows fit together is checked in checks.stet.
 import csv
 import unicode
 
