@@ -1,67 +1,13 @@
 // Finds the reach that a row's `on` means, and the head reach that carries on from it.
 part of basin
 
-// Finds the reach that an `on` means. `shared_names` are those that several reaches have.
-type ReachNames { reaches: [Reach], by_id: Map<Text, Int>, shared_names: Set<Text> }
-  claim every key, number in @by_id {
-    0 <= number < @reaches.size and key_of(@reaches[number].id) == key
-  }
-  claim every number, reach in @reaches {
-    key_of(reach.id) is some(key) and @by_id.get(key) == number
-  }
-  claim has_shared_names(@reaches, @shared_names, @reaches.size)
-
-fn ReachNames.new(reaches: [Reach]) -> ReachNames {
-  claim if succeeds { result.reaches == reaches }
-
-  var by_id = Map<Text, Int>()
-  for number, reach in reaches {
-    if by_id.put(unicode.name_key(reach.id), number) is some(other) {
-      fail listed_twice("reach", reach.id, reaches[other].line, reach.line)
-    }
-  }
-
-  ReachNames { reaches, by_id, shared_names: find_shared_names(reaches) }
+type ReachIndex {
+  reaches: [Reach],
+  by_id: Map<Text, Int>,
+  shared_names: Set<Text>,  // the names that several reaches have
+  heads: Map<Int, Int>,     // from a reach to the one that carries on from its top
 }
-
-fn find_shared_names(reaches: [Reach]) -> Set<Text> {
-  claim has_shared_names(reaches, result, reaches.size)
-
-  var names = Set<Text>(), shared_names = Set<Text>()
-  for done, reach in reaches {
-    invariant every seen in 0..done { key_of(reaches[seen].name) is some(key) and names.has(key) }
-
-    key = unicode.name_key(reach.name)
-    if not names.add(key) { shared_names.add(key) }
-  }
-
-  shared_names
-}
-
-fn ReachNames.find(self, on: Str, line: Int) -> Int {
-  claim if succeeds {
-    0 <= result < @reaches.size and result == reach_called(@reaches, on)
-  }
-
-  claim if succeeds { is_clear(@reaches, on) }
-
-  key = unicode.name_key(on)
-  found = @by_id.get(key)
-  is_in_id_cell = found is some(number) and @reaches[number].has_id
-  if @shared_names.has(key) and not is_in_id_cell {
-    fail Problem {
-      line,
-      message: "several reaches are called \"{on}\". Give each an id, and use it in on",
-    }
-  }
-
-  reach = found else fail Problem { line, message: "there is no reach \"{on}\"" }
-  reach
-}
-
-// `heads` leads from a reach to the one that carries on from its top.
-type ReachIndex { reaches: [Reach], names: ReachNames, heads: Map<Int, Int> }
-  claim @names.reaches == @reaches
+  claim are_by_id(@reaches, @by_id) and has_shared_names(@reaches, @shared_names, @reaches.size)
   claim are_heads(@reaches, @heads, @reaches.size)
   claim every reach in @reaches {
     if reach.outflow is :head(on) { is_clear(@reaches, on) }
@@ -70,11 +16,12 @@ type ReachIndex { reaches: [Reach], names: ReachNames, heads: Map<Int, Int> }
 fn ReachIndex.new(reaches: [Reach]) -> ReachIndex {
   claim if succeeds { result.reaches == reaches }
 
-  names = ReachNames(reaches)
+  by_id = reaches_by_id(reaches)
+  shared_names = find_shared_names(reaches)
   var heads = Map<Int, Int>()
   for number, upper in reaches {
     :head(on) = upper.outflow else continue
-    lower = names.find(on, upper.line)
+    lower = find_reach(reaches, by_id, shared_names, on, upper.line)
     if heads.put(lower, number) is some(other) {
       fail Problem {
         line: upper.line,
@@ -84,7 +31,7 @@ fn ReachIndex.new(reaches: [Reach]) -> ReachIndex {
     }
   }
 
-  ReachIndex { reaches, names, heads }
+  ReachIndex { reaches, by_id, shared_names, heads }
 }
 
 // Finds the reach that the row at `line` names, and checks that it's at least `km` long.
@@ -97,7 +44,7 @@ fn ReachIndex.locate(self, id: Str, km: Km, line: Int) -> Int {
     0 <= result < @reaches.size and km <= @reaches[result].length
   }
 
-  reach = @names.find(id, line)
+  reach = find_reach(@reaches, @by_id, @shared_names, id, line)
   length = @reaches[reach].length
   if km > length {
     fail Problem {
@@ -116,4 +63,59 @@ fn ReachIndex.spot(self, site: Site) -> Site {
   }
 
   site
+}
+
+fn find_reach(
+  reaches: [Reach],
+  by_id: Map<Text, Int>,
+  shared_names: Set<Text>,
+  on: Str,
+  line: Int,
+) -> Int {
+  proved require are_by_id(reaches, by_id), has_shared_names(reaches, shared_names, reaches.size)
+  claim if succeeds {
+    0 <= result < reaches.size and result == reach_called(reaches, on)
+  }
+
+  claim if succeeds { is_clear(reaches, on) }
+
+  key = unicode.name_key(on)
+  found = by_id.get(key)
+  is_in_id_cell = found is some(number) and reaches[number].has_id
+  if shared_names.has(key) and not is_in_id_cell {
+    fail Problem {
+      line,
+      message: "several reaches are called \"{on}\". Give each an id, and use it in on",
+    }
+  }
+
+  reach = found else fail Problem { line, message: "there is no reach \"{on}\"" }
+  reach
+}
+
+fn reaches_by_id(reaches: [Reach]) -> Map<Text, Int> {
+  claim if succeeds { are_by_id(reaches, result) }
+
+  var by_id = Map<Text, Int>()
+  for number, reach in reaches {
+    if by_id.put(unicode.name_key(reach.id), number) is some(other) {
+      fail listed_twice("reach", reach.id, reaches[other].line, reach.line)
+    }
+  }
+
+  by_id
+}
+
+fn find_shared_names(reaches: [Reach]) -> Set<Text> {
+  claim has_shared_names(reaches, result, reaches.size)
+
+  var names = Set<Text>(), shared_names = Set<Text>()
+  for done, reach in reaches {
+    invariant every seen in 0..done { key_of(reaches[seen].name) is some(key) and names.has(key) }
+
+    key = unicode.name_key(reach.name)
+    if not names.add(key) { shared_names.add(key) }
+  }
+
+  shared_names
 }

@@ -147,6 +147,16 @@ proof fn stop_is_placed(network: Network, stops: [List<Place>], role: Role) {
   claim has_role(network.places, role)
 }
 
+// Whether each reach's id leads to that reach, and no other key leads to any.
+spec fn are_by_id(reaches: [Reach], by_id: Map<Text, Int>) -> Bool {
+  every key, number in by_id {
+    0 <= number < reaches.size and key_of(reaches[number].id) == key
+  }
+    and every number, reach in reaches {
+      key_of(reach.id) is some(key) and by_id.get(key) == number
+    }
+}
+
 // Whether `heads` has only head reaches, and all of those among the first `count` reaches.
 spec fn are_heads(reaches: [Reach], heads: Map<Int, Int>, count: Int) -> Bool {
   every lower, upper in heads { is_head_of(reaches, upper, lower) } and every upper in 0..count {
