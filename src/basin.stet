@@ -12,9 +12,19 @@ pub type Role =
   | confluence(tributary: Int, bank: Bank)  // where that reach enters this one
   | head(continued_by: Int?)                // the upstream end of a reach
 
-// A point on a reach. `run` is how far it is from the next place downstream. A row at the top of a
-// reach may have its place at km 0 of the head reach, which is the same spot.
-pub data Place { reach: Int, km: Km, role: Role, run: Km = 0 }
+// A point on a reach. A row at the top of a reach may have its place at km 0 of the head reach,
+// which is the same spot. Only then does `listed_on` differ from `reach`.
+pub data Place {
+  reach: Int,
+  km: Km,
+  role: Role,
+  listed_on: Int,  // the reach that the row of a feature or an entering reach is `on`
+  run: Km = 0,     // how far it is from the next place downstream
+}
+
+fn Place.new(reach: Int, km: Km, role: Role) -> Place {
+  Place { reach, km, role, listed_on: reach }
+}
 
 pub data Site { reach: Int, km: Km }
 
@@ -80,9 +90,8 @@ pub fn Basin.listed_reach(self, place: Int) -> read Reach {
   claim @places[place].role is :feature(number)
     and @reaches.get(reach_called(@reaches, @features[number].on)) == result
 
-  feature = @feature_at(place) else panic("only a feature is listed on a reach")
-  Place { reach, km, .. } = @places[place]
-  @reach_at(if km == feature.km { place } else { @drainage.below[@mouth_of(reach)] })
+  :feature(_) = @places[place].role else panic("only a feature is listed on a reach")
+  @reaches[@places[place].listed_on]
 }
 
 // The reach that another's own row says that it flows into.
@@ -90,9 +99,7 @@ pub fn Basin.receiver(self, reach: Int) -> Int {
   claim @reaches[reach].outflow is :bank(on, _, _) | :head(on)
     and result == reach_called(@reaches, on)
 
-  entry = @places[@drainage.below[@mouth_of(reach)]]
-  is_across_join = @reaches[reach].outflow is :bank(_, km, _) and km != entry.km
-  if is_across_join { @places[@drainage.below[@mouth_of(entry.reach)]].reach } else { entry.reach }
+  @places[@drainage.below[@mouth_of(reach)]].listed_on
 }
 
 pub fn Basin.feature_at(self, place: Int) -> read Feature? {

@@ -72,7 +72,7 @@ fn Network.add_reach(edit self, rows: Listing, reach: Int, stops: [Place], enter
   var last = @drainage.add(enters_at)
   spec mouth = last
   @mouths[reach] = last
-  @places.push(Place { reach, km: 0, role: :mouth })
+  @places.push(Place(reach, 0, :mouth))
   for done, stop in stops {
     invariant last == mouth + done and @places.size == last + 1 and @drainage.below.size == last + 1
 
@@ -80,6 +80,7 @@ fn Network.add_reach(edit self, rows: Listing, reach: Int, stops: [Place], enter
       @places[p].reach == reach
         and @places[p].km == stops[p - mouth - 1].km
         and @places[p].role == stops[p - mouth - 1].role
+        and @places[p].listed_on == stops[p - mouth - 1].listed_on
         and @places[p].run.units == @places[p].km.units - @places[p - 1].km.units
         and @drainage.below[p] == p - 1
     }
@@ -130,7 +131,7 @@ fn stops_by_reach(rows: Listing, index: ReachIndex) -> List<List<Place>> {
 
       if feature.kind != kind { continue }
       reach = index.locate(feature.on, feature.km, feature.line)
-      add_stop(edit stops, rows, index, Place { reach, km: feature.km, role: :feature(number) })
+      add_stop(edit stops, rows, index, Place(reach, feature.km, :feature(number)))
     }
   }
 
@@ -143,7 +144,7 @@ fn stops_by_reach(rows: Listing, index: ReachIndex) -> List<List<Place>> {
 
     :bank(on, km, bank) = upper.outflow else continue
     reach = index.locate(on, km, upper.line)
-    add_stop(edit stops, rows, index, Place { reach, km, role: :confluence(number, bank) })
+    add_stop(edit stops, rows, index, Place(reach, km, :confluence(number, bank)))
   }
 
   for reach, row in rows.reaches {
@@ -156,7 +157,7 @@ fn stops_by_reach(rows: Listing, index: ReachIndex) -> List<List<Place>> {
     invariant every n in 0..rows.features.size { has_stop(stops, :feature(n)) }
 
     stops[reach].sort_by(stop => stop.km)
-    stops[reach].push(Place { reach, km: row.length, role: :head(index.heads.get(reach)) })
+    stops[reach].push(Place(reach, row.length, :head(index.heads.get(reach))))
   }
 
   stops

@@ -110,14 +110,17 @@ pub spec fn is_as_listed(reaches: [Reach], features: [Feature], place: Place) ->
   reach = reaches.get(place.reach) else return false
   0 <= place.km <= reach.length and match place.role {
     :mouth => place.km == 0
-    :feature(number) =>
-      features.get(number) is some(feature) and place.is_at(reaches, listed_site(reaches, feature))
+    :feature(number) => features.get(number) is some(feature)
+      and place.is_at(reaches, listed_site(reaches, feature))
+      and place.listed_on == reach_called(reaches, feature.on)
     :confluence(number, bank) => reaches.get(number)?.outflow is some(:bank(on, km, listed_bank))
       and place.is_at(reaches, Site { reach: reach_called(reaches, on), km })
+      and place.listed_on == reach_called(reaches, on)
       and bank == listed_bank
     :head(none) => place.km == reach.length
     :head(some(number)) => reaches.get(number)?.outflow is some(:head(on))
       and place.reach == reach_called(reaches, on)
+      and place.listed_on == place.reach
       and place.km == reach.length
   }
 }
