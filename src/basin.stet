@@ -64,12 +64,12 @@ pub fn Basin.new(take rows: Listing) -> Basin {
   index = ReachIndex(rows.reaches)
   check_sites_differ(index, rows.features)
   check_forks_differ(index)
-  stops = stops_by_reach(rows, index)
-  network = join(rows, outlet, stops)
+  gathered = gather_places(rows, index)
+  network = join(rows, outlet, gathered)
   check_all_are_joined(rows.reaches, network.mouths)
 
   prove every number in 0..rows.features.size { has_role(network.places, :feature(number)) } by {
-    stop_is_placed(network, stops, :feature(number))
+    gathered_is_joined(network, gathered, :feature(number))
   }
 
   main_rows = find_main_rows(rows.features)

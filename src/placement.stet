@@ -152,6 +152,9 @@ spec fn precedes(features: [Feature], role: Role, next_rank: Int, next_row: Int)
     or (rank(features, role) == next_rank and row_number(role) < next_row)
 }
 
+// A confluence ranks above each kind of feature.
+const confluence_rank = 3
+
 spec fn rank(features: [Feature], role: Role) -> Int {
   match role {
     :mouth => -1
@@ -160,8 +163,8 @@ spec fn rank(features: [Feature], role: Role) -> Int {
       some(:gauge) => 1
       some(:dam) => 2
     }
-    :confluence(_, _) => 3
-    :head(_) => 4
+    :confluence(_, _) => confluence_rank
+    :head(_) => confluence_rank + 1
   }
 }
 

@@ -5,37 +5,39 @@ spec fn Network.follows(self, rows: Listing) -> Bool {
   is_joined_up(rows.reaches, rows.features, @places, @drainage.below, @mouths)
 }
 
-// Whether each reach that has been joined has all of its stops.
-spec fn Network.has_stops(self, stops: [List<Place>]) -> Bool {
+// Whether each reach that has been joined has all the places that were gathered for it.
+spec fn Network.has_all_gathered(self, gathered: [List<Place>]) -> Bool {
   every reach, mouth in @mouths {
-    0 <= reach < stops.size
-      and every k, stop in stops[reach] { @places.get(mouth + 1 + k)?.role == stop.role }
+    0 <= reach < gathered.size
+      and every k, place in gathered[reach] { @places.get(mouth + 1 + k)?.role == place.role }
   }
 }
 
-// Whether every place that has been joined is a mouth, or one of its reach's stops.
-spec fn Network.has_only_stops(self, stops: [List<Place>]) -> Bool {
+// Whether every place that has been joined is a mouth, or was gathered for its reach.
+spec fn Network.has_only_gathered(self, gathered: [List<Place>]) -> Bool {
   every place in @places {
-    0 <= place.reach < stops.size and place.is_among(stops[place.reach])
+    0 <= place.reach < gathered.size and place.is_among(gathered[place.reach])
   }
 }
 
-spec fn Place.is_among(self, stops: [Place]) -> Bool {
-  @role is :mouth or stops.any(stop => stop.site() == @site() and stop.role == @role)
+spec fn Place.is_among(self, gathered: [Place]) -> Bool {
+  @role is :mouth or gathered.any(other => other.site() == @site() and other.role == @role)
 }
 
-spec fn are_joins_gathered(rows: Listing, stops: [List<Place>]) -> Bool {
-  every lowers in stops {
-    every uppers in stops {
+spec fn are_joins_gathered(rows: Listing, gathered: [List<Place>]) -> Bool {
+  every lowers in gathered {
+    every uppers in gathered {
       are_joins_in_order(rows.reaches, rows.features, lowers, uppers)
     }
   }
 }
 
-proof fn joins_in_order(rows: Listing, network: Network, stops: [List<Place>], reach: Int) {
-  require are_joins_gathered(rows, stops), network.has_only_stops(stops), 0 <= reach < stops.size
-  claim are_joins_in_order(rows.reaches, rows.features, network.places, stops[reach])
-  claim are_joins_in_order(rows.reaches, rows.features, stops[reach], network.places)
+proof fn joins_in_order(rows: Listing, network: Network, gathered: [List<Place>], reach: Int) {
+  require are_joins_gathered(rows, gathered),
+    network.has_only_gathered(gathered),
+    0 <= reach < gathered.size
+  claim are_joins_in_order(rows.reaches, rows.features, network.places, gathered[reach])
+  claim are_joins_in_order(rows.reaches, rows.features, gathered[reach], network.places)
 }
 
 proof fn is_not_own_head(basin: Basin, at: Int) {
@@ -95,55 +97,65 @@ proof fn enters_once(rows: Listing, network: Network, at: Int, reach: Int) {
   }
 }
 
-// Whether the stops that have been gathered so far are right, in order of rank, and all come before
-// this rank and row.
-spec fn are_gathered(rows: Listing, stops: [List<Place>], next_rank: Int, next_row: Int) -> Bool {
-  stops.size == rows.reaches.size
-    and are_joins_gathered(rows, stops)
-    and every reach in 0..stops.size {
-      are_gathered_on(rows, reach, stops[reach], next_rank, next_row)
+// Whether the places that have been gathered so far are right, in order of rank, and all come
+// before this rank and row.
+spec fn are_gathered(
+  rows: Listing,
+  gathered: [List<Place>],
+  next_rank: Int,
+  next_row: Int,
+) -> Bool {
+  gathered.size == rows.reaches.size
+    and are_joins_gathered(rows, gathered)
+    and every reach in 0..gathered.size {
+      are_gathered_on(rows, reach, gathered[reach], next_rank, next_row)
     }
 }
 
 spec fn are_gathered_on(
   rows: Listing,
   reach: Int,
-  stops: [Place],
+  places: [Place],
   next_rank: Int,
   next_row: Int,
 ) -> Bool {
-  every j in 0..stops.size {
-    stops[j].reach == reach
-      and is_as_listed(rows.reaches, rows.features, stops[j])
-      and stops[j].role is :feature(_) | :confluence(_, _)
-      and precedes(rows.features, stops[j].role, next_rank, next_row)
+  every j in 0..places.size {
+    places[j].reach == reach
+      and is_as_listed(rows.reaches, rows.features, places[j])
+      and places[j].role is :feature(_) | :confluence(_, _)
+      and precedes(rows.features, places[j].role, next_rank, next_row)
   }
-    and every j in 0..stops.size {
-      every i in 0..j { ranks_below(rows.features, stops[i].role, stops[j].role) }
+    and every j in 0..places.size {
+      every i in 0..j { ranks_below(rows.features, places[i].role, places[j].role) }
     }
 }
 
 // Whether these are places of one reach above its mouth, in order up to its head.
-spec fn are_stops_of(reaches: [Reach], features: [Feature], reach: Int, stops: [Place]) -> Bool {
-  stops.size > 0
-    and every j in 0..stops.size {
-      stops[j].reach == reach
-        and is_as_listed(reaches, features, stops[j])
-        and stops[j].role is not :mouth
-        and (stops[j].role is :head(_)) == (j == stops.size - 1)
+spec fn are_above_mouth(
+  reaches: [Reach],
+  features: [Feature],
+  reach: Int,
+  places: [Place],
+) -> Bool {
+  places.size > 0
+    and every j in 0..places.size {
+      places[j].reach == reach
+        and is_as_listed(reaches, features, places[j])
+        and places[j].role is not :mouth
+        and (places[j].role is :head(_)) == (j == places.size - 1)
     }
-    and every j in 0..stops.size {
-      every i in 0..j { belongs_below(features, stops[i], stops[j]) }
+    and every j in 0..places.size {
+      every i in 0..j { belongs_below(features, places[i], places[j]) }
     }
 }
 
-spec fn has_stop(stops: [List<Place>], role: Role) -> Bool {
-  stops.any(on_reach => has_role(on_reach, role))
+spec fn is_gathered(gathered: [List<Place>], role: Role) -> Bool {
+  gathered.any(on_reach => has_role(on_reach, role))
 }
 
-proof fn stop_is_placed(network: Network, stops: [List<Place>], role: Role) {
-  require network.has_stops(stops), has_stop(stops, role)
-  require every reach in 0..stops.size { network.mouths.has(reach) }
+proof fn gathered_is_joined(network: Network, gathered: [List<Place>], role: Role) {
+  require network.has_all_gathered(gathered), is_gathered(gathered, role)
+  require every reach in 0..gathered.size { network.mouths.has(reach) }
   claim has_role(network.places, role)
 }
 
