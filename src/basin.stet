@@ -1,8 +1,9 @@
 // One river system, made from the rows of a list. This file has the basin itself, and its parts
 // build it.
 import unicode
+import ./amounts { Km, Storage, written }
 import ./drainage { Drainage, passes }
-import ./listing { Bank, Feature, Kind, Km, Listing, Problem, Reach, Storage, written }
+import ./listing { Bank, Feature, Kind, Listing, Problem, Reach }
 
 part checks, joining, placement, reach_index, sharing, proofs/basin
 

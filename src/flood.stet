@@ -1,7 +1,7 @@
 // Who is flooded, and how soon, if a dam fails.
+import ./amounts { Pace, Storage }
 import ./basin { Basin, feature_called }
 import ./drainage { passes }
-import ./listing { Pace, Storage }
 import ./spill { Spill, is_barrier, is_other_dam, spare_room }
 import ./timing { Arrival }
 

@@ -1,9 +1,10 @@
 // Decides where each stream and label goes. The main stem flows down the page, to an outlet at the
 // origin. Each tributary is laid out whole, and then packed against the stream that it enters.
+import ./amounts { written }
 import ./basin { Basin }
 import ./geometry { Rect, are_apart, is_within }
 import ./lettering { Line }
-import ./listing { Bank, Feature, written }
+import ./listing { Bank, Feature }
 import ./packing { Figure, Link, Strip, links_from }
 import ./streams { Branch, Stream, Stretch }
 

@@ -2,14 +2,7 @@
 // each row by itself. How the rows fit together is checked in checks.stet.
 import csv
 import unicode
-
-pub type Km = Decimal(3)
-
-// Cubic hectometres, or millions of cubic metres.
-pub type Storage = Decimal(6)
-
-// The minutes that a flood takes per km.
-pub type Pace = Decimal(3)
+import ./amounts { Km, Pace, Storage }
 
 // As seen facing downstream.
 pub type Bank = left | right
@@ -330,8 +323,3 @@ fn may_mark_thousands(number: Str) -> Bool {
 }
 
 fn Row.problem(self, take message: Text) -> Problem { Problem { line: @line, message } }
-
-// Writes an amount exactly, as in 1,204.5.
-pub fn written<D: Decimal>(amount: D) -> Text {
-  amount.text().without_trailing_zeros().with_commas()
-}

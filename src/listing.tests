@@ -1,3 +1,4 @@
+import ./amounts { written }
 import ./helpers { flood_header, line_like_row, plain_header }
 
 test "each kind of row is read" {
@@ -122,7 +123,6 @@ test "a mistake is reported with its line" {
 expect complaint("") == "1: the header has no column called kind"
 expect complaint("kind;name\nreach;A") == "1: the header has no column called length_km"
 expect complaint("kind,name,km,length_km, KM") == "1: two columns are called km"
-expect written(Km(1200)) == "1,200" and written(Storage.units(12_500)) == "0.0125"
 
 test "1.240 between semicolons is refused, since it may well mean 1240" {
   expect complaint((plain_header + "dam,D,A,1,,,1.240").replace(",", ";"))

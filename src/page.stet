@@ -1,8 +1,9 @@
 // Puts a schematic on a page, under a title and a key.
 import markup
+import ./amounts { written }
 import ./geometry { Point, Rect }
 import ./lettering { Line }
-import ./listing { Kind, written }
+import ./listing { Kind }
 import ./schematic { Schematic, Tone }
 import ./svg
 

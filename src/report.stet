@@ -1,9 +1,10 @@
 // The facts on one dam's sheet.
 import unicode
+import ./amounts { Km, Storage }
 import ./basin { Basin, metres_to_outlet, run_is_distance }
 import ./catchment { drains_to }
 import ./drainage { passes }
-import ./listing { Feature, Km, Storage }
+import ./listing { Feature }
 
 // A place downstream, and how far the dam's water flows to get there.
 pub data Stop { place: Int, distance: Km }

@@ -1,13 +1,14 @@
 // One dam's sheet: the basin with its chain downstream highlighted, beside tables of that chain,
 // of the storage upstream and, if the list has paces, of the dam's flood.
 import markup
+import ./amounts { written }
 import ./basin { Basin }
 import ./catchment { drains_to }
 import ./drainage { passes }
 import ./flood { Hit }
 import ./geometry { Point }
 import ./lettering { Line, Style }
-import ./listing { Kind, written }
+import ./listing { Kind }
 import ./page { Page, Panel }
 import ./report { Report, Stop, dam_at, storage_at }
 import ./schematic { Schematic, Tone }

@@ -1,8 +1,8 @@
 // Which other reservoirs fail if one dam does, and how much water gets to each place. That doesn't
 // depend on when the water comes, which is worked out afterward.
 import bitset { BitSet }
+import ./amounts { Storage }
 import ./basin { Basin }
-import ./listing { Storage }
 import ./report { cubic_metres, dam_at, is_dam, storage_at }
 
 part proofs/spill

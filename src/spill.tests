@@ -9,7 +9,7 @@ fn waters(rows: Str) -> Text {
     place = place_of(basin, number)
     outcome = if spill.holds(basin, place) { " holds" } else { "" }
     found.push(
-      "{basin.features[number].name} {listing.written(spill.water(basin, place))}{outcome}"
+      "{basin.features[number].name} {amounts.written(spill.water(basin, place))}{outcome}"
     )
   }
 

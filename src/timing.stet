@@ -1,6 +1,6 @@
 // How soon a flood gets to each place, and how far it has run by then.
+import ./amounts { Km, Pace }
 import ./basin { Basin }
-import ./listing { Km, Pace }
 import ./spill { Spill }
 
 // Returns each reach's pace, or none if the outlet's has none.

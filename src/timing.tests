@@ -31,7 +31,7 @@ fn arrival_at_last(rows: Str) -> Text {
   by_reach = paces(basin) else panic("the outlet's reach has a pace")
   found = arrivals(basin, by_reach, Spill(basin, place_of(basin, 0)))
   arrival = found[place_of(basin, basin.features.size - 1)] else return "never"
-  "{arrival.whole_minutes()} min, {listing.written(arrival.distance)} km"
+  "{arrival.whole_minutes()} min, {amounts.written(arrival.distance)} km"
 }
 
 test "a place's time and km are by the quickest way, or the shortest of those that tie" {
