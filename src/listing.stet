@@ -4,6 +4,8 @@ import csv
 import unicode
 import ./amounts { Km, Pace, Storage }
 
+part header
+
 // As seen facing downstream.
 pub type Bank = left | right
 
@@ -65,18 +67,16 @@ pub fn parse(text: Str) -> Listing {
 
 fn read_rows(text: Str) -> Listing {
   separator = separator_of(text)
-  var reader = csv.reader(text, separator), listing = Listing {}
-  headings = read_headings(edit reader)
-  columns = headings.map(heading => column_called(heading))
   lines = text.lines()
-  Row { line: reader.line, cells: reader.row, columns, separator }.check_hides_no_row(lines)
-  check_near_headings(headings, columns, reader.line)
-  check_header(columns)
+  var reader = csv.reader(text, separator), listing = Listing {}
+  header = Header.read(edit reader, separator)
+  check_hides_no_row(reader, header, lines)
+  header.check()
 
   while reader.next() {
-    row = Row { line: reader.line, cells: reader.row, columns, separator }
-    row.check_hides_no_row(lines)
-    if row.cells.size != columns.size {
+    check_hides_no_row(reader, header, lines)
+    row = Row { header, line: reader.line, cells: reader.row }
+    if row.cells.size != header.columns.size {
       fail row.problem("a row has a different number of cells than the header")
     }
 
@@ -95,100 +95,28 @@ fn read_rows(text: Str) -> Listing {
   listing
 }
 
-type Column =
-  | kind
-  | name
-  | id
-  | on
-  | km
-  | bank
-  | length_km
-  | storage_hm3
-  | shares_with
-  | min_per_km
-  | spare_hm3
-  | people
-
-const needed_columns: List<Column> = [:kind, :name, :length_km]
-const dam_columns: List<Column> = [:storage_hm3, :spare_hm3]
-const separators: List<csv.Separator> = [',', ';', '\t', '|']
-
-// The office's own columns may hold any punctuation, so this goes by the headings that are needed.
-// Without those the list is refused, and the guess only serves to say why.
-fn separator_of(text: Str) -> csv.Separator {
-  for separator in separators {
-    var reader = csv.reader(text, separator)
-    headings = read_headings(edit reader) catch csv.ParseError(_) { continue }
-    columns = headings.filter_map(heading => column_near(heading))
-    if needed_columns.all(column => columns.has(column)) { return separator }
-  }
-
-  csv.guess_separator(text)
-}
-
-fn read_headings(edit reader: csv.Reader) -> List<Text> {
-  if not reader.next() { return [] }
-  reader.row.map(heading => tidied(heading))
-}
-
-// A column is none if it's one of the office's own, which are ignored.
-fn column_called(heading: Str) -> Column? { Column.from_name(heading.lower_ascii()) }
-
-// The column that a heading is for, if its slips are overlooked.
-fn column_near(heading: Str) -> Column? {
-  letters = without_slips(heading)
-  Column.all.first_where(column => without_slips(column.name) == letters)
-}
-
-fn without_slips(heading: Str) -> Text {
-  parts = unicode.split_where(heading, c => {
-    c is ' ' | '_' | '-' | '\u{2010}' | '\u{2011}' | '(' | ')' | '[' | ']'
-  })
-
-  unicode.lower(parts.join("")).replace("³", "3")
-}
-
-// A column with a slip in its heading would be ignored, as one of the office's own.
-fn check_near_headings(headings: [Text], columns: [Column?], line: Int) {
-  for heading in headings {
-    if column_near(heading) is some(meant) and not columns.has(meant) {
-      fail Problem { line, message: "the heading \"{heading}\" has to be {meant}" }
-    }
-  }
-}
-
-fn check_header(columns: [Column?]) {
-  for column in Column.all {
-    count = columns.count(heading => heading == column)
-    if count > 1 {
-      fail Problem { line: 1, message: "two columns are called {column}" }
-    }
-
-    if count == 0 and needed_columns.has(column) {
-      fail Problem { line: 1, message: "the header has no column called {column}" }
-    }
-  }
-}
-
-type Row { line: Int, cells: [Text], columns: [Column?], separator: csv.Separator }
-
-// Two ditto marks make one quoted cell of all that's between them. `lines` are the whole file's.
-fn Row.check_hides_no_row(self, lines: [Str]) {
-  breaks = @cells.sum(cell => cell.count("\n"))
-  for line in @line + 1..=@line + breaks {
-    cells = lines[line - 1].split(@separator).map(cell => copy cell)
-    inner = Row { ..self, line, cells }
+// Two ditto marks make one quoted cell of all that's between them. This checks the row or the
+// header that `reader` has just read. `lines` are the whole file's.
+fn check_hides_no_row(reader: csv.Reader, header: Header, lines: [Str]) {
+  breaks = reader.row.sum(cell => cell.count("\n"))
+  for line in reader.line + 1..=reader.line + breaks {
+    cells = lines[line - 1].split(header.separator).map(cell => copy cell)
+    inner = Row { header, line, cells }
     if inner.looks_like_row() {
       fail inner.problem(
-        "this looks like a row, but a quote joins it to line {@line}. "
+        "this looks like a row, but a quote joins it to line {reader.line}. "
           + "Replace any ditto marks, or put the cell on one line"
       )
     }
   }
 }
 
+const dam_columns: List<Column> = [:storage_hm3, :spare_hm3]
+
+type Row { header: read Header, line: Int, cells: [Text] }
+
 fn Row.looks_like_row(self) -> Bool {
-  if @cells.size < @columns.size { return false }
+  if @cells.size < @header.columns.size { return false }
   word = @cell(:kind).lower_ascii()
   word == "reach" or Kind.from_name(word) is not none
 }
@@ -263,7 +191,7 @@ fn Row.feature(self, kind: Kind) -> Feature {
 
 // A column that's left out is blank.
 fn Row.cell(self, column: Column) -> Text {
-  position = @columns.find(column) else return ""
+  position = @header.columns.find(column) else return ""
   tidied(@cells[position])
 }
 
@@ -291,7 +219,7 @@ fn Row.km(self, column: Column) -> Km { @amount<Km>(column) }
 
 fn Row.amount<D: Decimal>(self, column: Column) -> D {
   cell = @required(column)
-  if @separator == ';' and may_mark_thousands(cell) {
+  if @header.separator == ';' and may_mark_thousands(cell) {
     fail @problem(
       "{column} \"{cell}\" is unclear between semicolons, so write {cell.replace(".", "")} or {cell}0"
     )
