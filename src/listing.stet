@@ -75,21 +75,7 @@ fn read_rows(text: Str) -> Listing {
 
   while reader.next() {
     check_hides_no_row(reader, header, lines)
-    row = Row { header, line: reader.line, cells: reader.row }
-    if row.cells.size != header.columns.size {
-      fail row.problem("a row has a different number of cells than the header")
-    }
-
-    if row.cells.all(cell => cell.is_blank()) { continue }
-
-    word = row.required(:kind).lower_ascii()
-    if word == "reach" {
-      listing.reaches.push(row.reach())
-    } else {
-      kind = Kind.from_name(word)
-        else fail row.problem("kind has to be reach, dam, gauge or town, not \"{word}\"")
-      listing.features.push(row.feature(kind))
-    }
+    Row { header, line: reader.line, cells: reader.row }.add_to(edit listing)
   }
 
   listing
@@ -111,21 +97,60 @@ fn check_hides_no_row(reader: csv.Reader, header: Header, lines: [Str]) {
   }
 }
 
-const dam_columns: List<Column> = [:storage_hm3, :spare_hm3]
+// The words under `kind`, and which of the `special_columns` each may use.
+table RowKind | feature: Kind? | columns: List<Column> {
+  reach       | none           | [:bank, :length_km, :min_per_km]
+  dam         | :dam           | [:shares_with, :storage_hm3, :spare_hm3]
+  gauge       | :gauge         | []
+  town        | :town          | [:shares_with, :people]
+}
+
+// Any kind may use the other columns. Of several wrong cells, the first here is reported.
+const special_columns: List<Column> = [
+  :bank,
+  :length_km,
+  :min_per_km,
+  :shares_with,
+  :storage_hm3,
+  :spare_hm3,
+  :people,
+]
+
+// A row with a `shares_with` leaves these to the row that it names.
+const shared_columns: List<Column> = [:storage_hm3, :spare_hm3, :people]
 
 type Row { header: read Header, line: Int, cells: [Text] }
 
 fn Row.looks_like_row(self) -> Bool {
-  if @cells.size < @header.columns.size { return false }
-  word = @cell(:kind).lower_ascii()
-  word == "reach" or Kind.from_name(word) is not none
+  @cells.size >= @header.columns.size and RowKind.from_name(@cell(:kind).lower_ascii()) is not none
 }
 
-fn Row.reach(self) -> Reach {
+fn Row.kind(self) -> RowKind {
+  word = @required(:kind).lower_ascii()
+  RowKind.from_name(word)
+    else fail @problem("kind has to be reach, dam, gauge or town, not \"{word}\"")
+}
+
+fn Row.add_to(self, edit listing: Listing) {
+  if @cells.size != @header.columns.size {
+    fail @problem("a row has a different number of cells than the header")
+  }
+
+  if @cells.all(cell => cell.is_blank()) { return }
+
+  kind = @kind()
   name = @required(:name)
-  @refuse(:shares_with, "a reach")
-  for column in dam_columns { @refuse(column, "a reach") }
-  @refuse(:people, "a reach")
+  for column in special_columns {
+    if not kind.columns.has(column) { @refuse(column, "a {kind.name}") }
+  }
+
+  match kind.feature {
+    none => listing.reaches.push(@reach(name))
+    some(feature) => listing.features.push(@feature(feature, name))
+  }
+}
+
+fn Row.reach(self, take name: Text) -> Reach {
   length = @above_zero<Km>(:length_km)
   pace: Pace? = if @is_blank(:min_per_km) { none } else { @above_zero<Pace>(:min_per_km) }
 
@@ -158,21 +183,10 @@ fn Row.outflow(self) -> Outflow {
   :bank(on, @km(:km), bank)
 }
 
-fn Row.feature(self, kind: Kind) -> Feature {
-  name = @required(:name)
-  for column in [Column.bank, :length_km, :min_per_km] { @refuse(column, "a {kind.name}") }
-  if kind == :gauge { @refuse(:shares_with, "a gauge") }
-  if kind != :dam {
-    for column in dam_columns { @refuse(column, "a {kind.name}") }
-  }
-
-  if kind != :town { @refuse(:people, "a {kind.name}") }
-
+fn Row.feature(self, kind: Kind, take name: Text) -> Feature {
   is_sharing = not @is_blank(:shares_with)
   if is_sharing {
-    for column in [Column.storage_hm3, :spare_hm3, :people] {
-      @refuse(column, "a {kind.name} that has a shares_with")
-    }
+    for column in shared_columns { @refuse(column, "a {kind.name} that has a shares_with") }
   }
 
   Feature {

@@ -208,6 +208,28 @@ test "a bad or misplaced value for a flood is refused, with its line and column"
   expect complaint(flood_header + row) == "2: {message}"
 }
 
+test "each cell that a kind can't use is refused, always in one order" {
+  (row, unused) = each(
+    ("reach,B,A,1,left,9,5,E,6,7,8", "shares_with storage_hm3 spare_hm3 people"),
+    ("dam,D,A,1,left,9,5,,6,7,8", "bank length_km min_per_km people"),
+    ("dam,D,A,1,left,9,5,E,6,7,8", "bank length_km min_per_km people storage_hm3 spare_hm3"),
+    (
+      "gauge,G,A,1,left,9,5,E,6,7,8",
+      "bank length_km min_per_km shares_with storage_hm3 spare_hm3 people",
+    ),
+    ("town,T,A,1,left,9,5,,6,7,8", "bank length_km min_per_km storage_hm3 spare_hm3"),
+    ("town,T,A,1,left,9,5,E,6,7,8", "bank length_km min_per_km storage_hm3 spare_hm3 people"),
+  )
+  var rows = csv.rows(flood_header + row, ',')
+  for column in unused.split(' ') {
+    expect complaint(saved(rows, ",")).starts_with("2: {column} has to be blank for a {rows[1][0]}")
+    position = rows[0].find(column) else panic("the header has that column")
+    rows[1][position] = ""
+  }
+
+  expect complaint(saved(rows, ",")) == "accepted"
+}
+
 test "people are digits only" {
   cell = each("1.200", "1,200", "1 200", "1_200", "12.0", "+5", "-0", "1e3", "many", "١٢")
   expect complaint(flood_header + "town,T,A,1,,,,,,,\"{cell}\"")
