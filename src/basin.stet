@@ -39,16 +39,14 @@ pub type Basin {
   pub readonly places: List<Place>,
   pub readonly drainage: Drainage,
   pub readonly mouths: Map<Int, Int>,  // from a reach to its first place
-  // For each feature, the one whose row has its storage or people. It's itself, unless it shares.
-  pub readonly main_rows: List<Int>,
-  // For each place, that of the dam whose row has its storage. It's itself, unless it's a dam that
-  // shares. Water crosses between places with one holder, so no two towns may have the same.
-  pub readonly holders: List<Int>,
+  // For each place, that of the feature whose row has its storage or its people. It's itself,
+  // unless its row has a `shares_with`.
+  pub readonly main_places: List<Int>,
 }
   claim @places.size > 0 and is_joined_up(@reaches, @features, @places, @drainage.below, @mouths)
   claim are_distinct(@features) and have_own_sites(@reaches, @features) and have_own_banks(@reaches)
   claim are_ons_clear(@reaches, @features)
-  claim are_main_rows(@features, @main_rows) and are_holders(@features, @places, @holders)
+  claim are_main_places(@features, @places, @main_places)
   // No row is left out.
   claim every number in 0..@features.size { has_role(@places, :feature(number)) }
   claim every number in 0..@reaches.size { @mouths.has(number) }
@@ -73,11 +71,10 @@ pub fn Basin.new(take rows: Listing) -> Basin {
     gathered_is_joined(network, gathered, :feature(number))
   }
 
-  main_rows = find_main_rows(rows.features)
-  holders = find_holders(rows.features, main_rows, network.places)
+  main_places = find_main_places(rows.features, network.places)
   Listing { reaches, features } = take rows
   Network { places, drainage, mouths } = take network
-  Basin { reaches, features, places, drainage, mouths, main_rows, holders }
+  Basin { reaches, features, places, drainage, mouths, main_places }
 }
 
 pub fn Basin.mouth_of(self, reach: Int) -> Int {
@@ -109,15 +106,12 @@ pub fn Basin.feature_at(self, place: Int) -> read Feature? {
 }
 
 // The feature whose row has the storage or the people of the one at this place.
-pub fn Basin.main_feature_at(self, place: Int) -> read Feature? {
-  :feature(index) = @places[place].role else return none
-  @features[@main_rows[index]]
-}
+pub fn Basin.main_feature_at(self, place: Int) -> read Feature? { @feature_at(@main_places[place]) }
 
 // What a table's row calls the feature at this place. A further riverfront names its town too.
 pub fn Basin.table_name(self, place: Int) -> Text {
-  :feature(index) = @places[place].role else panic("only a feature has a name")
-  (feature, main) = (@features[index], @features[@main_rows[index]])
+  feature = @feature_at(place) else panic("only a feature has a name")
+  main = @main_feature_at(place) else panic("a main place has a feature")
   if feature.kind != :town or feature.shares_with is none { return feature.full_name() }
   "{feature.full_name()}, part of {main.full_name()}"
 }

@@ -1,14 +1,20 @@
 // What drains to a place, given that what drains to one dam of a reservoir drains to all of them.
 import ./basin { Basin }
 import ./drainage { passes }
+import ./report { is_dam }
 
 part proofs/catchment
+
+// Whether the two places are one, or dams of one reservoir. No water crosses between riverfronts.
+pub spec fn have_one_water(basin: Basin, a: Int, b: Int) -> Bool {
+  a == b or (is_dam(basin, a) and basin.main_places.get(a) == basin.main_places.get(b))
+}
 
 // Whether `source` flows straight to `next`, or the two hold back one reservoir.
 pub spec fn feeds(basin: Basin, source: Int, next: Int) -> Bool {
   0 <= source < basin.places.size
     and 0 <= next < basin.places.size
-    and (basin.drainage.below[source] == next or basin.holders[source] == basin.holders[next])
+    and (basin.drainage.below[source] == next or have_one_water(basin, source, next))
 }
 
 pub spec data Steps { count: Int }
@@ -62,7 +68,7 @@ pub fn of(basin: Basin, target: Int) -> List<Bool> {
   is_inside
 }
 
-// The dams of a reservoir feed each other by way of its holder.
+// The dams of a reservoir feed each other by way of its main dam.
 fn feeders_by_place(basin: Basin) -> List<List<Int>> {
   claim are_feeders(basin, result, basin.places.size)
 
@@ -71,10 +77,10 @@ fn feeders_by_place(basin: Basin) -> List<List<Int>> {
     invariant are_feeders(basin, feeders, source)
 
     if next >= 0 { feeders[next].push(source) }
-    holder = basin.holders[source]
-    if holder != source {
-      feeders[holder].push(source)
-      feeders[source].push(holder)
+    main = basin.main_places[source]
+    if main != source and basin.feature_at(source)?.kind == :dam {
+      feeders[main].push(source)
+      feeders[source].push(main)
     }
   }
 
@@ -101,11 +107,14 @@ pub proof fn follows_the_streams(basin: Basin, source: Int, target: Int) {
   }
 }
 
-// A dam drains to a place just if its holder does, as both do to any dam of their reservoir.
+// A dam drains to a place just if its main dam does, as both do to any dam of their reservoir.
 pub proof fn drains_as_one(basin: Basin, dam: Int, target: Int) {
   require 0 <= dam < basin.places.size, 0 <= target < basin.places.size
-  claim drains_to(basin, dam, target) == drains_to(basin, basin.holders[dam], target)
-  claim if basin.holders[dam] == basin.holders[target] { drains_to(basin, dam, target) }
+  claim if is_dam(basin, dam) {
+    drains_to(basin, dam, target) == drains_to(basin, basin.main_places[dam], target)
+  }
 
-  if basin.holders[dam] == basin.holders[target] { drains_onward(basin, dam, target, target) }
+  claim if have_one_water(basin, dam, target) { drains_to(basin, dam, target) }
+
+  if have_one_water(basin, dam, target) { drains_onward(basin, dam, target, target) }
 }

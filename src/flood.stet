@@ -115,8 +115,9 @@ fn flooded_towns(basin: Basin, hits: [Hit]) -> List<Bool> {
 
   var is_flooded = List.filled(basin.features.size, false)
   for hit in hits {
-    if basin.places[hit.place].role is :feature(row) and basin.features[row].kind == :town {
-      is_flooded[basin.main_rows[row]] = true
+    main = basin.main_places[hit.place]
+    if basin.places[main].role is :feature(row) and basin.features[row].kind == :town {
+      is_flooded[row] = true
     }
   }
 

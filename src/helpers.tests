@@ -72,13 +72,13 @@ pub fn Model.random(seed: u64) -> Model {
 
   // Some dams give up their storage, and share another's.
   for number in 0..features.size {
-    holder = rng.below(features.size)
-    can_share = [number, holder].all(row => {
+    main = rng.below(features.size)
+    can_share = [number, main].all(row => {
       features[row].kind == "dam" and features[row].shares_with is none
     })
 
-    if can_share and holder != number and not features.any(other => other.shares_with == number) {
-      features[number].shares_with = holder
+    if can_share and main != number and not features.any(other => other.shares_with == number) {
+      features[number].shares_with = main
       features[number].storage = 0
     }
   }
@@ -186,12 +186,12 @@ pub fn Model.basin(self) -> Basin {
   }
 
   for feature in @features {
-    holder = feature.shares_with.map(number => copy @features[number].name) else ""
-    storage = if feature.kind == "dam" and holder == "" { "{feature.storage}" } else { "" }
+    main = feature.shares_with.map(number => copy @features[number].name) else ""
+    storage = if feature.kind == "dam" and main == "" { "{feature.storage}" } else { "" }
     spare = if feature.spare > 0 { "{feature.spare}" } else { "" }
     people = feature.people.map(count => "{count}") else ""
     rows += "{feature.kind},{feature.name},R{feature.on},{feature.km},,,"
-    rows += "{storage},{holder},,{spare},{people}\n"
+    rows += "{storage},{main},,{spare},{people}\n"
   }
 
   flood_basin_of(rows)

@@ -13,7 +13,7 @@ pub data Report {
   dam: Int,
   path: List<Int>,        // every place from the dam down to the outlet
   catchment: List<Bool>,  // whether each place drains to the dam
-  reservoirs: List<Int>,  // the holders of the other reservoirs in the catchment
+  reservoirs: List<Int>,  // the main dams of the other reservoirs in the catchment
   upstream_storage: Storage,
   own_storage: Storage,
   total_storage: Storage,
@@ -52,21 +52,21 @@ pub fn Report.new(basin: Basin, dam: Int) -> Report {
     if drains_to(basin, place, dam) { cubic_metres(basin, place) } else { 0 }
   })
 
-  claim result.own_storage.units == cubic_metres(basin, basin.holders[dam])
+  claim result.own_storage.units == cubic_metres(basin, basin.main_places[dam])
   claim result.upstream_storage.units == result.total_storage.units - result.own_storage.units
   claim every place in 0..basin.places.size {
     result.reservoirs.count_of(place) == Int(
       is_dam(basin, place)
-        and basin.holders[place] == place
-        and place != basin.holders[dam]
+        and basin.main_places[place] == place
+        and place != basin.main_places[dam]
         and drains_to(basin, place, dam)
     )
   }
 
   // By whichever of its dams a reservoir is reached, it's counted once: as upstream or as the own.
-  claim every place, holder in basin.holders {
+  claim every place, main in basin.main_places {
     if is_dam(basin, place) {
-      result.reservoirs.count_of(holder) + Int(holder == basin.holders[dam])
+      result.reservoirs.count_of(main) + Int(main == basin.main_places[dam])
         == Int(drains_to(basin, place, dam))
     }
   } by {
@@ -86,7 +86,7 @@ pub fn Report.new(basin: Basin, dam: Int) -> Report {
   claim every place, is_inside in result.catchment { is_inside == drains_to(basin, place, dam) }
 
   is_inside = catchment.of(basin, dam)
-  holder = basin.holders[dam]
+  main = basin.main_places[dam]
   var total_storage: Storage = 0
   for done in 0..basin.places.size {
     invariant total_storage.units == range_list(0, done).sum(place => {
@@ -96,12 +96,12 @@ pub fn Report.new(basin: Basin, dam: Int) -> Report {
     if is_inside[done] { total_storage += storage_at(basin, done) }
   }
 
-  own_storage = storage_at(basin, holder)
+  own_storage = storage_at(basin, main)
   Report {
     dam,
     path: basin.drainage.path_from(dam),
     reservoirs: dams(basin).filter(place => {
-      is_inside[place] and basin.holders[place] == place and place != holder
+      is_inside[place] and basin.main_places[place] == place and place != main
     }),
     catchment: is_inside,
     upstream_storage: total_storage - own_storage,

@@ -1,5 +1,5 @@
-// Finds the rows that are for one reservoir or one town. Their main row is the one that has the
-// storage or the people, and a reservoir's holder is the dam of its main row.
+// Finds the features that are one reservoir or one town. Their main place is that of the one whose
+// row has the storage or the people.
 part of basin
 
 // The first feature of this kind with this id, in any case, or -1.
@@ -18,36 +18,20 @@ spec fn is_shared_by(features: [Feature], main: Int, row: Int) -> Bool {
     and named.shares_with is none
 }
 
-spec fn is_main_row(features: [Feature], main: Int, row: Int) -> Bool {
-  if features.get(row)?.shares_with is none {
-    main == row
-  } else {
-    is_shared_by(features, main, row)
-  }
-}
-
-spec fn are_main_rows(features: [Feature], main_rows: [Int]) -> Bool {
-  main_rows.size == features.size
-    and every row, main in main_rows { is_main_row(features, main, row) }
-}
-
-// Whether each dam's holder is the dam that its row shares with. Any other place is its own holder.
-spec fn are_holders(features: [Feature], places: [Place], holders: [Int]) -> Bool {
-  holders.size == places.size and every at, holder in holders {
-    if places[at].role is :feature(row)
-        and features.get(row) is some(dam)
-        and dam.kind == :dam
-        and dam.shares_with is not none {
-      places.get(holder)?.role is some(:feature(other)) and is_shared_by(features, other, row)
+// Whether a feature that shares has the place of the row that it names, and any other has its own.
+spec fn are_main_places(features: [Feature], places: [Place], main_places: [Int]) -> Bool {
+  main_places.size == places.size and every at, main in main_places {
+    if places[at].role is :feature(row) and features.get(row)?.shares_with is not none {
+      places.get(main)?.role is some(:feature(other)) and is_shared_by(features, other, row)
     } else {
-      holder == at
+      main == at
     }
   }
 }
 
-fn find_holders(features: [Feature], main_rows: [Int], places: [Place]) -> List<Int> {
-  proved require are_main_rows(features, main_rows)
-  claim are_holders(features, places, result)
+fn find_main_places(features: [Feature], places: [Place]) -> List<Int> {
+  proved require are_distinct(features)
+  claim if succeeds { are_main_places(features, places, result) }
 
   var places_by_row = Map<Int, Int>()
   for at, place in places {
@@ -56,18 +40,30 @@ fn find_holders(features: [Feature], main_rows: [Int], places: [Place]) -> List<
     if place.role is :feature(row) { places_by_row[row] = at }
   }
 
+  named = find_named_rows(features)
   List.filled_by(places.size, at => {
-    if places[at].role is :feature(row) and features[row].kind == :dam and main_rows[row] != row {
-      places_by_row[main_rows[row]]
+    if places[at].role is :feature(row) and named[row] is some(main) {
+      places_by_row[main]
     } else {
       at
     }
   })
 }
 
-fn find_main_rows(features: [Feature]) -> List<Int> {
+spec fn names_row(features: [Feature], row: Int, named: Int?) -> Bool {
+  if named is some(main) {
+    is_shared_by(features, main, row)
+  } else {
+    features.get(row)?.shares_with is none
+  }
+}
+
+// Returns, for each feature, the one that its `shares_with` names.
+fn find_named_rows(features: [Feature]) -> List<Int?> {
   proved require are_distinct(features)
-  claim if succeeds { are_main_rows(features, result) }
+  claim if succeeds {
+    result.size == features.size and every row, named in result { names_row(features, row, named) }
+  }
 
   var rows_by_id = Map<(Kind, Text), Int>()
   for row, feature in features {
@@ -82,11 +78,11 @@ fn find_main_rows(features: [Feature]) -> List<Int> {
     rows_by_id[(feature.kind, unicode.name_key(feature.id))] = row
   }
 
-  var main_rows = List.filled_by(features.size, row => row)
+  var named = List<Int?>.filled(features.size, none)
   for row, feature in features {
-    invariant main_rows.size == features.size
-    invariant every seen, main in main_rows {
-      if seen < row { is_main_row(features, main, seen) } else { main == seen }
+    invariant named.size == features.size
+    invariant every seen, main in named {
+      if seen < row { names_row(features, seen, main) } else { main is none }
     }
 
     id = feature.shares_with else continue
@@ -105,8 +101,8 @@ fn find_main_rows(features: [Feature]) -> List<Int> {
     }
 
     prove main == feature_called(features, kind, id)
-    main_rows[row] = main
+    named[row] = main
   }
 
-  main_rows
+  named
 }

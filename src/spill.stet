@@ -9,7 +9,7 @@ part proofs/spill
 
 pub type Spill {
   pub readonly dam: Int,
-  // For each place, the other dams that its water crosses to. It goes by way of their holder.
+  // For each place, the other dams that its water crosses to. It goes by way of their main dam.
   pub readonly partners: List<List<Int>>,
   // For each place, the features whose storage is there, and the sum of that. At a barrier, this is
   // all that's in its reservoir, including its own.
@@ -27,10 +27,8 @@ pub fn Spill.new(basin: Basin, dam: Int) -> Spill {
   claim result.has_own_water(basin, [], basin.places.size) and result.loses_none(basin, [])
 
   // All the dams of a reservoir have the same water, so they hold or fail together.
-  claim every place, holder in basin.holders {
-    if is_other_dam(basin, dam, place) {
-      result.inflow(basin, place) == result.inflow(basin, holder)
-    }
+  claim every place, main in basin.main_places {
+    if is_other_dam(basin, dam, place) { result.inflow(basin, place) == result.inflow(basin, main) }
   } by {
     fills_as_one(basin, result, place)
   }
@@ -43,11 +41,11 @@ pub fn Spill.new(basin: Basin, dam: Int) -> Spill {
   }
 
   var pending = List<Delivery>()
-  for place, holder in basin.holders {
+  for place, main in basin.main_places {
     invariant spill.has_own_water(basin, pending, place)
 
     if (place == dam or is_barrier(basin, dam, place))
-        and basin.places[holder].role is :feature(source) {
+        and basin.places[main].role is :feature(source) {
       pending.push(Delivery { source, place })
     }
   }
@@ -108,17 +106,17 @@ fn Spill.receive(edit self, basin: Basin, source: Int, place: Int, edit pending:
 pub fn is_barrier(basin: Basin, dam: Int, place: Int) -> Bool {
   claim result == is_other_dam(basin, dam, place)
 
-  basin.feature_at(place)?.kind == :dam and basin.holders[place] != basin.holders[dam]
+  basin.feature_at(place)?.kind == :dam and basin.main_places[place] != basin.main_places[dam]
 }
 
 fn partners_by_place(basin: Basin, dam: Int) -> List<List<Int>> {
   claim are_partners(basin, dam, result)
 
   var partners = List.filled(basin.places.size, List<Int>())
-  for place, holder in basin.holders {
-    if holder != place and holder != basin.holders[dam] {
-      partners[holder].push(place)
-      partners[place].push(holder)
+  for place, main in basin.main_places {
+    if main != place and is_barrier(basin, dam, place) {
+      partners[main].push(place)
+      partners[place].push(main)
     }
   }
 
@@ -130,12 +128,12 @@ pub fn Spill.water(self, basin: Basin, place: Int) -> Storage {
   claim result.units == @inflow(basin, place)
 
   if not is_barrier(basin, @dam, place) { return @volumes[place] }
-  @volumes[place] - storage_at(basin, basin.holders[place])
+  @volumes[place] - storage_at(basin, basin.main_places[place])
 }
 
 pub fn Spill.holds(self, basin: Basin, place: Int) -> Bool {
   claim result == @stops_at(basin, place)
 
   is_barrier(basin, @dam, place)
-    and @water(basin, place) <= dam_at(basin, basin.holders[place]).spare
+    and @water(basin, place) <= dam_at(basin, basin.main_places[place]).spare
 }

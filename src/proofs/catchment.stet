@@ -11,7 +11,7 @@ spec fn are_feeders(basin: Basin, feeders: [List<Int>], count: Int) -> Bool {
     and every source in 0..count {
       every next in 0..feeders.size {
         (if basin.drainage.below[source] == next { feeders[next].has(source) })
-          and if basin.holders[source] == next and next != source {
+          and if is_dam(basin, source) and basin.main_places[source] == next and next != source {
             feeders[next].has(source) and feeders[source].has(next)
           }
       }
@@ -37,7 +37,9 @@ proof fn feeders_close(basin: Basin, feeders: [List<Int>], is_inside: [Bool]) {
 
   claim is_closed(basin, is_inside)
 
-  prove every source, holder in basin.holders { is_inside.get(holder) == is_inside[source] }
+  prove every source, main in basin.main_places {
+    if is_dam(basin, source) { is_inside.get(main) == is_inside[source] }
+  }
 }
 
 proof fn misses_none(basin: Basin, is_inside: [Bool], target: Int) {

@@ -2,25 +2,25 @@
 part of spill
 
 pub spec fn is_other_dam(basin: Basin, dam: Int, place: Int) -> Bool {
-  is_dam(basin, place) and basin.holders.get(place) != basin.holders.get(dam)
+  is_dam(basin, place) and basin.main_places.get(place) != basin.main_places.get(dam)
 }
 
 // In cubic metres.
 pub spec fn Spill.inflow(self, basin: Basin, place: Int) -> Int {
-  (some(volume), some(holder)) = (@volumes.get(place), basin.holders.get(place)) else return 0
-  volume.units - if is_other_dam(basin, @dam, place) { cubic_metres(basin, holder) } else { 0 }
+  (some(volume), some(main)) = (@volumes.get(place), basin.main_places.get(place)) else return 0
+  volume.units - if is_other_dam(basin, @dam, place) { cubic_metres(basin, main) } else { 0 }
 }
 
 // That of a dam's reservoir, in cubic metres.
 pub spec fn spare_room(basin: Basin, dam: Int) -> Int {
   row = storage_row(basin, dam) else return 0
-  holder = basin.features.get(row) else return 0
-  holder.spare.units
+  main = basin.features.get(row) else return 0
+  main.spare.units
 }
 
 spec fn storage_row(basin: Basin, dam: Int) -> Int? {
-  holder = basin.holders.get(dam) else return none
-  if basin.places.get(holder)?.role is some(:feature(row)) { row } else { none }
+  main = basin.main_places.get(dam) else return none
+  if basin.places.get(main)?.role is some(:feature(row)) { row } else { none }
 }
 
 pub spec fn Spill.stops_at(self, basin: Basin, place: Int) -> Bool {
@@ -78,11 +78,11 @@ spec fn Spill.pools_water(self, basin: Basin, pending: [Delivery]) -> Bool {
   }
 }
 
-// Whether each barrier and its holder lead to each other.
+// Whether each barrier and its main dam lead to each other.
 spec fn are_partners(basin: Basin, dam: Int, partners: [List<Int>]) -> Bool {
-  partners.size == basin.places.size and every place, holder in basin.holders {
-    if is_other_dam(basin, dam, place) and holder != place {
-      partners[place].has(holder) and partners[holder].has(place)
+  partners.size == basin.places.size and every place, main in basin.main_places {
+    if is_other_dam(basin, dam, place) and main != place {
+      partners[place].has(main) and partners[main].has(place)
     }
   }
 }
@@ -91,14 +91,14 @@ proof fn fills_as_one(basin: Basin, spill: Spill, place: Int) {
   require are_partners(basin, spill.dam, spill.partners), 0 <= place < basin.places.size
   require spill.counts_each_once(basin), spill.pools_water(basin, [])
   claim if is_other_dam(basin, spill.dam, place) {
-    spill.inflow(basin, place) == spill.inflow(basin, basin.holders[place])
+    spill.inflow(basin, place) == spill.inflow(basin, basin.main_places[place])
   }
 
-  holder = basin.holders[place]
+  main = basin.main_places[place]
   if is_other_dam(basin, spill.dam, place) {
-    prove is_dam(basin, holder) and basin.holders[holder] == holder
+    prove is_dam(basin, main) and basin.main_places[main] == main
     prove every row in 0..basin.features.size {
-      spill.sources[place].has(row) == spill.sources[holder].has(row)
+      spill.sources[place].has(row) == spill.sources[main].has(row)
     }
   }
 }
