@@ -111,7 +111,7 @@ pub fn Basin.main_feature_at(self, place: Int) -> read Feature? { @feature_at(@m
 // What a table's row calls the feature at this place. A further riverfront names its town too.
 pub fn Basin.table_name(self, place: Int) -> Text {
   feature = @feature_at(place) else panic("only a feature has a name")
-  main = @main_feature_at(place) else panic("a main place has a feature")
-  if feature.kind != :town or feature.shares_with is none { return feature.full_name() }
-  "{feature.full_name()}, part of {main.full_name()}"
+  if not feature.is_further_riverfront() { return feature.full_name() }
+  town = @main_feature_at(place) else panic("a main place has a feature")
+  "{feature.full_name()}, part of {town.full_name()}"
 }

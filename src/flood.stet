@@ -82,7 +82,11 @@ fn features_below(basin: Basin) -> List<Int> {
   counts
 }
 
-pub data Headcount { people: i128 = 0, towns_with_no_figure: Int = 0 }
+pub data Headcount {
+  people: i128 = 0,
+  towns_with_no_figure: Int = 0,
+  repeats_a_town: Bool = false,  // whether two rows are one town, so `people` isn't the rows' sum
+}
 
 // A town counts once, however many of its riverfronts are flooded.
 pub fn headcount(basin: Basin, hits: [Hit]) -> Headcount {
@@ -94,10 +98,11 @@ pub fn headcount(basin: Basin, hits: [Hit]) -> Headcount {
     is_town_flooded(basin, hits, row) and basin.features[row].people is none
   })
 
-  is_flooded = flooded_towns(basin, hits)
+  riverfronts = flooded_riverfronts(basin, hits)
   var total = Headcount {}
   for row, town in basin.features {
-    if not is_flooded[row] { continue }
+    if riverfronts[row] == 0 { continue }
+    if riverfronts[row] > 1 { total.repeats_a_town = true }
     if town.people is some(people) {
       total.people += people
     } else {
@@ -108,24 +113,18 @@ pub fn headcount(basin: Basin, hits: [Hit]) -> Headcount {
   total
 }
 
-// Returns, for each feature, whether it's the main row of a town that's flooded on any riverfront.
-fn flooded_towns(basin: Basin, hits: [Hit]) -> List<Bool> {
+// Returns, for each feature, how many flooded riverfronts have it as their main row.
+fn flooded_riverfronts(basin: Basin, hits: [Hit]) -> List<Int> {
   claim result.size == basin.features.size
-  claim every row in 0..result.size { result[row] == is_town_flooded(basin, hits, row) }
+  claim every row in 0..result.size { (result[row] != 0) == is_town_flooded(basin, hits, row) }
 
-  var is_flooded = List.filled(basin.features.size, false)
+  var counts = List.filled(basin.features.size, 0)
   for hit in hits {
     main = basin.main_places[hit.place]
     if basin.places[main].role is :feature(row) and basin.features[row].kind == :town {
-      is_flooded[row] = true
+      counts[row] += 1
     }
   }
 
-  is_flooded
-}
-
-// Whether two rows are one town, so that the total is not just the sum of the rows.
-pub fn repeats_a_town(basin: Basin, hits: [Hit]) -> Bool {
-  town_rows = hits.count(hit => basin.feature_at(hit.place)?.kind == :town)
-  town_rows > flooded_towns(basin, hits).count(is_flooded => is_flooded)
+  counts
 }

@@ -40,9 +40,12 @@ test "each dam's headcount has every flooded town once" (seed: u64) {
   paces = timing.paces(basin) else panic("the outlet's reach has a pace")
   for dam, expected in floods(model) {
     figures = flood_model.figures(model, expected)
+    town_rows =
+      expected.filter(hit => hit.feature is some(row) and model.features[row].kind == "town")
     expect headcount(basin, of(basin, paces, place_of(basin, dam))) == Headcount {
       people: figures.sum(people => people else 0),
       towns_with_no_figure: figures.count(people => people is none),
+      repeats_a_town: town_rows.size > figures.size,
     }
   }
 }

@@ -54,6 +54,9 @@ pub fn Feature.full_name(self) -> Text {
   if @id == @name { @name } else { "{@name} ({@id})" }
 }
 
+// Whether it's a row for another part of a town, whose own row has the people.
+pub fn Feature.is_further_riverfront(self) -> Bool { @kind == :town and @shares_with is not none }
+
 pub data Listing { reaches: List<Reach> = [], features: List<Feature> = [] }
 
 // A mistake in the list.

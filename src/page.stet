@@ -25,9 +25,9 @@ pub data Panel { content: Html, width: Int, height: Int }
 pub fn basin_page(schematic: Schematic) -> Text {
   features = schematic.basin.features
 
-  // A dam that shares is another dam, but a town that shares is the same town.
+  // A dam that shares is another dam, but a further riverfront is the same town.
   counts = Kind.all.reversed().map(kind => {
-    count = features.count(row => row.kind == kind and (kind != :town or row.shares_with is none))
+    count = features.count(row => row.kind == kind and not row.is_further_riverfront())
     count.with_noun(kind.name, "{kind.name}s")
   })
 

@@ -158,7 +158,7 @@ fn flood_table(basin: Basin, hits: [Hit]) -> Table {
     total.add_note("and {count.towns_with_no_figure.with_noun("town", "towns")} with no figure")
   }
 
-  if flood.repeats_a_town(basin, hits) { total.add_note("each town counted once") }
+  if count.repeats_a_town { total.add_note("each town counted once") }
 
   rows.push(total)
   Table { heading: "If this dam fails", unit: "minutes", color: :ink, rows }
