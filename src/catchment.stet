@@ -1,7 +1,7 @@
 // What drains to a place, given that what drains to one dam of a reservoir drains to all of them.
 import ./basin { Basin }
+import ./dams { is_dam }
 import ./drainage { passes }
-import ./report { is_dam }
 
 part proofs/catchment
 

@@ -1,8 +1,8 @@
 // Saves the basin and every dam's sheet in one folder.
 import io
 import unicode
+import ./dams { dam_at }
 import ./page
-import ./report
 import ./schematic { Schematic }
 import ./sheet
 
@@ -14,12 +14,12 @@ pub data Saved { sheet_count: Int, strays: List<Text> }
 
 pub fn save_all(drawing: Schematic, folder: Path) -> Saved {
   basin = drawing.basin
-  dams = report.dams(basin).sorted_by(dam => report.dam_at(basin, dam).line)
-  names = file_names(dams.map(dam => copy report.dam_at(basin, dam).id))
+  places = dams.places(basin).sorted_by(dam => dam_at(basin, dam).line)
+  names = file_names(places.map(dam => copy dam_at(basin, dam).id))
 
   io.make_folders(folder)
   io.save("{folder}/basin.svg", page.basin_page(drawing))
-  for index, dam in dams {
+  for index, dam in places {
     io.save("{folder}/{names[index]}", sheet.dam_sheet(drawing, dam))
   }
 
@@ -28,7 +28,7 @@ pub fn save_all(drawing: Schematic, folder: Path) -> Saved {
     name.starts_with(sheet_prefix) and name.ends_with(".svg") and not current.has(name)
   })
 
-  Saved { sheet_count: dams.size, strays }
+  Saved { sheet_count: places.size, strays }
 }
 
 fn file_names(ids: [Text]) -> List<Text> {

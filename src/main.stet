@@ -2,12 +2,12 @@ import cli
 import io
 import system
 import ./basin { Basin }
+import ./dams
 import ./flood
 import ./flood_csv
 import ./folder
 import ./listing
 import ./page
-import ./report
 import ./schematic { Schematic }
 import ./sheet
 import ./timing
@@ -34,9 +34,7 @@ fn load(list: cli.File, options: Options) -> Schematic {
   Schematic(read_basin(list), options.all_streams)
 }
 
-fn dam_called(rivers: Basin, id: Str) -> Int {
-  report.find_dam(rivers, id) else fail NoSuchDam { id }
-}
+fn dam_called(rivers: Basin, id: Str) -> Int { dams.find(rivers, id) else fail NoSuchDam { id } }
 
 fn run(options: Options) {
   match options.command {

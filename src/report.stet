@@ -1,10 +1,9 @@
 // The facts on one dam's sheet.
-import unicode
 import ./amounts { Km, Storage }
 import ./basin { Basin, metres_to_outlet, run_is_distance }
 import ./catchment { drains_to }
+import ./dams { cubic_metres, is_dam, storage_at }
 import ./drainage { passes }
-import ./listing { Feature }
 
 // A place downstream, and how far the dam's water flows to get there.
 pub data Stop { place: Int, distance: Km }
@@ -17,34 +16,6 @@ pub data Report {
   upstream_storage: Storage,
   own_storage: Storage,
   total_storage: Storage,
-}
-
-// Returns the places of the basin's dams.
-pub fn dams(basin: Basin) -> List<Int> {
-  claim every place in 0..basin.places.size {
-    result.count_of(place) == if is_dam(basin, place) { 1 } else { 0 }
-  }
-
-  var found = List<Int>()
-  for place in 0..basin.places.size {
-    // Each dam so far has been found once.
-    invariant every other: Int {
-      found.count_of(other) == Int(other < place and is_dam(basin, other))
-    }
-
-    if basin.feature_at(place)?.kind == :dam { found.push(place) }
-  }
-
-  found
-}
-
-pub fn find_dam(basin: Basin, id: Str) -> Int? {
-  key = unicode.name_key(listing.tidied(id))
-  dams(basin).first_where(place => unicode.name_key(dam_at(basin, place).id) == key)
-}
-
-pub fn dam_at(basin: Basin, place: Int) -> read Feature {
-  basin.feature_at(place) else panic("a dam's place has a feature")
 }
 
 pub fn Report.new(basin: Basin, dam: Int) -> Report {
@@ -100,7 +71,7 @@ pub fn Report.new(basin: Basin, dam: Int) -> Report {
   Report {
     dam,
     path: basin.drainage.path_from(dam),
-    reservoirs: dams(basin).filter(place => {
+    reservoirs: dams.places(basin).filter(place => {
       is_inside[place] and basin.main_places[place] == place and place != main
     }),
     catchment: is_inside,
@@ -135,16 +106,4 @@ pub fn Report.chain(self, basin: Basin) -> List<Stop> {
   }
 
   stops
-}
-
-pub fn storage_at(basin: Basin, place: Int) -> Storage { basin.feature_at(place)?.storage else 0 }
-
-pub spec fn is_dam(basin: Basin, place: Int) -> Bool {
-  basin.places.get(place)?.role is some(:feature(index)) and basin.features.get(index)?.kind == :dam
-}
-
-pub spec fn cubic_metres(basin: Basin, place: Int) -> Int {
-  some(:feature(index)) = basin.places.get(place)?.role else return 0
-  feature = basin.features.get(index) else return 0
-  feature.storage.units
 }

@@ -1,6 +1,5 @@
 import random
-import ./helpers { Model, basin_of, line_like_row, place_of, plain_header }
-import ./listing { Problem }
+import ./helpers { Model, basin_of, place_of }
 
 test "a cascade's top reservoir is counted once, and a stream that joins below isn't" {
   basin = basin_of("""
@@ -49,13 +48,13 @@ test "each dam's report agrees with the rows" (seed: u64) {
 
 // Each dam's total, and the names and distances in its chain.
 fn totals_and_chains(basin: Basin) -> Map<Text, (Storage, List<(Text?, Km)>)> {
-  Map.of(dams(basin), dam => {
+  Map.of(dams.places(basin), dam => {
     report = Report(basin, dam)
     chain = report.chain(basin).map(stop => {
       (basin.feature_at(stop.place).map(feature => copy feature.name), stop.distance)
     })
 
-    (copy dam_at(basin, dam).name, (report.total_storage, chain))
+    (copy dams.dam_at(basin, dam).name, (report.total_storage, chain))
   })
 }
 
@@ -64,19 +63,4 @@ test "cutting rivers into head reaches changes no chain and no total" (seed: u64
   whole = totals_and_chains(model.basin())
   model.cut_rivers(edit rng)
   expect totals_and_chains(model.basin()) == whole
-}
-
-test "each dam is found by its name, just as the list has it" (first: Text, second: Text) {
-  space = each("", " ", "  ", "\t", "\n", "\u{a0}", "\u{3000}")
-  names: List<Text> = ["D{first}{space}{second}1", "D{first}{space}{second}", "{space}E"]
-  var rows = "reach,A,,,,9,\n"
-  for km, name in names { rows += "dam,\"{name.replace(`"`, `""`)}\",A,{km},,,1\n" }
-
-  basin = basin_of(rows) catch Problem(problem) {
-    expect problem.line == line_like_row(plain_header + rows, ",")
-    expect problem.message.starts_with("this looks like a row")
-    return
-  }
-
-  for number, name in names { expect find_dam(basin, name) == place_of(basin, number) }
 }

@@ -4,13 +4,14 @@ import markup
 import ./amounts { written }
 import ./basin { Basin }
 import ./catchment { drains_to }
+import ./dams { dam_at, storage_at }
 import ./drainage { passes }
 import ./flood { Hit }
 import ./geometry { Point }
 import ./lettering { Line, Style }
 import ./listing { Kind }
 import ./page { Page, Panel }
-import ./report { Report, Stop, dam_at, storage_at }
+import ./report { Report, Stop }
 import ./schematic { Schematic, Tone }
 import ./svg { Color }
 import ./timing

@@ -6,5 +6,5 @@ test "a damaged list is either refused or drawn" (position: u16, insertion: Text
   river_system = Basin(listing.parse(damaged)) catch listing.Problem(_) { return }
 
   drawing = Schematic(river_system, keeps_empty: true)
-  for dam in report.dams(drawing.basin) { expect dam_sheet(drawing, dam).ends_with("</svg>\n") }
+  for dam in dams.places(drawing.basin) { expect dam_sheet(drawing, dam).ends_with("</svg>\n") }
 }

@@ -3,7 +3,7 @@
 import bitset { BitSet }
 import ./amounts { Storage }
 import ./basin { Basin }
-import ./report { cubic_metres, dam_at, is_dam, storage_at }
+import ./dams { cubic_metres, dam_at, is_dam, storage_at }
 
 part proofs/spill
 
