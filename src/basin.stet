@@ -2,7 +2,7 @@
 // build it.
 import unicode
 import ./amounts { Km, Storage, written }
-import ./drainage { Drainage, passes }
+import ./drainage { Drainage, outlet, passes }
 import ./listing { Bank, Feature, Kind, Listing, Problem, Reach }
 
 part checks, joining, placement, reach_index, sharing, proofs/basin
@@ -59,12 +59,12 @@ pub fn Basin.new(take rows: Listing) -> Basin {
 
   check_features_differ(rows.features)
   check_totals_fit(rows)
-  outlet = find_outlet(rows.reaches)
+  outlet_reach = find_outlet_reach(rows.reaches)
   index = ReachIndex(rows.reaches)
   check_sites_differ(index, rows.features)
   check_forks_differ(index)
   gathered = gather_places(rows, index)
-  network = join(rows, outlet, gathered)
+  network = join(rows, outlet_reach, gathered)
   check_all_are_joined(rows.reaches, network.mouths)
 
   prove every number in 0..rows.features.size { has_role(network.places, :feature(number)) } by {
@@ -82,6 +82,9 @@ pub fn Basin.mouth_of(self, reach: Int) -> Int {
 }
 
 pub fn Basin.reach_at(self, place: Int) -> read Reach { @reaches[@places[place].reach] }
+
+// The reach that leaves the basin.
+pub fn Basin.outlet_reach(self) -> read Reach { @reach_at(outlet) }
 
 // The reach that a feature's own row names.
 pub fn Basin.listed_reach(self, place: Int) -> read Reach {

@@ -1,17 +1,17 @@
 // Refuses rows that are each sound, but don't make one river system together.
 part of basin
 
-fn find_outlet(reaches: [Reach]) -> Int {
-  outlet = reaches.find_where(reach => reach.outflow is :outlet)
+fn find_outlet_reach(reaches: [Reach]) -> Int {
+  first = reaches.find_where(reach => reach.outflow is :outlet)
     else fail Problem { line: 1, message: "there is no outlet, a reach that isn't on another" }
-  if reaches[outlet + 1..].first_where(reach => reach.outflow is :outlet) is some(second) {
+  if reaches[first + 1..].first_where(reach => reach.outflow is :outlet) is some(second) {
     fail Problem {
       line: second.line,
-      message: "\"{second.id}\" isn't on another reach, but \"{reaches[outlet].id}\" is the outlet",
+      message: "\"{second.id}\" isn't on another reach, but \"{reaches[first].id}\" is the outlet",
     }
   }
 
-  outlet
+  first
 }
 
 // A dam that's listed twice would have its reservoir counted twice.

@@ -1,5 +1,7 @@
-// Which points of a river system lie upstream of which. Points are numbered from the outlet, which
-// is 0, so that water always flows to a lower number and can't go round in a circle.
+// Which points of a river system lie upstream of which. Points are numbered from the outlet, so
+// that water always flows to a lower number and can't go round in a circle.
+
+pub const outlet = 0
 
 // `below[point]` is the next point downstream. The outlet's is -1.
 pub type Drainage { pub readonly below: List<Int> }

@@ -1,7 +1,7 @@
 // Who is flooded, and how soon, if a dam fails.
 import ./amounts { Pace, Storage }
 import ./basin { Basin, feature_called }
-import ./drainage { passes }
+import ./drainage { outlet, passes }
 import ./spill { Spill, is_barrier, is_other_dam, spare_room }
 import ./timing { Arrival }
 
@@ -30,7 +30,7 @@ pub fn of(basin: Basin, paces: [Pace], dam: Int) -> List<Hit> {
   counts = features_below(basin)
   hits = hits_by_place(basin, spilled, arrivals).sorted_by(hit => {
     line = basin.feature_at(hit.place)?.line else 0
-    (hit.arrival.time, hit.place == 0, -counts[hit.place], line)
+    (hit.arrival.time, hit.place == outlet, -counts[hit.place], line)
   })
 
   prove every place in 0..basin.places.size { is_listed_unless_held(basin, dam, hits, place) } by {
@@ -53,7 +53,7 @@ fn hits_by_place(basin: Basin, spilled: Spill, arrivals: [Arrival?]) -> List<Hit
     }
 
     arrival = found else continue
-    if place == 0 or (place != spilled.dam and basin.feature_at(place) is not none) {
+    if place == outlet or (place != spilled.dam and basin.feature_at(place) is not none) {
       hits.push(Hit {
         place,
         arrival,

@@ -4,9 +4,9 @@ part of basin
 // The part of a basin that has been joined to its outlet.
 data Network { places: List<Place>, drainage: Drainage, mouths: Map<Int, Int> }
 
-fn join(rows: Listing, outlet: Int, gathered: [List<Place>]) -> Network {
+fn join(rows: Listing, outlet_reach: Int, gathered: [List<Place>]) -> Network {
   proved require gathered.size == rows.reaches.size,
-    rows.reaches.get(outlet)?.outflow is some(:outlet)
+    rows.reaches.get(outlet_reach)?.outflow is some(:outlet)
   proved require every reach in 0..gathered.size {
     are_above_mouth(rows.reaches, rows.features, reach, gathered[reach])
   }
@@ -18,7 +18,7 @@ fn join(rows: Listing, outlet: Int, gathered: [List<Place>]) -> Network {
   }
 
   var network = Network { places: [], drainage: Drainage(), mouths: Map() }
-  network.add_reach(rows, outlet, gathered[outlet], none)
+  network.add_reach(rows, outlet_reach, gathered[outlet_reach], none)
 
   // Each reach that's added brings more places to look at.
   var place = 0

@@ -53,7 +53,7 @@ fn run(options: Options) {
     :flood(list, id) => {
       rivers = read_basin(list)
       paces = timing.paces(rivers) else fail listing.Problem {
-        line: rivers.reach_at(0).line,
+        line: rivers.outlet_reach().line,
         message: "min_per_km is missing, and a flood needs it on the outlet's reach",
       }
 

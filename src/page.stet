@@ -33,7 +33,7 @@ pub fn basin_page(schematic: Schematic) -> Text {
 
   storage = written(features.sum(feature => feature.storage))
   Page {
-    title: "{schematic.basin.reach_at(0).name} basin",
+    title: "{schematic.basin.outlet_reach().name} basin",
     subtitle: "{counts.join(" · ")} · {storage} hm³ of storage",
     tones: List.filled(schematic.basin.places.size, Tone.ordinary),
   }.draw(schematic)

@@ -199,7 +199,7 @@ pub spec fn is_linked(reaches: [Reach], places: [Place], below: [Int], at: Int) 
   is_top == (place.role is :head(_))
     and if place.role is :mouth {
       place.run == 0
-        and (next == -1) == (at == 0)
+        and (next == -1) == (at == outlet)
         and flows_into(reaches, places, place.reach, next)
     } else {
       next == at - 1
@@ -342,9 +342,9 @@ pub proof fn water_leaves_by_mouth(basin: Basin, source: Int, point: Int) {
 pub proof fn water_reaches_outlet(basin: Basin, source: Int) {
   require 0 <= source < basin.places.size
   decreases source
-  claim passes(basin.drainage.below, source, 0)
+  claim passes(basin.drainage.below, source, outlet)
 
-  if source > 0 { water_reaches_outlet(basin, basin.drainage.below[source]) }
+  if source != outlet { water_reaches_outlet(basin, basin.drainage.below[source]) }
 }
 
 // A place's own km, plus the km at which each reach below it enters the next.

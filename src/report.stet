@@ -3,7 +3,7 @@ import ./amounts { Km, Storage }
 import ./basin { Basin, metres_to_outlet, run_is_distance }
 import ./catchment { drains_to }
 import ./dams { cubic_metres, is_dam, storage_at }
-import ./drainage { passes }
+import ./drainage { outlet, passes }
 
 // A place downstream, and how far the dam's water flows to get there.
 pub data Stop { place: Int, distance: Km }
@@ -86,7 +86,7 @@ pub fn Report.chain(self, basin: Basin) -> List<Stop> {
   proved require @path.first() == @dam
   proved require every i in 1..@path.size { basin.drainage.below.get(@path[i - 1]) == @path[i] }
   claim result.map(stop => stop.place) == @path.filter(place => {
-    place == 0 or (place != @dam and basin.places.get(place)?.role is some(:feature(_)))
+    place == outlet or (place != @dam and basin.places.get(place)?.role is some(:feature(_)))
   })
 
   claim every stop in result {
@@ -100,7 +100,7 @@ pub fn Report.chain(self, basin: Basin) -> List<Stop> {
     }
 
     is_listed = place != @dam and basin.feature_at(place) is not none
-    if is_listed or place == 0 { stops.push(Stop { place, distance }) }
+    if is_listed or place == outlet { stops.push(Stop { place, distance }) }
     distance += basin.places[place].run
     proof run_is_distance(basin, place)
   }

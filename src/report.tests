@@ -15,7 +15,7 @@ test "a cascade's top reservoir is counted once, and a stream that joins below i
 
   low = Report(basin, place_of(basin, 0))
   expect low.upstream_storage == 840.2 and low.total_storage == 840.3
-  expect low.chain(basin) == [Stop { place: 0, distance: 10 }]
+  expect low.chain(basin) == [Stop { place: outlet, distance: 10 }]
 }
 
 test "each dam's report agrees with the rows" (seed: u64) {

@@ -1,6 +1,7 @@
 // Draws a layout: its streams, a symbol for each feature, and the labels.
 import markup
 import ./basin { Basin }
+import ./drainage { outlet }
 import ./geometry { Point, Rect }
 import ./layout { Label, Layout }
 import ./listing { Kind }
@@ -77,7 +78,7 @@ pub fn Schematic.draw(self, tones: [Tone], chosen: Int?) -> Html {
 
 // From 2 at a source to 8 at the outlet.
 fn Schematic.line_width(self, place: Int) -> Int {
-  share = F64(@sizes[place]) / F64(@sizes[0])
+  share = F64(@sizes[place]) / F64(@sizes[outlet])
   (2.0 + 6.0 * share.sqrt()).round().to_int() else panic("a basin has some length")
 }
 

@@ -49,7 +49,7 @@ pub fn dam_sheet(drawing: Schematic, dam: Int) -> Text {
 
   Page {
     title: feature.full_name(),
-    subtitle: "{basin.listed_reach(dam).name}, km {written(feature.km)} · {basin.reach_at(0).name} basin",
+    subtitle: "{basin.listed_reach(dam).name}, km {written(feature.km)} · {basin.outlet_reach().name} basin",
     tones: shown_tones,
     chosen: dam,
     panel: panel(tables),

@@ -2,7 +2,7 @@
 // follows the larger arm of each confluence, whatever that's called, until it comes to a source.
 import unicode
 import ./basin { Basin, entering, forks_differ, is_fork, water_reaches_outlet }
-import ./drainage { passes, total_above }
+import ./drainage { outlet, passes, total_above }
 import ./listing { Bank }
 
 part proofs/streams
@@ -21,7 +21,7 @@ pub data Branch { bank: Bank, stream: Stream }
 // Returns the main stem, with the other streams as its branches.
 pub fn straighten(basin: Basin, keeps_empty: Bool) -> Stream {
   // The larger arm of each confluence runs straight, and the other is on its true bank.
-  claim result.start() == 0 and result.is_true_to(basin)
+  claim result.start() == outlet and result.is_true_to(basin)
 
   // No place is drawn twice, and none is left out with anything listed at it or above it.
   claim every place in 0..basin.places.size { result.visits(place) <= 1 }
@@ -37,12 +37,12 @@ pub fn straighten(basin: Basin, keeps_empty: Bool) -> Stream {
   }
 
   // All water reaches the outlet, so a walk up from there can get anywhere.
-  prove every place in 0..basin.places.size { passes(basin.drainage.below, place, 0) } by {
+  prove every place in 0..basin.places.size { passes(basin.drainage.below, place, outlet) } by {
     // Each place but the outlet drains to a lower one.
     water_reaches_outlet(basin, place)
   }
 
-  survey.stream_from(0)
+  survey.stream_from(outlet)
 }
 
 // How many steps of a stream and its branches are at this place.

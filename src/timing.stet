@@ -1,14 +1,15 @@
 // How soon a flood gets to each place, and how far it has run by then.
 import ./amounts { Km, Pace }
 import ./basin { Basin }
+import ./drainage { outlet }
 import ./spill { Spill }
 
 // Returns each reach's pace, or none if the outlet's has none.
 pub fn paces(basin: Basin) -> List<Pace>? {
-  var by_reach = List.filled(basin.reaches.size, try basin.reach_at(0).pace)
+  var by_reach = List.filled(basin.reaches.size, try basin.outlet_reach().pace)
 
   // A reach's mouth comes after that of the one that it flows into.
-  for place in basin.places[1..] {
+  for place in basin.places[outlet + 1..] {
     if place.role is not :mouth { continue }
     by_reach[place.reach] =
       basin.reaches[place.reach].pace else by_reach[basin.receiver(place.reach)]

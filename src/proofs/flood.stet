@@ -4,7 +4,7 @@ part of flood
 spec fn rows_for(hits: [Hit], place: Int) -> Int { hits.count(hit => hit.place == place) }
 
 spec fn may_have_row(basin: Basin, dam: Int, place: Int) -> Bool {
-  place == 0 or (place != dam and basin.places.get(place)?.role is some(:feature(_)))
+  place == outlet or (place != dam and basin.places.get(place)?.role is some(:feature(_)))
 }
 
 // Whether a row has its place's water, and the outcome that follows from that water.
