@@ -110,11 +110,3 @@ pub fn Basin.feature_at(self, place: Int) -> read Feature? {
 
 // The feature whose row has the storage or the people of the one at this place.
 pub fn Basin.main_feature_at(self, place: Int) -> read Feature? { @feature_at(@main_places[place]) }
-
-// What a table's row calls the feature at this place. A further riverfront names its town too.
-pub fn Basin.table_name(self, place: Int) -> Text {
-  feature = @feature_at(place) else panic("only a feature has a name")
-  if not feature.is_further_riverfront() { return feature.full_name() }
-  town = @main_feature_at(place) else panic("a main place has a feature")
-  "{feature.full_name()}, part of {town.full_name()}"
-}

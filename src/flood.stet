@@ -3,6 +3,7 @@ import ./amounts { Pace, Storage }
 import ./basin { Basin, feature_called }
 import ./drainage { outlet, passes }
 import ./spill { Spill, is_barrier, is_other_dam, spare_room }
+import ./stops { is_stop }
 import ./timing { Arrival }
 
 part proofs/flood
@@ -53,7 +54,7 @@ fn hits_by_place(basin: Basin, spilled: Spill, arrivals: [Arrival?]) -> List<Hit
     }
 
     arrival = found else continue
-    if place == outlet or (place != spilled.dam and basin.feature_at(place) is not none) {
+    if is_stop(basin, spilled.dam, place) {
       hits.push(Hit {
         place,
         arrival,

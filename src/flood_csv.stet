@@ -2,6 +2,7 @@
 import csv
 import ./basin { Basin }
 import ./flood { Hit }
+import ./stops
 
 const header: List<Text> = [
   "kind", "name", "reach", "km_from_dam", "minutes", "water_hm3", "people", "outcome",
@@ -26,6 +27,7 @@ pub fn text(basin: Basin, hits: [Hit]) -> Text {
 }
 
 fn place_cells(basin: Basin, place: Int) -> List<Text> {
-  feature = basin.feature_at(place) else return ["outlet", "Outlet", basin.reach_at(place).name]
-  [feature.kind.name, basin.table_name(place), basin.listed_reach(place).name]
+  name = stops.name_of(basin, place)
+  feature = basin.feature_at(place) else return ["outlet", name, basin.outlet_reach().name]
+  [feature.kind.name, name, basin.listed_reach(place).name]
 }

@@ -4,8 +4,9 @@ import ./basin { Basin, metres_to_outlet, run_is_distance }
 import ./catchment { drains_to }
 import ./dams { cubic_metres, is_dam, storage_at }
 import ./drainage { outlet, passes }
+import ./stops { is_stop }
 
-// A place downstream, and how far the dam's water flows to get there.
+// A row of a chain: a place downstream, and how far the dam's water flows to get there.
 pub data Stop { place: Int, distance: Km }
 
 pub data Report {
@@ -81,7 +82,7 @@ pub fn Report.new(basin: Basin, dam: Int) -> Report {
   }
 }
 
-// Returns the features below the dam, nearest first, and then the outlet.
+// Returns the stops below the dam, nearest first.
 pub fn Report.chain(self, basin: Basin) -> List<Stop> {
   proved require @path.first() == @dam
   proved require every i in 1..@path.size { basin.drainage.below.get(@path[i - 1]) == @path[i] }
@@ -93,17 +94,16 @@ pub fn Report.chain(self, basin: Basin) -> List<Stop> {
     stop.distance.units == metres_to_outlet(basin, @dam) - metres_to_outlet(basin, stop.place)
   }
 
-  var stops = List<Stop>(), distance: Km = 0
+  var chain = List<Stop>(), distance: Km = 0
   for done, place in @path {
     invariant if @path.get(done) is some(next) {
       distance.units == metres_to_outlet(basin, @dam) - metres_to_outlet(basin, next)
     }
 
-    is_listed = place != @dam and basin.feature_at(place) is not none
-    if is_listed or place == outlet { stops.push(Stop { place, distance }) }
+    if is_stop(basin, @dam, place) { chain.push(Stop { place, distance }) }
     distance += basin.places[place].run
     proof run_is_distance(basin, place)
   }
 
-  stops
+  chain
 }

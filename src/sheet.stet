@@ -13,6 +13,7 @@ import ./listing { Kind }
 import ./page { Page, Panel }
 import ./report { Report, Stop }
 import ./schematic { Schematic, Tone }
+import ./stops
 import ./svg { Color }
 import ./timing
 
@@ -118,10 +119,12 @@ fn Row.new(name: Str, amount: Str, style: Style = :plain) -> Row {
 }
 
 fn place_row(basin: Basin, place: Int, amount: Str) -> Row {
-  feature = basin.feature_at(place) else return Row("Outlet", amount)
-  var row = Row(basin.table_name(place), amount)
-  row.kind = feature.kind
-  row.lines.push(Line(basin.listed_reach(place).name, :detail))
+  var row = Row(stops.name_of(basin, place), amount)
+  if basin.feature_at(place) is some(feature) {
+    row.kind = feature.kind
+    row.lines.push(Line(basin.listed_reach(place).name, :detail))
+  }
+
   row
 }
 
