@@ -1,4 +1,5 @@
 import ./helpers { rivers }
+import ./listing
 
 test "a damaged list is either refused or drawn" (position: u16, insertion: Text) {
   at = Int(position) % rivers.size
