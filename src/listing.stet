@@ -143,8 +143,9 @@ fn Row.add_to(self, edit listing: Listing) {
 
   kind = @kind()
   name = @required(:name)
+  subject = "a {kind.name}"
   for column in special_columns {
-    if not kind.columns.has(column) { @refuse(column, "a {kind.name}") }
+    if not kind.columns.has(column) { @refuse(column, subject) }
   }
 
   match kind.feature {
@@ -159,7 +160,7 @@ fn Row.reach(self, take name: Text) -> Reach {
 
   Reach {
     line: @line,
-    id: @id(),
+    id: @id(name),
     has_id: not @is_blank(:id),
     name,
     length,
@@ -194,7 +195,7 @@ fn Row.feature(self, kind: Kind, take name: Text) -> Feature {
 
   Feature {
     line: @line,
-    id: @id(),
+    id: @id(name),
     name,
     kind,
     on: @required(:on),
@@ -217,8 +218,8 @@ fn Row.is_blank(self, column: Column) -> Bool { @cell(column).is_empty() }
 // Line breaks and runs of spaces of any kind become one plain space.
 pub fn tidied(text: Str) -> Text { unicode.words(text).join(" ") }
 
-fn Row.id(self) -> Text {
-  if @is_blank(:id) { @cell(:name) } else { @cell(:id) }
+fn Row.id(self, name: Str) -> Text {
+  if @is_blank(:id) { name } else { @cell(:id) }
 }
 
 fn Row.required(self, column: Column) -> Text {
