@@ -1,8 +1,10 @@
 #!/bin/sh
-# Draws basins of 10,000 reaches, each with a dam that stores 1 hm³, in four extreme shapes.
+# Runs the built program on lists with thousands of rows: sheets for basins of extreme shapes and
+# for a long run of shared reservoirs, and then floods through many dams and many riverfronts.
 set -e
 
-# Reach n enters reach $1 at km $2.
+# Draws a basin of 10,000 reaches, each with a dam that stores 1 hm³. Reach n enters reach $1 at
+# km $2.
 check_shape() {
   awk "BEGIN {
     print \"kind,name,on,km,bank,length_km,storage_hm3\nreach,r0,,,,10,\ndam,d0,r0,0,,,1\"

@@ -26,12 +26,13 @@ class Row:
     def csv(self):
         km = None if self.bank == "head" else self.km
         on = self.on and self.on.name
-        holder = self.shares_with and self.shares_with.name.upper()
-        cells = [self.kind, self.name, on, km, self.bank, self.length, self.storage, holder]
+        shares_with = self.shares_with and self.shares_with.name.upper()
+        cells = [self.kind, self.name, on, km, self.bank, self.length, self.storage, shares_with]
         cells += [self.pace, self.spare, self.people]
         return ",".join("" if cell is None else str(cell) for cell in cells)
 
-    def holder(self):
+    def main_row(self):
+        """The row that has this dam's storage or this town's people."""
         return self.shares_with or self
 
     def table_name(self):
@@ -93,7 +94,7 @@ class Basin:
         """The dam, all that's above it or shares its reservoir, and so on from each of those."""
         found = [dam]
         for feature in found:
-            sharing = [other for other in self.dams if other.holder() is feature.holder()]
+            sharing = [other for other in self.dams if other.main_row() is feature.main_row()]
             found += set(sharing + self.lying("above", feature)) - set(found)
         return found
 

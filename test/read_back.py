@@ -157,7 +157,7 @@ def flood_cells(basin, flood):
         if hit["outcome"]:
             cells += [hit["outcome"]]
         if hit["kind"] == "town":
-            [town] = [row.holder() for row in basin.features if row.table_name() == hit["name"]]
+            [town] = [row.main_row() for row in basin.features if row.table_name() == hit["name"]]
             people = town.people
             cells += [{None: "no figure", 1: "1 person"}.get(people) or f"{people:,} people"]
             towns.append(town)
@@ -172,8 +172,8 @@ def flood_cells(basin, flood):
 
 
 def check_tables(basin, dam, sheet, flood):
-    reservoirs = {other.holder() for other in basin.draining_to(dam) if other.kind == "dam"}
-    above, own = list(reservoirs - {dam.holder()}), dam.holder().storage
+    reservoirs = {other.main_row() for other in basin.draining_to(dam) if other.kind == "dam"}
+    above, own = list(reservoirs - {dam.main_row()}), dam.main_row().storage
     upstream = sum(other.storage for other in above)
     cells = ["Storage", "hm³"]
     cells += [f"{counted(len(above), 'reservoir')} upstream", written(upstream)]
