@@ -148,6 +148,14 @@ class Picture:
         """Which way the water leaves a point."""
         return direction(point, self.below[point])
 
+    def is_mouth(self, point):
+        """Whether the line below a point ends its stream, at a turn or at the outlet."""
+        lower = self.below[point]
+        return lower == (0, 0) or self.flow(lower) != self.flow(point)
+
+    def river_names(self):
+        return self.drawing.findall(".//*[@font-style='italic']/{*}text")
+
     def route(self, name):
         return self.route_from(self.points[name])
 

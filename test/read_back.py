@@ -7,7 +7,7 @@ import random
 import subprocess
 
 import model
-from picture import Picture, direction, numbers, origin, pointing, words
+from picture import Box, Picture, direction, numbers, origin, pointing, words
 
 
 def written(amount):
@@ -34,8 +34,7 @@ def check_labels(basin, picture):
 
 
 def check_rivers(basin, picture, all_streams):
-    texts = picture.drawing.findall(".//*[@font-style='italic']/{*}text")
-    named = {text.text for text in texts}
+    named = {name.text for name in picture.river_names()}
     needed = {row.on.name for feature in basin.features for row in feature.address()}
     assert named >= ({reach.name for reach in basin.reaches} if all_streams else needed)
 
@@ -48,14 +47,23 @@ def check_rivers(basin, picture, all_streams):
     assert notes == [[omitted]] * (omitted > 0)
 
 
+def is_along_its_river(picture, name):
+    """Whether a river's name is written along the line that's nearest to it, measured to the
+    line's axis. A tributary's mouth can be just as near, and then the river it enters counts."""
+    box = picture.box(name)
+
+    def nearness(upper):
+        ends = [picture.on_page(end, picture.streams) for end in (upper, picture.below[upper])]
+        return box.distance(Box(ends)), picture.is_mouth(upper)
+
+    is_upright = picture.flow(min(picture.below, key=nearness))[0] == 0
+    heading = direction(picture.on_page((0, 0), name), picture.on_page((1, 0), name))
+    return heading == ((0, -1) if is_upright else (1, 0))
+
+
 def check_river_names(picture):
-    """A river's name is written along the line that's nearest to it."""
-    lines = {line: picture.box(line) for line in picture.streams.findall("{*}line")}
-    for text in picture.drawing.findall(".//*[@font-style='italic']/{*}text"):
-        box = picture.box(text)
-        nearest = min(lines, key=lambda line: box.distance(lines[line]))
-        heading = direction(picture.on_page((0, 0), text), picture.on_page((1, 0), text))
-        assert heading == ((0, -1) if nearest.get("x1") == nearest.get("x2") else (1, 0)), text.text
+    for name in picture.river_names():
+        assert is_along_its_river(picture, name), name.text
 
 
 def check_title(picture, title, *facts):
@@ -108,7 +116,7 @@ def check_arrows(picture):
     mouths = [
         (lower, picture.flow(upper))
         for upper, lower in picture.below.items()
-        if lower == (0, 0) or picture.flow(lower) != picture.flow(upper)
+        if picture.is_mouth(upper)
     ]
     arrows = [(origin(arrow), pointing(arrow)) for arrow in picture.streams.findall("{*}g")]
     assert sorted(arrows) == sorted(mouths)
@@ -239,18 +247,28 @@ def check(basin, folder, all_streams):
         check_tables(basin, dam, sheet, flood)
 
 
-for make, count in [
-    (model.spread_out, 6),
-    (model.crowded, 40),
-    (model.long_words, 6),
-    (model.short_names, 6),
-    (model.shared_reservoirs, 20),
-    (model.floods, 20),
-    (model.riverfronts, 12),
+def check_turned_names_are_caught(path):
+    """Tries the check of rivers' names itself, with each name turned each wrong way."""
+    picture = Picture(path)
+    for name, degrees in itertools.product(picture.river_names(), [90, 180, 270]):
+        name.set("transform", f"rotate({degrees})")
+        assert not is_along_its_river(picture, name), (name.text, degrees)
+
+
+for make, seeds in [
+    (model.spread_out, range(6)),
+    (model.crowded, [*range(40), 143]),  # 143 has a name that's as near to a tributary's mouth
+    (model.long_words, range(6)),
+    (model.short_names, range(6)),
+    (model.shared_reservoirs, range(20)),
+    (model.floods, range(20)),
+    (model.riverfronts, range(12)),
 ]:
-    for seed in range(count):
+    for seed in seeds:
         case = f"{make.__name__}-{seed}"
         try:
             check(make(random.Random(seed)), case, all_streams=seed % 2 == 1)
         except Exception as error:
             raise AssertionError(f"in {case}") from error
+
+check_turned_names_are_caught("crowded-143/basin.svg")
