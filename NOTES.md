@@ -21,8 +21,6 @@
 These are the ones that neither SPEC.md nor README.md gives.
 
 ### Reading the list
-- Cells may be separated by commas, semicolons, tabs or bars.
-- Numbers are exact, with up to 3 decimals for km and 6 for storage. More are refused, not rounded.
 - Names and ids are compared without regard to case, and any run of spaces counts as one. Turkish is
   the exception for case: Ilısu and ILISU are two names.
 - Two rows of one kind with the same id are refused, and so are two dams at one km.
@@ -38,6 +36,7 @@ These are the ones that neither SPEC.md nor README.md gives.
   one kind, the earlier row is downstream, so each tributary has a confluence of its own.
 - The top of a reach and km 0 of its head reach are one km, but a side tributary's km 0 is above its
   confluence. Labels, tables and a blank `min_per_km` go by each row's own `on` and `km`.
+- Tributaries at the very top of a reach are forks, unless it has a head reach, however short.
 - A row at the top of a reach is drawn above the tick that starts the head reach if it belongs
   above something that's listed at that km 0.
 
