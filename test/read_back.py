@@ -2,6 +2,7 @@
 """Runs the built program on made-up basins, and checks the rules on the SVG files that it saves."""
 import csv
 import itertools
+import multiprocessing
 import os
 import random
 import subprocess
@@ -144,11 +145,11 @@ def check_highlights(basin, dam, sheet, flood):
         assert is_faded == (point not in clear), (dam.name, name)
 
 
-def printed_flood(basin, dam):
+def printed_flood(basin, folder, dam):
     """The rows that `flood` prints, which src/flood.tests compares with a model."""
     if not any(reach.pace for reach in basin.reaches if reach.on is None):
         return []
-    command = [os.environ["PROGRAM"], "flood", "list.csv", dam.name]
+    command = [os.environ["PROGRAM"], "flood", f"{folder}/list.csv", dam.name]
     return list(csv.DictReader(subprocess.check_output(command, text=True).splitlines()))
 
 
@@ -214,10 +215,10 @@ def check_tables(basin, dam, sheet, flood):
 
 
 def check(basin, folder, all_streams):
-    with open("list.csv", "w") as file:
+    with open(f"{folder}/list.csv", "w") as file:
         file.write(basin.csv())
     flags = ["--all-streams"] * all_streams
-    command = [os.environ["PROGRAM"], "save", "list.csv", folder, *flags]
+    command = [os.environ["PROGRAM"], "save", f"{folder}/list.csv", folder, *flags]
     subprocess.run(command, check=True, stdout=subprocess.DEVNULL)
 
     whole = Picture(f"{folder}/basin.svg")
@@ -242,7 +243,7 @@ def check(basin, folder, all_streams):
         check_caution(sheet)
         check_all_is_visible(sheet)
         check_arrows(sheet)
-        flood = printed_flood(basin, dam)
+        flood = printed_flood(basin, folder, dam)
         check_highlights(basin, dam, sheet, flood)
         check_tables(basin, dam, sheet, flood)
 
@@ -255,20 +256,28 @@ def check_turned_names_are_caught(path):
         assert not is_along_its_river(picture, name), (name.text, degrees)
 
 
-for make, seeds in [
-    (model.spread_out, range(6)),
-    (model.crowded, [*range(40), 143]),  # 143 has a name that's as near to a tributary's mouth
-    (model.long_words, range(6)),
-    (model.short_names, range(6)),
-    (model.shared_reservoirs, range(20)),
-    (model.floods, range(20)),
-    (model.riverfronts, range(12)),
-]:
-    for seed in seeds:
-        case = f"{make.__name__}-{seed}"
-        try:
-            check(make(random.Random(seed)), case, all_streams=seed % 2 == 1)
-        except Exception as error:
-            raise AssertionError(f"in {case}") from error
+def check_case(make, seed):
+    """Cases run side by side, so each has a folder of its own."""
+    case = f"{make.__name__}-{seed}"
+    os.makedirs(case, exist_ok=True)
+    try:
+        check(make(random.Random(seed)), case, all_streams=seed % 2 == 1)
+    except Exception as error:
+        raise AssertionError(f"in {case}") from error
 
-check_turned_names_are_caught("crowded-143/basin.svg")
+
+SEEDS = {
+    model.spread_out: range(6),
+    model.crowded: [*range(40), 143],  # 143 has a name that's as near to a tributary's mouth
+    model.long_words: range(6),
+    model.short_names: range(6),
+    model.shared_reservoirs: range(20),
+    model.floods: range(20),
+    model.riverfronts: range(12),
+}
+
+if __name__ == "__main__":
+    cases = [(make, seed) for make, seeds in SEEDS.items() for seed in seeds]
+    with multiprocessing.Pool(4) as pool:
+        pool.starmap(check_case, cases, chunksize=1)
+    check_turned_names_are_caught("crowded-143/basin.svg")
