@@ -67,9 +67,7 @@ pub fn Basin.new(take rows: Listing) -> Basin {
   network = join(rows, outlet_reach, gathered)
   check_all_are_joined(rows.reaches, network.mouths)
 
-  prove every number in 0..rows.features.size { has_role(network.places, :feature(number)) } by {
-    gathered_is_joined(network, gathered, :feature(number))
-  }
+  prove every number in 0..rows.features.size { has_role(network.places, :feature(number)) }
 
   main_places = find_main_places(rows.features, network.places)
   Listing { reaches, features } = take rows

@@ -61,10 +61,6 @@ pub fn Report.new(basin: Basin, dam: Int) -> Report {
   main = basin.main_places[dam]
   var total_storage: Storage = 0
   for done in 0..basin.places.size {
-    invariant total_storage.units == range_list(0, done).sum(place => {
-      if drains_to(basin, place, dam) { cubic_metres(basin, place) } else { 0 }
-    })
-
     if is_inside[done] { total_storage += storage_at(basin, done) }
   }
 

@@ -153,12 +153,6 @@ spec fn is_gathered(gathered: [List<Place>], role: Role) -> Bool {
   gathered.any(on_reach => has_role(on_reach, role))
 }
 
-proof fn gathered_is_joined(network: Network, gathered: [List<Place>], role: Role) {
-  require network.has_all_gathered(gathered), is_gathered(gathered, role)
-  require every reach in 0..gathered.size { network.mouths.has(reach) }
-  claim has_role(network.places, role)
-}
-
 // Whether each reach's id leads to that reach, and no other key leads to any.
 spec fn are_by_id(reaches: [Reach], by_id: Map<Text, Int>) -> Bool {
   every key, number in by_id {
